@@ -1,0 +1,83 @@
+// The wire format of Open Sound Control 1.0, without blobs or extension types.
+import cursor { Cursor }
+
+pub type Argument = int(i32) | float(F32) | string(Text)
+
+pub data Message { address: Text, arguments: List<Argument> = [] }
+
+pub table Malformed | reason: Str {
+  truncated         | "the packet ends too soon"
+  extra_bytes       | "a message has bytes after its last argument"
+  bad_padding       | "a string isn't padded with zeros"
+  not_ascii         | "a string isn't ASCII"
+  bad_address       | "an address doesn't begin with a slash"
+  bad_type_tags     | "the type tags don't begin with a comma"
+  unsupported_type  | "only the types i, f and s are supported"
+}
+
+pub fn decode(bytes: [u8]) -> Message fails Malformed {
+  var input = cursor.new(bytes)
+  address = read_string(edit input)
+  if not address.starts_with("/") { fail :bad_address }
+
+  // OSC 1.0 asks servers to bear with older senders, which leave out the type tags.
+  if input.is_at_end() { return Message { address } }
+
+  tags = read_string(edit input).strip_prefix(",") else fail :bad_type_tags
+  var arguments = List<Argument>()
+  for tag in tags.bytes { arguments.push(read_argument(edit input, tag)) }
+  if not input.is_at_end() { fail :extra_bytes }
+
+  Message { address, arguments }
+}
+
+fn read_argument(edit input: Cursor, tag: u8) -> Argument fails Malformed {
+  match tag {
+    'i' => :int(i32.wrap(read_word(edit input)))
+    'f' => :float(F32.from_bits(read_word(edit input)))
+    's' => :string(read_string(edit input))
+    else => fail :unsupported_type
+  }
+}
+
+fn read_word(edit input: Cursor) -> u32 fails Malformed {
+  input.be32() catch _ { fail :truncated }
+}
+
+// A string ends with one to four zeros, which bring its size to a multiple of four.
+fn read_string(edit input: Cursor) -> Text fails Malformed {
+  size = input.rest.find(0) else fail :truncated
+  padded = input.bytes((size + 1).round_up(4)) catch _ { fail :truncated }
+  if padded[size..].any(byte => byte != 0) { fail :bad_padding }
+  if not padded.is_ascii() { fail :not_ascii }
+  padded[..size].utf8_lossy()
+}
+
+pub fn encode(message: Message) -> List<u8> {
+  var bytes = List<u8>(), tags = ",", values = List<u8>()
+  for argument in message.arguments {
+    match argument {
+      :int(number) => {
+        tags.push('i')
+        values.put_be32(u32.wrap(number))
+      }
+      :float(number) => {
+        tags.push('f')
+        values.put_be32(number.bits())
+      }
+      :string(text) => {
+        tags.push('s')
+        put_string(edit values, text)
+      }
+    }
+  }
+
+  put_string(edit bytes, message.address)
+  put_string(edit bytes, tags)
+  bytes + values
+}
+
+fn put_string(edit bytes: List<u8>, text: Str) {
+  bytes.extend(text)
+  bytes.grow_by(4 - text.size % 4, 0)
+}

@@ -1,0 +1,48 @@
+import codec
+
+fn hex(digits: Str) -> List<u8> {
+  codec.from_hex(digits.replace(" ", "")) else panic("not hex")
+}
+
+test "the two example messages of OSC 1.0 are read and written" {
+  frequency = Message { address: "/oscillator/4/frequency", arguments: [:float(440.0)] }
+  frequency_bytes = hex("2f6f7363 696c6c61 746f722f 342f6672 65717565 6e637900 2c660000 43dc0000")
+  expect decode(frequency_bytes) == frequency and encode(frequency) == frequency_bytes
+
+  foo = Message {
+    address: "/foo",
+    arguments: [:int(1000), :int(-1), :string("hello"), :float(1.234), :float(5.678)],
+  }
+
+  foo_bytes =
+    hex("2f666f6f 00000000 2c696973 66660000 000003e8 ffffffff 68656c6c 6f000000 3f9df3b6 40b5b22d")
+  expect decode(foo_bytes) == foo and encode(foo) == foo_bytes
+}
+
+test "a message with no type tags has no arguments" {
+  expect decode("/a\0\0") == Message { address: "/a" }
+}
+
+test "a malformed message is refused with its reason" {
+  expect decode("") fails :truncated
+  expect decode("/a\0") fails :truncated
+  expect decode("/abc") fails :truncated
+  expect decode("/a\0\0,i\0\0\0\0\0") fails :truncated
+  expect decode("/a\0\0,s\0\0text") fails :truncated
+  expect decode("/a\0\0,\0\0\0\0\0\0\0") fails :extra_bytes
+  expect decode("/a\0x,\0\0\0") fails :bad_padding
+  expect decode("/é\0,\0\0\0") fails :not_ascii
+  expect decode("a\0\0\0,\0\0\0") fails :bad_address
+  expect decode("/a\0\0i\0\0\0\0\0\0\0") fails :bad_type_tags
+  expect decode("/a\0\0,{each("b", "T", "d", "h", "[")}\0\0\0\0\0\0") fails :unsupported_type
+}
+
+test "a message reads back as it was written" (size: u8, number: i32, float: F32) {
+  text = "x".repeat(size)
+  bytes =
+    encode(Message { address: "/{text}", arguments: [:string(text), :int(number), :float(float)] })
+  Message { address, arguments } = decode(bytes)
+  [:string(read_text), :int(read_number), :float(read_float)] = arguments else panic("wrong types")
+  expect address == "/{text}" and read_text == text and read_number == number
+  expect read_float.bits() == float.bits()
+}
