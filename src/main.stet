@@ -26,8 +26,11 @@ fn serve(socket: net.Socket, edit wall: Wall) {
     bytes.clear()
     match Udp.receive(socket, edit bytes, max_datagram_size) {
       :ok(_, sender) => {
-        message = osc.decode(bytes) catch _ { continue }
-        if wall.run(message) is some(reply) { _ = Udp.reply(socket, sender, osc.encode(reply)) }
+        packet = osc.decode(bytes) catch _ { continue }
+        :message(message) = packet else continue
+        if wall.run(message) is some(reply) {
+          _ = Udp.reply(socket, sender, osc.encode(:message(reply)))
+        }
       }
       :refused | :timed_out => {}
       :closed | :canceled | :malformed => return

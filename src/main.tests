@@ -13,8 +13,10 @@ fn with_server(scenario: fn()) {
 
 // Sends a message, and returns the reply if one comes.
 fn send(painter: Str, message: Message) -> Message? {
-  reply = write_bytes(painter, osc.encode(message), 10ms).bytes()
-  if reply.is_empty() { none } else { osc.decode(reply) }
+  reply = write_bytes(painter, osc.encode(:message(message)), 10ms).bytes()
+  if reply.is_empty() { return none }
+  :message(answer) = osc.decode(reply) else panic("the reply is a bundle")
+  answer
 }
 
 fn position(name: Str, x: F32, y: F32) -> Message {

@@ -1,9 +1,16 @@
 // The wire format of Open Sound Control 1.0, without blobs or extension types.
 import cursor { Cursor }
 
+pub const max_nesting = 64
+pub const immediately: u64 = 1  // the time tag that means "now"
+
+const bundle_mark = "#bundle\0"
+
 pub type Argument = int(i32) | float(F32) | string(Text)
 
 pub data Message { address: Text, arguments: List<Argument> = [] }
+pub data Bundle { time_tag: u64 = immediately, elements: List<Packet> }
+pub type Packet = message(Message) | bundle(Bundle)
 
 pub table Malformed | reason: Str {
   truncated         | "the packet ends too soon"
@@ -13,9 +20,29 @@ pub table Malformed | reason: Str {
   bad_address       | "an address doesn't begin with a slash"
   bad_type_tags     | "the type tags don't begin with a comma"
   unsupported_type  | "only the types i, f and s are supported"
+  bad_element_size  | "the size of a bundle's element is wrong"
+  too_deep          | "bundles are nested more than 64 deep"
 }
 
-pub fn decode(bytes: [u8]) -> Message fails Malformed {
+pub fn decode(bytes: [u8]) -> Packet fails Malformed { read_packet(bytes, max_nesting) }
+
+fn read_packet(bytes: [u8], levels_left: Int) -> Packet fails Malformed {
+  body = bytes.strip_prefix(bundle_mark) else return :message(read_message(bytes))
+  if levels_left <= 0 { fail :too_deep }
+
+  var input = cursor.new(body), elements = List<Packet>()
+  time_tag = input.be64() catch _ { fail :truncated }
+  while not input.is_at_end() {
+    size = read_word(edit input)
+    if size == 0 or size % 4 != 0 { fail :bad_element_size }
+    element = input.bytes(size) catch _ { fail :bad_element_size }
+    elements.push(read_packet(element, levels_left - 1))
+  }
+
+  :bundle(Bundle { time_tag, elements })
+}
+
+fn read_message(bytes: [u8]) -> Message fails Malformed {
   var input = cursor.new(bytes)
   address = read_string(edit input)
   if not address.starts_with("/") { fail :bad_address }
@@ -53,7 +80,24 @@ fn read_string(edit input: Cursor) -> Text fails Malformed {
   padded[..size].utf8_lossy()
 }
 
-pub fn encode(message: Message) -> List<u8> {
+pub fn encode(packet: Packet) -> List<u8> {
+  match packet {
+    :message(message) => encode_message(message)
+    :bundle(bundle) => {
+      var bytes = copy bundle_mark.bytes
+      bytes.put_be64(bundle.time_tag)
+      for element in bundle.elements { put_element(edit bytes, encode(element)) }
+      bytes
+    }
+  }
+}
+
+fn put_element(edit bytes: List<u8>, element: [u8]) {
+  bytes.put_be32(u32(element.size))
+  bytes.extend(element)
+}
+
+fn encode_message(message: Message) -> List<u8> {
   var bytes = List<u8>(), tags = ",", values = List<u8>()
   for argument in message.arguments {
     match argument {
