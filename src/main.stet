@@ -28,9 +28,10 @@ fn serve(socket: net.Socket, edit wall: Wall) {
       :ok(_, sender) => {
         packet = osc.decode(bytes) catch _ { continue }
         :message(message) = packet else continue
-        if wall.run(message) is some(reply) {
-          _ = Udp.reply(socket, sender, osc.encode(:message(reply)))
-        }
+        command = (wall.command(message) catch _ { continue }) else continue
+        var report = List<osc.Message>()
+        wall.run(command, edit report)
+        if not report.is_empty() { _ = Udp.reply(socket, sender, osc.encode(osc.pack(report))) }
       }
       :refused | :timed_out => {}
       :closed | :canceled | :malformed => return

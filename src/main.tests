@@ -1,6 +1,7 @@
 // These tests run the real main on a simulated network and clock.
 import server/scenarios { checkpoint, run_command, send_sigterm, udp_connect_to, write_bytes }
-import ./osc { Message }
+import ./osc { Packet }
+import ./packets { ask, bundle, move }
 
 with scenarios
 
@@ -11,25 +12,17 @@ fn with_server(scenario: fn()) {
   })
 }
 
-// Sends a message, and returns the reply if one comes.
-fn send(painter: Str, message: Message) -> Message? {
-  reply = write_bytes(painter, osc.encode(:message(message)), 10ms).bytes()
-  if reply.is_empty() { return none }
-  :message(answer) = osc.decode(reply) else panic("the reply is a bundle")
-  answer
-}
-
-fn position(name: Str, x: F32, y: F32) -> Message {
-  Message { address: "/projector/{name}/position", arguments: [:float(x), :float(y)] }
+// Sends a packet, and returns the reply if one comes.
+fn send(painter: Str, packet: Packet) -> Packet? {
+  reply = write_bytes(painter, osc.encode(packet), 10ms).bytes()
+  if reply.is_empty() { none } else { osc.decode(reply) }
 }
 
 test "one painter moves a grid, and another reads it back" {
   with_server(() => {
-    expect send("ann", position("left", 1.5, -2.0)) is none
-    expect send("bob", Message { address: "/projector/left/position" })
-      == position("left", 1.5, -2.0)
-    expect send("bob", Message { address: "/projector/right/position" })
-      == position("right", 0.0, 0.0)
+    expect send("ann", move("left", 1.5, -2.0)) is none
+    expect send("bob", ask("left")) == move("left", 1.5, -2.0)
+    expect send("bob", ask("*")) == bundle([move("left", 1.5, -2.0), move("right", 0.0, 0.0)])
   })
 }
 

@@ -80,6 +80,12 @@ fn read_string(edit input: Cursor) -> Text fails Malformed {
   padded[..size].utf8_lossy()
 }
 
+// Returns a lone message as it is, since simple clients don't read bundles.
+pub fn pack(messages: [Message]) -> Packet {
+  if messages is [only] { return :message(only) }
+  :bundle(Bundle { elements: messages.map(message => Packet.message(message)) })
+}
+
 pub fn encode(packet: Packet) -> List<u8> {
   match packet {
     :message(message) => encode_message(message)

@@ -1,16 +1,17 @@
 // The projectors and their grids. Each setting has the address /projector/NAME/SETTING.
-import ./grid { Grid, Setting }
+import ./grid { Change, Grid, Setting }
 import ./osc { Message }
+import ./pattern { BadPattern, Name, max_name_size }
 
 pub const max_projectors = 64
-pub const max_name_size = 32
 
 // These are the characters that OSC 1.0 allows in an address.
 const name_characters = ascii_set_where(c => c is '!'..='~' and not "#*,/?[]\{}".has(c))
 
-pub data Projector { name: Text, grid: Grid = Grid {} }
+pub data Projector { name: Name, grid: Grid = Grid {} }
 
 pub type Wall { pub readonly projectors: List<Projector> }
+  claim @projectors.size <= max_projectors
 
 pub data BadNames { reason: Text }
 
@@ -33,19 +34,44 @@ fn is_name(name: Str) -> Bool {
   1 <= name.size <= max_name_size and name.bytes.all(byte => name_characters.has(byte))
 }
 
-fn Projector.address(self, setting: Setting) -> Text { "/projector/{@name}/{setting.name}" }
+pub type Action = change(List<Change>) | report(List<Setting>)
 
-// A message with arguments changes a setting, and one without asks for its value, which is
-// returned.
-pub fn Wall.run(edit self, message: Message) -> Message? {
-  for edit projector in @projectors {
-    setting = Setting.all.first_where(it => projector.address(it) == message.address) else continue
-    if message.arguments.is_empty() {
-      return Message { ..message, arguments: projector.grid.arguments(setting) }
+// A message that has been matched and checked, so that running it is quick and can't fail.
+pub data Command {
+  targets: [Bool; max_projectors],  // by each projector's place on the wall
+  action: Action,
+}
+
+pub data BadArguments { setting: Setting }
+
+// A message with arguments changes the settings that it matches, and one without reads them back.
+// Returns none if it matches nothing.
+pub fn Wall.command(self, message: Message) -> Command? fails BadPattern | BadArguments {
+  [root, name, last] = pattern.parse(message.address) else return none
+  if not root.matches("projector") { return none }
+
+  var targets = [false; max_projectors]
+  for at, projector in @projectors { targets[at] = name.matches(projector.name) }
+  settings = Setting.all.filter(setting => last.matches(setting.name))
+  if settings.is_empty() or not targets.has(true) { return none }
+  if message.arguments.is_empty() { return Command { targets, action: :report(settings) } }
+
+  changes =
+    settings.map(setting => setting.parse(message.arguments) else fail BadArguments { setting })
+  Command { targets, action: :change(changes) }
+}
+
+// Adds whatever the command reads back to `report`.
+pub fn Wall.run(edit self, command: Command, edit report: List<Message>) {
+  for at, edit projector in @projectors {
+    if not command.targets[at] { continue }
+    match command.action {
+      :change(changes) => for change in changes { projector.grid = projector.grid.changed(change) }
+      :report(settings) => for setting in settings { report.push(projector.reading(setting)) }
     }
-
-    projector.grid = projector.grid.changed(try setting.parse(message.arguments))
   }
+}
 
-  none
+fn Projector.reading(self, setting: Setting) -> Message {
+  Message { address: "/projector/{@name}/{setting.name}", arguments: @grid.arguments(setting) }
 }
