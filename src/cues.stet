@@ -1,0 +1,43 @@
+// Splits a packet into cues, and works out when each is due.
+import ./osc { Bundle, Message, Packet }
+
+// A lone message, or a bundle's own messages. They run in order, with nothing between them.
+pub data Cue { due: Moment, messages: List<Message> }
+
+// Time tags count from the start of 1900. Whatever is to run at once is due then.
+const tag_epoch = Moment.from_seconds(-2_208_988_800)
+
+// Their seconds wrap around in February 2036, and this is a year before.
+const near_the_wrap = Moment.from_seconds(2_054_442_496)
+
+// A time tag has 32 bits of seconds and 32 of a fraction, which is rounded up so as not to be
+// early.
+pub fn tag_time(tag: u64, now: Moment) -> Moment {
+  if tag <= osc.immediately { return tag_epoch }
+
+  seconds = Int(tag >> 32)
+  micros = (Int(tag & 0xffff_ffff) * 1_000_000).ceil_div(1 << 32)
+  has_wrapped = now >= near_the_wrap and seconds < 1 << 31
+  tag_epoch + (if has_wrapped { seconds + (1 << 32) } else { seconds }) * 1s + micros * 1us
+}
+
+// A bundle's cue comes before those of the bundles inside it, which keep the packet's order.
+pub fn split(packet: Packet, now: Moment) -> List<Cue> {
+  match packet {
+    :message(message) => [Cue { due: tag_epoch, messages: [message] }]
+    :bundle(bundle) => split_bundle(bundle, tag_epoch, now)
+  }
+}
+
+fn split_bundle(bundle: Bundle, parent_due: Moment, now: Moment) -> List<Cue> {
+  due = max(tag_time(bundle.time_tag, now), parent_due)
+  var messages = List<Message>(), nested = List<Cue>()
+  for element in bundle.elements {
+    match element {
+      :message(message) => messages.push(message)
+      :bundle(inner) => nested.append(split_bundle(inner, due, now))
+    }
+  }
+
+  [Cue { due, messages }] + nested
+}
