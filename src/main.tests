@@ -1,7 +1,10 @@
 // These tests run the real main on a simulated network and clock.
-import server/scenarios { checkpoint, run_command, send_sigterm, udp_connect_to, write_bytes }
+import tasks
+import server/scenarios {
+  checkpoint, move_clock, run_command, send_sigterm, udp_connect_to, wait, write_bytes,
+}
 import ./osc { Packet }
-import ./packets { ask, bundle, move }
+import ./packets { ask, bundle, bundle_at, move }
 
 with scenarios
 
@@ -26,8 +29,53 @@ test "one painter moves a grid, and another reads it back" {
   })
 }
 
-test "a shutdown is prompt and clean" {
+fn listen(painter: Str, limit: Duration) -> Packet? {
+  reply = write_bytes(painter, [], limit).bytes()
+  if reply.is_empty() { none } else { osc.decode(reply) }
+}
+
+test "a timed bundle runs by itself, and the server answers others while it waits" {
   with_server(() => {
+    due = Clock.now() + 5s
+    expect send("ann", bundle_at(due, [move("left", 1.0), ask("left")])) is none
+    expect send("bob", ask("left")) == move("left", 0.0)
+    expect listen("ann", due - Clock.now() - 5ms) is none
+    expect listen("ann", 10ms) == move("left", 1.0)
+  })
+}
+
+test "cues follow the wall clock when it's set" {
+  with_server(() => {
+    expect send("ann", bundle_at(Clock.now() + 5s, [ask("left")])) is none
+    move_clock(-1h)
+    expect listen("ann", 10s) is none
+    move_clock(1h)
+    expect listen("ann", 150ms) == move("left", 0.0)
+  })
+}
+
+test "painters who send bundles at once each read back only their own moves" {
+  with_server(() => {
+    painters = ["ann", "bob"]
+    due = Clock.now() + each(-1s, 5ms)
+    replies = simulate(only: [], () => tasks.map_index(2, i => {
+      x = F32(i + 1)
+      packet = bundle_at(due, [move("left", x), move("right", x), ask("*")])
+      write_bytes(painters[i], osc.encode(packet), 5s).bytes()
+    }))
+
+    for i, reply in replies {
+      expect osc.decode(reply) == bundle([move("left", F32(i + 1)), move("right", F32(i + 1))])
+    }
+  })
+}
+
+test "a shutdown is prompt and clean, even with a cue waiting" {
+  with_server(() => {
+    if each(false, true) {
+      _ = send("ann", bundle_at(Clock.now() + 1h, [move("left", 1.0)]))
+    }
+
     since = checkpoint()
     send_sigterm()
     expect since.exit_codes() == [0] and checkpoint().at - since.at < 1000

@@ -1,0 +1,95 @@
+import ./osc { Packet }
+import ./packets { ask, bundle, bundle_at, message, move }
+
+const noon = Moment.from_seconds(1_799_236_800)
+
+fn new_receiver() -> Receiver<Text> { Receiver(Wall(["left", "right"])) }
+
+// Writes each reply as a line, such as "ann: 3 0" for a position.
+fn lines(replies: [Reply<Text>]) -> List<Text> {
+  replies.map(reply => {
+    values = reply.messages.flat_map(it => it.arguments).map(argument => match argument {
+      :int(number) => "{number}"
+      :float(number) => "{number}"
+      :string(text) => text
+    })
+
+    "{reply.to}: {values.join(" ")}"
+  })
+}
+
+fn send(
+  edit receiver: Receiver<Text>,
+  packet: Packet,
+  now: Moment = noon,
+  sender: Str = "ann",
+) -> List<Text> {
+  lines(receiver.receive(osc.encode(packet), sender, now))
+}
+
+fn xs(receiver: Receiver<Text>) -> List<F32> { receiver.wall.projectors.map(it => it.grid.x) }
+
+test "a bundle's messages run in order, and its read-backs make one reply" {
+  var receiver = new_receiver()
+  packet = bundle([move("*", 1.0), ask("left"), move("left", 2.0), ask("*")])
+  expect send(edit receiver, packet) == ["ann: 1 0 2 0 1 0"]
+}
+
+test "a bundle runs at its time, and only once" {
+  var receiver = new_receiver()
+  expect send(edit receiver, bundle_at(noon + 1s, [move("left", 1.0), ask("left")])).is_empty()
+  expect receiver.run_due(noon + 1s - 1us).is_empty() and xs(receiver) == [0.0, 0.0]
+  expect lines(receiver.run_due(noon + 1s)) == ["ann: 1 0"]
+  expect receiver.next_time() is none
+}
+
+test "bundles with the same time run whole, in the order that they arrived" {
+  var receiver = new_receiver()
+  _ = send(edit receiver, bundle_at(noon + 1s, [
+    move("left", 1.0),
+    bundle([move("*", 2.0)]),
+    ask("left"),
+  ]))
+  _ = send(edit receiver, bundle_at(noon + 1s, [move("left", 3.0), ask("*")]), sender: "bob")
+  expect lines(receiver.run_due(noon + 1s)) == ["ann: 1 0", "bob: 3 0 2 0"]
+}
+
+test "late bundles run at once, in the order of their times" {
+  var receiver = new_receiver()
+  _ = send(edit receiver, bundle([
+    bundle_at(noon - 1s, [move("left", 2.0)]),
+    bundle_at(noon - 24h, [move("*", 1.0)]),
+  ]))
+  expect xs(receiver) == [2.0, 1.0]
+}
+
+test "a cue that came due before a packet arrived runs first" {
+  var receiver = new_receiver()
+  _ = send(edit receiver, bundle_at(noon + 1s, [move("*", 1.0)]))
+  _ = send(edit receiver, move("left", 2.0), noon + 2s)
+  expect xs(receiver) == [2.0, 1.0]
+}
+
+test "a waiting cue holds up neither a later packet nor its own parent" {
+  var receiver = new_receiver()
+  _ = send(edit receiver, bundle([bundle_at(noon + 1h, [move("*", 9.0)]), move("left", 1.0)]))
+  _ = send(edit receiver, move("right", 2.0))
+  expect xs(receiver) == [1.0, 2.0]
+}
+
+test "one bad message, even in a bundle for later, stops the whole packet" {
+  var receiver = new_receiver()
+  bad = each(
+    message("/projector/[/scale"),
+    message("/projector/left/scale", [:int(0)]),
+    message("x"),
+  )
+  _ = send(edit receiver, bundle([move("*", 1.0), bundle_at(noon + 1s, [move("*", 2.0), bad])]))
+  expect xs(receiver) == [0.0, 0.0] and receiver.next_time() is none
+}
+
+test "a message that matches nothing doesn't stop the rest of its bundle" {
+  var receiver = new_receiver()
+  _ = send(edit receiver, bundle([move("lfet", 1.0), move("right", 2.0)]))
+  expect xs(receiver) == [0.0, 2.0]
+}
