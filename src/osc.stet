@@ -24,6 +24,10 @@ pub table Malformed | reason: Str {
   too_deep          | "bundles are nested more than 64 deep"
 }
 
+pub fn begins_like_packet(bytes: [u8]) -> Bool {
+  bytes.starts_with("/") or bytes.starts_with(bundle_mark)
+}
+
 pub fn decode(bytes: [u8]) -> Packet fails Malformed { read_packet(bytes, max_nesting) }
 
 fn read_packet(bytes: [u8], levels_left: Int) -> Packet fails Malformed {

@@ -6,12 +6,17 @@ import ./pattern { BadPattern }
 import ./schedule { Schedule }
 import ./wall { BadArguments, Command, Wall }
 
+const max_quoted_size = 100
+
 // A cue whose messages have been checked. A `Sender` says where its read-backs go.
 data Job<Sender> { due: Moment, commands: List<Command>, sender: Sender }
 
 pub data Reply<Sender> { to: Sender, messages: List<Message> }
 
 pub type Receiver<Sender> { pub readonly wall: Wall, jobs: Schedule<Job<Sender>> }
+
+// Why some of a packet that was accepted won't run.
+type Warning = no_match(address: Text)
 
 pub fn Receiver.new<Sender>(take wall: Wall) -> Receiver<Sender> {
   Receiver { wall, jobs: Schedule() }
@@ -25,22 +30,59 @@ pub fn Receiver.receive<Sender: Copy + Owned>(
   now: Moment,
 ) -> List<Reply<Sender>> {
   // Cues that came due before the packet arrived mustn't overwrite it.
-  earlier = @run_due(now)
-  _ = @accept(bytes, sender, now) catch _ {}
-  earlier + @run_due(now)
+  var replies = @run_due(now)
+  problem = @accept(bytes, sender, now).map(warning => warning.explain()) catch refusal {
+    reason = match refusal {
+      Malformed(malformed) => copy malformed.reason
+      BadPattern(bad) => copy bad.reason
+      BadArguments(bad) => "{bad.setting.name} takes {bad.setting.takes}"
+    }
+
+    // To answer another protocol's errors with ours could go on forever.
+    if osc.begins_like_packet(bytes) { "packet refused: {reason}" } else { none }
+  }
+
+  if problem is some(text) {
+    error = Message { address: "/error", arguments: [:string(text)] }
+    replies.push(Reply { to: sender, messages: [error] })
+  }
+
+  replies + @run_due(now)
+}
+
+fn Warning.explain(self) -> Text {
+  match self {
+    :no_match(address) => "nothing matches {address.first_bytes(max_quoted_size)}"
+  }
 }
 
 // The whole packet is checked before any of it is scheduled.
-fn Receiver.accept<Sender: Copy + Owned>(edit self, bytes: [u8], sender: Sender, now: Moment)
-    fails Malformed | BadPattern | BadArguments {
-  jobs = cues.split(osc.decode(bytes), now).map(cue => {
-    Job { due: cue.due, commands: cue.messages.filter_map(it => @wall.command(it)), sender }
-  })
+fn Receiver.accept<Sender: Copy + Owned>(
+  edit self,
+  bytes: [u8],
+  sender: Sender,
+  now: Moment,
+) -> Warning? fails Malformed | BadPattern | BadArguments {
+  var jobs = List<Job<Sender>>(), warning: Warning? = none
+  for cue in cues.split(osc.decode(bytes), now) {
+    var commands = List<Command>()
+    for message in cue.messages {
+      if @wall.command(message) is some(command) {
+        commands.push(command)
+      } else if warning is none and is_meant_for_us(message) {
+        warning = :no_match(message.address)
+      }
+    }
 
-  for job in take jobs {
-    if not job.commands.is_empty() { @jobs.add(job.due, job) }
+    if not commands.is_empty() { jobs.push(Job { due: cue.due, commands, sender }) }
   }
+
+  for job in take jobs { @jobs.add(job.due, job) }
+  warning
 }
+
+// Other addresses get no warning. They belong to other devices, or are replies to our own errors.
+fn is_meant_for_us(message: Message) -> Bool { message.address.starts_with("/projector") }
 
 pub fn Receiver.next_time(self) -> Moment? { @jobs.next_time() }
 

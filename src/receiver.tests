@@ -90,6 +90,31 @@ test "one bad message, even in a bundle for later, stops the whole packet" {
 
 test "a message that matches nothing doesn't stop the rest of its bundle" {
   var receiver = new_receiver()
-  _ = send(edit receiver, bundle([move("lfet", 1.0), move("right", 2.0)]))
+  replies = send(edit receiver, bundle([move("lfet", 1.0), move("right", 2.0)]))
+  expect replies == ["ann: nothing matches /projector/lfet/position"]
   expect xs(receiver) == [0.0, 2.0]
+}
+
+test "the sender is told why a packet was refused" {
+  var receiver = new_receiver()
+  expect lines(receiver.receive("/a", "bob", noon))
+    == ["bob: packet refused: the packet ends too soon"]
+  expect send(edit receiver, message("/[a")) == ["ann: packet refused: a [ isn't closed"]
+  expect send(edit receiver, message("/*/*/scale", [:int(0)]))
+    == ["ann: packet refused: scale takes one finite number above 0"]
+}
+
+test "errors, other devices' messages and other protocols get no reply" {
+  var receiver = new_receiver()
+  expect send(edit receiver, message(each("/error", "/lamp/1"), [:string("no")])).is_empty()
+  expect receiver.receive(each("", "GET / HTTP/1.1\r\n"), "ann", noon).is_empty()
+}
+
+test "a packet that's cut short inside its last message changes nothing" {
+  bytes = osc.encode(bundle([move("left", 1.0), move("right", 2.0)]))
+  last_size = osc.encode(move("right", 2.0)).size
+  var receiver = new_receiver()
+  [reply] = receiver.receive(bytes[..bytes.size - each(1..last_size + 4)], "ann", noon)
+    else panic("no reply")
+  expect reply.messages[0].address == "/error" and xs(receiver) == [0.0, 0.0]
 }
