@@ -1,10 +1,16 @@
 // All of the server's state, and what packets and passing time do to it. Nothing here waits or
 // uses a port, so nothing can come between the commands of a cue.
 import ./cues
-import ./osc { Malformed, Message }
+import ./osc { Malformed, Message, Packet }
 import ./pattern { BadPattern }
 import ./schedule { Schedule }
 import ./wall { BadArguments, Command, Wall }
+
+// So many read-backs fit in one datagram, whatever the names.
+const max_readings = 512
+
+// The room for cues that wait. It's counted by `Command.load`.
+const max_waiting_load = 100_000
 
 const max_quoted_size = 100
 
@@ -13,13 +19,19 @@ data Job<Sender> { due: Moment, commands: List<Command>, sender: Sender }
 
 pub data Reply<Sender> { to: Sender, messages: List<Message> }
 
-pub type Receiver<Sender> { pub readonly wall: Wall, jobs: Schedule<Job<Sender>> }
+pub type Receiver<Sender> {
+  pub readonly wall: Wall,
+  jobs: Schedule<Job<Sender>>,
+  load: Int,  // of all the jobs
+}
 
 // Why some of a packet that was accepted won't run.
-type Warning = no_match(address: Text)
+type Warning = no_match(address: Text) | no_room
+
+data TooManyReadings {}
 
 pub fn Receiver.new<Sender>(take wall: Wall) -> Receiver<Sender> {
-  Receiver { wall, jobs: Schedule() }
+  Receiver { wall, jobs: Schedule(), load: 0 }
 }
 
 // Takes in a datagram that arrived at `now`, and runs whatever of it is due.
@@ -36,6 +48,7 @@ pub fn Receiver.receive<Sender: Copy + Owned>(
       Malformed(malformed) => copy malformed.reason
       BadPattern(bad) => copy bad.reason
       BadArguments(bad) => "{bad.setting.name} takes {bad.setting.takes}"
+      TooManyReadings(_) => "it reads back more than {max_readings} settings"
     }
 
     // To answer another protocol's errors with ours could go on forever.
@@ -53,6 +66,7 @@ pub fn Receiver.receive<Sender: Copy + Owned>(
 fn Warning.explain(self) -> Text {
   match self {
     :no_match(address) => "nothing matches {address.first_bytes(max_quoted_size)}"
+    :no_room => "too many cues are waiting, so this packet's bundles for later were dropped"
   }
 }
 
@@ -62,12 +76,24 @@ fn Receiver.accept<Sender: Copy + Owned>(
   bytes: [u8],
   sender: Sender,
   now: Moment,
-) -> Warning? fails Malformed | BadPattern | BadArguments {
-  var jobs = List<Job<Sender>>(), warning: Warning? = none
-  for cue in cues.split(osc.decode(bytes), now) {
+) -> Warning? {
+  (jobs, warning) = check(@wall, osc.decode(bytes), sender, now)
+  if @admit(jobs, now) { warning } else { :no_room }
+}
+
+fn check<Sender: Copy + Owned>(
+  wall: Wall,
+  packet: Packet,
+  sender: Sender,
+  now: Moment,
+) -> (List<Job<Sender>>, Warning?) {
+  var jobs = List<Job<Sender>>(), warning: Warning? = none, readings = 0
+  for cue in cues.split(packet, now) {
     var commands = List<Command>()
     for message in cue.messages {
-      if @wall.command(message) is some(command) {
+      if wall.command(message) is some(command) {
+        readings += command.readings()
+        if readings > max_readings { fail TooManyReadings {} }
         commands.push(command)
       } else if warning is none and is_meant_for_us(message) {
         warning = :no_match(message.address)
@@ -77,9 +103,29 @@ fn Receiver.accept<Sender: Copy + Owned>(
     if not commands.is_empty() { jobs.push(Job { due: cue.due, commands, sender }) }
   }
 
-  for job in take jobs { @jobs.add(job.due, job) }
-  warning
+  (jobs, warning)
 }
+
+// Jobs that are due need no room. Returns false if the others didn't all fit, and then drops them
+// all.
+fn Receiver.admit<Sender: Copy + Owned>(
+  edit self,
+  take jobs: List<Job<Sender>>,
+  now: Moment,
+) -> Bool {
+  later_load = jobs.sum(job => if job.due > now { job.load() } else { 0 })
+  has_room = later_load <= max_waiting_load - @load
+  for job in take jobs {
+    if has_room or job.due <= now {
+      @load += job.load()
+      @jobs.add(job.due, job)
+    }
+  }
+
+  has_room
+}
+
+fn Job.load(self) -> Int { @commands.sum(command => command.load()) }
 
 // Other addresses get no warning. They belong to other devices, or are replies to our own errors.
 fn is_meant_for_us(message: Message) -> Bool { message.address.starts_with("/projector") }
@@ -90,6 +136,7 @@ pub fn Receiver.next_time(self) -> Moment? { @jobs.next_time() }
 pub fn Receiver.run_due<Sender: Copy + Owned>(edit self, now: Moment) -> List<Reply<Sender>> {
   var replies = List<Reply<Sender>>()
   while @jobs.take_due(now) is some(job) {
+    @load -= job.load()
     var report = List<Message>()
     for command in job.commands { @wall.run(command, edit report) }
     if not report.is_empty() { replies.push(Reply { to: job.sender, messages: report }) }

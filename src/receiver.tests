@@ -1,4 +1,3 @@
-import ./osc { Packet }
 import ./packets { ask, bundle, bundle_at, message, move }
 
 const noon = Moment.from_seconds(1_799_236_800)
@@ -117,4 +116,38 @@ test "a packet that's cut short inside its last message changes nothing" {
   [reply] = receiver.receive(bytes[..bytes.size - each(1..last_size + 4)], "ann", noon)
     else panic("no reply")
   expect reply.messages[0].address == "/error" and xs(receiver) == [0.0, 0.0]
+}
+
+test "a packet may read back 512 settings, which fit in one datagram" {
+  var receiver = Receiver<Text>(Wall(List.filled_by(64, i => i.zero_pad(32))))
+  most = List.filled(8, ask("*"))
+  [reply] = receiver.receive(osc.encode(bundle(most)), "ann", noon) else panic("no reply")
+  expect reply.messages.size == 512 and osc.encode(osc.pack(reply.messages)).size < 65_000
+
+  too_many = bundle(most + [move("*", 1.0), bundle([ask("*00")])])
+  expect send(edit receiver, too_many)
+    == ["ann: packet refused: it reads back more than 512 settings"]
+  expect xs(receiver).all(x => x == 0.0)
+}
+
+test "when the room for waiting cues is full, cues that are due still run" {
+  var receiver = new_receiver()
+  thousand = bundle_at(noon + 1h, List.filled(1000, move("right", 9.0)))
+  for _ in 0..99 { expect send(edit receiver, thousand).is_empty() }
+  expect send(edit receiver, bundle_at(noon + 1h, List.filled(997, move("right", 9.0)))).is_empty()
+
+  // There's room for three. Each read-back counts, and a packet's later bundles go in together.
+  full = "ann: {Warning.no_room.explain()}"
+  both = bundle_at(noon + 1s, [ask("*")])
+  expect send(edit receiver, bundle([both, both])) == [full]
+  expect send(edit receiver, bundle_at(noon + 1s, [move("right", 2.0), ask("*")])).is_empty()
+
+  packet = bundle([move("left", 1.0), bundle_at(noon + 1s, [move("left", 5.0)]), ask("left")])
+  expect send(edit receiver, packet) == [full, "ann: 1 0"]
+  expect send(edit receiver, ask("left")) == ["ann: 1 0"]
+
+  // Cues give their room back when they run.
+  expect send(edit receiver, bundle_at(noon + 2s, [ask("*")]), noon + 1s) == ["ann: 1 0 2 0"]
+  expect lines(receiver.run_due(noon + 1h)) == ["ann: 1 0 2 0"]
+  expect xs(receiver) == [1.0, 9.0] and receiver.load == 0
 }

@@ -42,6 +42,17 @@ pub data Command {
   action: Action,
 }
 
+// Returns how many settings the command reads back.
+pub fn Command.readings(self) -> Int {
+  match @action {
+    :change(_) => 0
+    :report(settings) => @targets.count(is_target => is_target) * settings.size
+  }
+}
+
+// A rough measure of the time and memory that the command takes.
+pub fn Command.load(self) -> Int { max(@readings(), 1) }
+
 pub data BadArguments { setting: Setting }
 
 // A message with arguments changes the settings that it matches, and one without reads them back.
