@@ -4,14 +4,18 @@
 import cli
 import io
 import net
+import queue
 import serving
+import sockets { Datagrams }
 import tasks
 import ./osc
-import ./receiver { Receiver }
+import ./receiver { Receiver, Reply }
 import ./wall { Wall }
 
 const max_datagram_size = 65_536  // UDP carries nothing larger.
 const clock_check_interval = 100ms
+const max_unsent_replies = 1024
+const receive_buffer_size = 4 << 20
 
 // Positions mural tracing grids, by cues in Open Sound Control 1.0.
 data Options {
@@ -21,25 +25,37 @@ data Options {
 
 Options is cli.Cli { projectors as "NAME" }
 
-// Returns when it's canceled, or if the socket fails.
+// Returns when it's canceled, or if the socket fails. Replies go out from a task of their own,
+// since a send waits when the network is slow, and no cue may wait for that.
 fn serve(socket: net.Socket, wall: Wall) {
+  queue.Queue<Reply<net.Peer>>(max_unsent_replies).with_handle(outbox => {
+    tasks.cancel_when(
+      () => take_cues(socket, wall, reply => { _ = queue.try_put(outbox, reply) }),
+      () => while queue.pop(outbox) is :ok(reply) { send_reply(socket, reply) },
+    )
+  })
+}
+
+fn take_cues(socket: net.Socket, wall: Wall, post: fn(take Reply<net.Peer>)) {
   var receiver = Receiver<net.Peer>(wall), bytes = List<u8>()
-  while not tasks.is_canceled() {
+  while tasks.yield_now() {
     bytes.clear()
     wait = time_to_wait(receiver.next_time(), Clock.now())
-    replies = match tasks.limit_waits(
-      wait,
-      () => Udp.receive(socket, edit bytes, max_datagram_size),
-    ) {
+    arrival = tasks.limit_waits(wait, () => Udp.receive(socket, edit bytes, max_datagram_size))
+    replies = match arrival {
       :ok(_, sender) => receiver.receive(bytes, sender, Clock.now())
       :timed_out | :canceled | :refused => receiver.run_due(Clock.now())
       :closed | :malformed => return
     }
 
-    for reply in replies {
-      _ = Udp.reply(socket, reply.to, osc.encode(osc.pack(reply.messages)))
-    }
+    for reply in take replies { post(reply) }
   }
+}
+
+// As with any datagram, a reply may be lost, and then the painter asks again.
+fn send_reply(socket: net.Socket, reply: Reply<net.Peer>) {
+  _ = Udp.reply(socket, reply.to, osc.encode(osc.pack(reply.messages)))
+  _ = tasks.yield_now()
 }
 
 // Time tags follow the wall clock, which may be set forward during a wait.
@@ -55,6 +71,12 @@ fn main() -> u8 {
 
   _serving = serving.begin()
   socket = net.listen_udp(listen.host, listen.port) catch e { return io.report(1, "mural: {e}") }
+
+  // The system's usual buffer would drop part of a burst of a few hundred cues.
+  if Datagrams.set_option(socket, :receive_buffer, :number(receive_buffer_size)) is :failed(_) {
+    Log.line("mural: couldn't enlarge the receive buffer")
+  }
+
   Console.line("listening on {listen}")
   was_told_to_stop = tasks.cancel_when(
     () => {

@@ -70,6 +70,33 @@ test "painters who send bundles at once each read back only their own moves" {
   })
 }
 
+// A network on which each reply takes five seconds to send.
+data SlowReplies {}
+
+SlowReplies is Udp {
+  forward listen, connect, connect_public, write, write_all, send, send_public
+  forward receive, receive_now, reply_all, close
+
+  fn reply(self, socket: net.Socket, to: net.Peer, bytes: [u8]) -> Udp.reply {
+    _ = tasks.sleep(5s)
+    Udp.reply(socket, to, bytes)
+  }
+}
+
+fn main_with_slow_replies() -> u8 {
+  with Udp = SlowReplies {} { main() }
+}
+
+test "a reply that's slow to send holds up no cue" {
+  scenarios.run(main_with_slow_replies, settings: ["--listen", "127.0.0.1:8090", "left"], () => {
+    udp_connect_to("ann", 8090)
+    expect send("ann", bundle([ask("left"), bundle_at(Clock.now() + 2s, [ask("left")])])) is none
+    expect send("ann", move("left", 1.0)) is none
+    expect listen("ann", 6s) == move("left", 0.0)
+    expect listen("ann", 6s) == move("left", 1.0)
+  })
+}
+
 test "a shutdown is prompt and clean, even with a cue waiting" {
   with_server(() => {
     if each(false, true) {
