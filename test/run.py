@@ -4,8 +4,11 @@ import os
 import socket
 import struct
 import subprocess
+import time
 
 PORT = int(os.environ["PORT"])
+MAX_DATAGRAM = 65507
+LONGEST_NAMES = [f"{i:032}" for i in range(64)]
 
 
 def string(text):
@@ -19,6 +22,16 @@ def message(address, *arguments):
         tags += tag
         values += string(argument) if tag == "s" else struct.pack(">" + tag, argument)
     return string(address) + string(tags) + values
+
+
+def bundle(elements, at=None):
+    tag = 1 if at is None else int((at + 2208988800) * 2**32)
+    sized = (struct.pack(">i", len(element)) + element for element in elements)
+    return b"#bundle\0" + struct.pack(">Q", tag) + b"".join(sized)
+
+
+def fullest_bundle(element):
+    return bundle([element] * ((MAX_DATAGRAM - 16) // (4 + len(element))))
 
 
 def connect():
@@ -39,6 +52,64 @@ def check_reading_back(painter):
     assert reply == message("/projector/left/position", 120.0, -4.5), reply
 
 
+def check_timing(painter):
+    scale = "/projector/left/scale"
+    due = time.time() + 0.3
+    painter.send(bundle([message(scale, 9)], at=due + 3600))
+    painter.send(bundle([bundle([message("/projector/*/scale", 2), message(scale)])], at=due))
+    assert painter.recv(65536) == message(scale, 2.0)
+    late = time.time() - due
+    print(f"a timed cue's reply came {late * 1000:.1f} ms after its time")
+    assert 0 <= late < 5
+
+
+def check_largest_packets(painter):
+    last = f"/projector/{LONGEST_NAMES[-1]}/scale"
+    packets = {
+        "the most messages": lambda n: fullest_bundle(message("/*/*/[sr]*", n)),
+        "the most bundles": lambda n: fullest_bundle(bundle([message("/*/*/s*", n)])),
+        "the most stars": lambda n: message("/*/" + "*" * 65400 + "/scale", n),
+        "the most braces": lambda n: message("/*/" + "*{,}" * 16350 + "/scale", n),
+        "the most words": lambda n: message("/*/*{" + "x," * 32700 + "}/scale", n),
+        "the most brackets": lambda n: fullest_bundle(message("/*/" + "[!x]" * 32 + "/scale", n)),
+    }
+    for scale, (name, make) in enumerate(packets.items(), 2):
+        packet = make(scale)
+        start = time.monotonic()
+        painter.send(packet)
+        assert ask(painter, message(last)) == message(last, float(scale)), name
+        print(f"{name}: {(time.monotonic() - start) * 1000:.1f} ms")
+
+    positions = [message(f"/projector/{name}/position", 0.0, 0.0) for name in LONGEST_NAMES]
+    assert ask(painter, bundle([message("/*/*/position")] * 8)) == bundle(positions * 8)
+
+    deepest = message(last, 99)
+    while len(deepest) + 20 <= MAX_DATAGRAM:
+        deepest = bundle([deepest])
+    assert b"nested more than 64 deep" in ask(painter, deepest)
+
+
+def check_full_schedule(painter):
+    scale = "/projector/left/scale"
+    thousand = bundle([bundle([message(scale, 9)])] * 1000, at=time.time() + 3600)
+    for _ in range(100):
+        painter.send(thousand)
+        assert ask(painter, message(scale)) == message(scale, 1.0)
+
+    assert b"too many cues are waiting" in ask(painter, thousand)
+    assert ask(painter, bundle([message(scale, 2), message(scale)])) == message(scale, 2.0)
+
+
+def check_many_painters(_):
+    painters = [connect() for _ in range(50)]
+    address = "/projector/left/position"
+    for turn in range(100):
+        for i, painter in enumerate(painters):
+            painter.send(bundle([message(address, i, turn), message(address)]))
+        for i, painter in enumerate(painters):
+            assert painter.recv(65536) == message(address, float(i), float(turn))
+
+
 def run(names, check):
     command = [os.environ["PROGRAM"], "--listen", f"127.0.0.1:{PORT}", *names]
     with subprocess.Popen(command, stdout=subprocess.PIPE) as server, connect() as painter:
@@ -51,4 +122,6 @@ def run(names, check):
             server.kill()
 
 
-run(["left", "right"], check_reading_back)
+for check in [check_reading_back, check_timing, check_full_schedule, check_many_painters]:
+    run(["left", "right"], check)
+run(LONGEST_NAMES, check_largest_packets)
