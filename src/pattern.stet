@@ -81,23 +81,64 @@ fn parse_characters(inside: [u8]) -> AsciiSet fails BadPattern {
   ascii_set_where(c => ranges.any(((low, high)) => low <= c <= high) != is_negated)
 }
 
+// What OSC 1.0 says that each kind of token matches.
+spec fn accepts(token: Token, piece: [u8]) -> Bool {
+  match token {
+    :any_run => true
+    :any_character => piece.size == 1
+    :character_in(set) => piece.size == 1 and set.has(piece[0])
+    :word_in(words) => any word in words { word == piece }
+  }
+}
+
+// Whether the name's first `end` bytes can be cut into one piece for each of the first `count`
+// tokens.
+spec fn fits(tokens: [Token], count: Int, name: [u8], end: Int) -> Bool {
+  if not (0 < count <= tokens.size and 0 <= end <= name.size) { return count == 0 and end == 0 }
+  any cut in 0..end + 1 {
+    fits(tokens, count - 1, name, cut) and accepts(tokens[count - 1], name[cut..end])
+  }
+}
+
+pub spec fn Part.describes(self, name: [u8]) -> Bool {
+  fits(@tokens, @tokens.size, name, name.size)
+}
+
 // For each length, whether the tokens so far match that much of the start of a name.
 type Ends = [Bool; max_name_size + 1]
 
 // This follows every way of matching at once, since backtracking could take years on *a*a*a*….
 pub fn Part.matches(self, name: Name) -> Bool {
+  claim result == @describes(name.bytes)
+
   var ends: Ends = [false; max_name_size + 1]
   ends[0] = true
-  for token in @tokens {
+  for count, token in @tokens {
+    invariant every end in 0..name.size + 1 { ends[end] == fits(@tokens, count, name.bytes, end) }
+
     ends = token.advance(ends, name.bytes)
-    if not ends.has(true) { return false }
+    if not ends.has(true) {
+      proof no_match_recovers(@tokens, count + 1, @tokens.size, name.bytes)
+      return false
+    }
   }
 
   ends[name.size]
 }
 
+proof fn no_match_recovers(tokens: [Token], count: Int, later: Int, name: [u8]) {
+  require 0 <= count <= later <= tokens.size
+  require every end in 0..name.size + 1 { not fits(tokens, count, name, end) }
+  claim every end in 0..name.size + 1 { not fits(tokens, later, name, end) }
+
+  if later > count { no_match_recovers(tokens, count, later - 1, name) }
+}
+
 fn Token.advance(self, starts: Ends, name: [u8]) -> Ends {
   require name.size <= max_name_size
+  claim every end in 0..name.size + 1 {
+    result[end] == any cut in 0..end + 1 { starts[cut] and accepts(self, name[cut..end]) }
+  }
 
   var ends: Ends = [false; max_name_size + 1]
   match self {

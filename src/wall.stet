@@ -58,6 +58,19 @@ pub data BadArguments { setting: Setting }
 // A message with arguments changes the settings that it matches, and one without reads them back.
 // Returns none if it matches nothing.
 pub fn Wall.command(self, message: Message) -> Command? fails BadPattern | BadArguments {
+  claim if succeeds and pattern.parse(message.address) is [root, name, last] {
+    (result is not none)
+      == (root.describes("projector".bytes)
+        and @projectors.any(projector => name.describes(projector.name.bytes))
+        and Setting.all.any(setting => last.describes(setting.name.bytes)))
+  }
+
+  claim if succeeds and result is some(command) {
+    pattern.parse(message.address) is [_, name, _] and every at, projector in @projectors {
+      command.targets[at] == name.describes(projector.name.bytes)
+    }
+  }
+
   [root, name, last] = pattern.parse(message.address) else return none
   if not root.matches("projector") { return none }
 
@@ -72,8 +85,23 @@ pub fn Wall.command(self, message: Message) -> Command? fails BadPattern | BadAr
   Command { targets, action: :change(changes) }
 }
 
+spec fn after_changes(grid: Grid, changes: [Change]) -> Grid {
+  last = changes.last() else return grid
+  after_changes(grid, changes[..changes.size - 1]).changed(last)
+}
+
 // Adds whatever the command reads back to `report`.
 pub fn Wall.run(edit self, command: Command, edit report: List<Message>) {
+  claim @projectors.size == (old @projectors).size
+  claim every at, before in old @projectors {
+    if command.targets[at] and command.action is :change(changes) {
+      @projectors[at].name == before.name
+        and identical(@projectors[at].grid, after_changes(before.grid, changes))
+    } else {
+      identical(@projectors[at], before)
+    }
+  }
+
   for at, edit projector in @projectors {
     if not command.targets[at] { continue }
     match command.action {
