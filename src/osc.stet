@@ -1,7 +1,7 @@
 // The wire format of Open Sound Control 1.0, without blobs or extension types.
 import cursor { Cursor }
 
-pub const max_nesting = 64
+const max_nesting = 64
 pub const immediately: u64 = 1  // the time tag that means "now"
 
 const bundle_mark = "#bundle\0"
@@ -28,11 +28,17 @@ pub fn begins_like_packet(bytes: [u8]) -> Bool {
   bytes.starts_with("/") or bytes.starts_with(bundle_mark)
 }
 
-pub fn decode(bytes: [u8]) -> Packet fails Malformed { read_packet(bytes, max_nesting) }
+pub fn decode(bytes: [u8]) -> Packet fails Malformed {
+  read_packet(bytes) catch TooDeep(_) { fail :too_deep }
+}
 
-fn read_packet(bytes: [u8], levels_left: Int) -> Packet fails Malformed {
+fn read_packet(bytes: [u8]) -> Packet fails Malformed | TooDeep {
   body = bytes.strip_prefix(bundle_mark) else return :message(read_message(bytes))
-  if levels_left <= 0 { fail :too_deep }
+  :bundle(read_bundle(body))
+}
+
+fn read_bundle(body: [u8]) -> Bundle fails Malformed | TooDeep {
+  max_depth max_nesting
 
   var input = cursor.new(body), elements = List<Packet>()
   time_tag = input.be64() catch _ { fail :truncated }
@@ -40,10 +46,10 @@ fn read_packet(bytes: [u8], levels_left: Int) -> Packet fails Malformed {
     size = read_word(edit input)
     if size == 0 or size % 4 != 0 { fail :bad_element_size }
     element = input.bytes(size) catch _ { fail :bad_element_size }
-    elements.push(read_packet(element, levels_left - 1))
+    elements.push(read_packet(element))
   }
 
-  :bundle(Bundle { time_tag, elements })
+  Bundle { time_tag, elements }
 }
 
 fn read_message(bytes: [u8]) -> Message fails Malformed {
