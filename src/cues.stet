@@ -13,6 +13,10 @@ const near_the_wrap = Moment.from_seconds(2_054_442_496)
 // A time tag has 32 bits of seconds and 32 of a fraction, which is rounded up so as not to be
 // early.
 pub fn tag_time(tag: u64, now: Moment) -> Moment {
+  // The result is never before the time that the tag gives. Both sides are in 2^-32 microseconds.
+  claim tag <= osc.immediately
+    or (result.micros() - tag_epoch.micros()) * (1 << 32) >= tag * 1_000_000
+
   if tag <= osc.immediately { return tag_epoch }
 
   seconds = Int(tag >> 32)
@@ -29,7 +33,24 @@ pub fn split(packet: Packet, now: Moment) -> List<Cue> {
   }
 }
 
+spec fn own_messages(elements: [Packet]) -> [Message] {
+  last = elements.last() else return []
+  earlier = own_messages(elements[..elements.size - 1])
+  if last is :message(message) { earlier + [message] } else { earlier }
+}
+
 fn split_bundle(bundle: Bundle, parent_due: Moment, now: Moment) -> List<Cue> {
+  // The first cue has all of the bundle's own messages, in order, and no others.
+  claim result.size > 0 and identical(result[0].messages, own_messages(bundle.elements))
+
+  // Nothing in the bundle, at any depth, is due before the bundle's time or its parent's.
+  claim every cue in result {
+    cue.due >= tag_time(bundle.time_tag, now) and cue.due >= parent_due
+  }
+
+  // It doesn't wait for the bundles inside it.
+  claim result[0].due == tag_time(bundle.time_tag, now) or result[0].due == parent_due
+
   due = max(tag_time(bundle.time_tag, now), parent_due)
   var messages = List<Message>(), nested = List<Cue>()
   for element in bundle.elements {

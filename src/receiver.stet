@@ -77,6 +77,9 @@ fn Receiver.accept<Sender: Copy + Owned>(
   sender: Sender,
   now: Moment,
 ) -> Warning? {
+  claim if osc.decode(bytes) fails _ { fails }
+  claim if fails { identical(self, old self) }
+
   (jobs, warning) = check(@wall, osc.decode(bytes), sender, now)
   if @admit(jobs, now) { warning } else { :no_room }
 }
