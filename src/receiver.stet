@@ -41,6 +41,9 @@ pub fn Receiver.receive<Sender: Copy + Owned>(
   sender: Sender,
   now: Moment,
 ) -> List<Reply<Sender>> {
+  claim not @jobs.has_due(now)
+  claim if osc.decode(bytes) fails _ and not (old @jobs).has_due(now) { identical(self, old self) }
+
   // Cues that came due before the packet arrived mustn't overwrite it.
   var replies = @run_due(now)
   problem = @accept(bytes, sender, now).map(warning => warning.explain()) catch refusal {
@@ -116,6 +119,8 @@ fn Receiver.admit<Sender: Copy + Owned>(
   take jobs: List<Job<Sender>>,
   now: Moment,
 ) -> Bool {
+  claim @jobs.count_due(now) == (old @jobs).count_due(now) + (old jobs).count(job => job.due <= now)
+
   later_load = jobs.sum(job => if job.due > now { job.load() } else { 0 })
   has_room = later_load <= max_waiting_load - @load
   for job in take jobs {
@@ -137,6 +142,9 @@ pub fn Receiver.next_time(self) -> Moment? { @jobs.next_time() }
 
 // Runs every cue that's due, and returns a reply for each one that read something back.
 pub fn Receiver.run_due<Sender: Copy + Owned>(edit self, now: Moment) -> List<Reply<Sender>> {
+  claim not @jobs.has_due(now)
+  claim (old @jobs).has_due(now) or identical(self, old self)
+
   var replies = List<Reply<Sender>>()
   while @jobs.take_due(now) is some(job) {
     @load -= job.load()

@@ -9,6 +9,10 @@ pub spec fn Schedule.has_due(self, now: Moment) -> Bool {
   any entry in @entries.items() { entry.due <= now }
 }
 
+pub spec fn Schedule.count_due(self, now: Moment) -> Int {
+  @entries.items().count(entry => entry.due <= now)
+}
+
 pub fn Schedule.new<T>() -> Schedule<T> { Schedule { entries: Heap(), next_number: 0 } }
 
 fn comes_before<T>(a: Entry<T>, b: Entry<T>) -> Bool {
