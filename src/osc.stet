@@ -29,6 +29,8 @@ pub fn begins_like_packet(bytes: [u8]) -> Bool {
 }
 
 pub fn decode(bytes: [u8]) -> Packet fails Malformed {
+  claim never panics except ["deep recursion"]  // which `max_nesting` keeps shallow
+
   read_packet(bytes) catch TooDeep(_) { fail :too_deep }
 }
 

@@ -93,6 +93,8 @@ fn check<Sender: Copy + Owned>(
   sender: Sender,
   now: Moment,
 ) -> (List<Job<Sender>>, Warning?) {
+  claim never panics except ["deep recursion"]  // which `osc.decode` keeps shallow
+
   var jobs = List<Job<Sender>>(), warning: Warning? = none, readings = 0
   for cue in cues.split(packet, now) {
     var commands = List<Command>()

@@ -92,6 +92,7 @@ spec fn after_changes(grid: Grid, changes: [Change]) -> Grid {
 
 // Adds whatever the command reads back to `report`.
 pub fn Wall.run(edit self, command: Command, edit report: List<Message>) {
+  claim never panics
   claim @projectors.size == (old @projectors).size
   claim every at, before in old @projectors {
     if command.targets[at] and command.action is :change(changes) {
