@@ -39,6 +39,15 @@ spec fn own_messages(elements: [Packet]) -> [Message] {
   if last is :message(message) { earlier + [message] } else { earlier }
 }
 
+// When each bundle among the elements is due, at any depth, in the packet's order.
+spec fn nested_times(elements: [Packet], parent_due: Moment, now: Moment) -> [Moment] {
+  last = elements.last() else return []
+  earlier = nested_times(elements[..elements.size - 1], parent_due, now)
+  :bundle(inner) = last else return earlier
+  due = max(tag_time(inner.time_tag, now), parent_due)
+  earlier + [due] + nested_times(inner.elements, due, now)
+}
+
 fn split_bundle(bundle: Bundle, parent_due: Moment, now: Moment) -> List<Cue> {
   // The first cue has all of the bundle's own messages, in order, and no others.
   claim result.size > 0 and identical(result[0].messages, own_messages(bundle.elements))
@@ -47,6 +56,9 @@ fn split_bundle(bundle: Bundle, parent_due: Moment, now: Moment) -> List<Cue> {
   claim every cue in result {
     cue.due >= tag_time(bundle.time_tag, now) and cue.due >= parent_due
   }
+
+  // Each bundle inside it keeps a time of its own.
+  claim result[1..].map(cue => cue.due) == nested_times(bundle.elements, result[0].due, now)
 
   // It doesn't wait for the bundles inside it.
   claim result[0].due == tag_time(bundle.time_tag, now) or result[0].due == parent_due
