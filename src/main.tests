@@ -112,6 +112,6 @@ test "a shutdown is prompt and clean, even with a cue waiting" {
 test "the server doesn't start with bad names" {
   scenarios.run(main, autostart: false, () => {
     ended = run_command("--listen 127.0.0.1:8090 left left")
-    expect ended.exit_code == 2 and ended.stderr.contains("two projectors share a name")
+    expect ended.exit_code == 2 and ended.stderr == "mural: two projectors share a name\n"
   })
 }

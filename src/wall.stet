@@ -13,7 +13,7 @@ pub data Projector { name: Name, grid: Grid = Grid {} }
 pub type Wall { pub readonly projectors: List<Projector> }
   claim @projectors.size <= max_projectors
 
-pub data BadNames { reason: Text }
+pub data BadNames { reason: LogLine }
 
 pub fn Wall.new(names: [Text]) -> Wall fails BadNames {
   if not 1 <= names.size <= max_projectors {
