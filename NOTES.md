@@ -5,6 +5,8 @@
   between a bundle's messages, so it doesn't. In `[a, [b], c]` the order is a, c, b, even if both
   bundles are due at once. Some OSC servers run a, b, c.
 - **Should the grids outlast a restart?** SPEC.md doesn't ask for it, so nothing is saved.
+- **Should a painter be able to cancel a waiting cue?** SPEC.md doesn't ask for it, so one that's
+  sent with the wrong time stays until it runs or the server restarts.
 
 ## Rules that must always hold
 1. A pattern moves exactly the grids that it matches, and no others.
@@ -13,3 +15,25 @@
 4. A malformed packet changes nothing, now or later.
 5. Cues that wait for later never hold up those that are due now.
 6. No packet brings the server down, since the grids would be lost with it.
+
+## Other rules
+- A message that matches nothing is skipped, and the rest of its packet runs. The sender gets one
+  `/error` for the packet, but only if the address begins with `/projector`.
+- A datagram that begins with neither `/` nor `#bundle` gets no reply.
+- A blob, an extension type or a string that isn't ASCII makes the whole packet malformed, even in a
+  message for another device. A message with no type tags counts as having no arguments.
+- So does a pattern with an unclosed `[` or `{`, an empty `[]` or `[!]`, or a range such as `[z-a]`.
+- Inside `{}` and `[]`, wildcards are plain characters. The `//` of OSC 1.1 matches nothing.
+- A projector's name is printable ASCII, without a space or any of `# * , / ? [ ] { }`. Case matters.
+- Numbers are kept as 32-bit floats, so an integer beyond 16,777,216 may be rounded. A rotation is
+  kept as it was sent, and isn't reduced to one turn.
+- Cues that came due before a packet arrived run before it. Within a packet, "immediately" comes
+  first, and then the late bundles in the order of their times.
+- The time tag 0 means "immediately", as 1 does. From February 2035, a tag in the lower half of the
+  range means a time after the wrap of 2036.
+- If the server's clock is set, waiting cues follow it within 100 ms.
+- A read-back in a timed bundle is answered when it runs. Each bundle gets a reply of its own, with
+  projectors in the order of the command line, and settings in the order of README.md's table.
+- A waiting read-back takes the room of one message for each setting that it reads.
+- If 1,024 replies are still unsent, further ones are dropped, so that no cue waits for them.
+- SIGTERM and SIGINT stop the server with exit code 0. A bad option gives 2, and any other failure 1.
