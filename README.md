@@ -60,6 +60,8 @@ Proved for every input:
 - Decoding a packet, matching its patterns and changing the grids can't panic, given enough stack
   for 64 nested bundles. The sums that count waiting cues are checked at run time.
 
-Only tested: that each cue is scheduled with its own time and then runs whole (against a slow model,
-on random shows), the replies, the limits, and the loop that waits on the socket and the clock.
+Only tested: that each cue reaches the schedule as it was made and then runs whole (against a slow
+model, on random shows), that good packets are accepted, the replies, the limits, and the loop that
+waits on the socket and the clock.
+
 test/run.py tries the built server with real timing, the largest packets and 50 painters at once.

@@ -4,6 +4,7 @@ data Entry<T> { due: Moment, number: Int, item: T }
 
 pub type Schedule<T> { entries: Heap<Entry<T>>, next_number: Int }
   claim is_heap(@entries.items(), (a, b) => comes_before(a, b))
+  claim every entry in @entries.items() { entry.number < @next_number }
 
 pub spec fn Schedule.has_due(self, now: Moment) -> Bool {
   any entry in @entries.items() { entry.due <= now }
