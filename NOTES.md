@@ -7,6 +7,9 @@
 - **Should the grids outlast a restart?** SPEC.md doesn't ask for it, so nothing is saved.
 - **Should a painter be able to cancel a waiting cue?** SPEC.md doesn't ask for it, so one that's
   sent with the wrong time stays until it runs or the server restarts.
+- **May a cue for after the wrap of 2036 run early?** Two kinds do, since their tags also mean
+  something else: one that's sent before February 2035, whose tag reads as the early 1900s, and one
+  for the very instant of the wrap, whose tag is 0. Both run at once.
 
 ## Rules that must always hold
 1. A pattern moves exactly the grids that it matches, and no others.

@@ -10,6 +10,11 @@ const tag_epoch = Moment.from_seconds(-2_208_988_800)
 // Their seconds wrap around in February 2036, and this is a year before.
 const near_the_wrap = Moment.from_seconds(2_054_442_496)
 
+// The time that a tag gives, in 2^-32 seconds since the start of 1900.
+spec fn ticks_in(tag: u64, now: Moment) -> Int {
+  if now >= near_the_wrap and tag < 1 << 63 { tag + (1 << 64) } else { tag }
+}
+
 // A time tag has 32 bits of seconds and 32 of a fraction, which is rounded up so as not to be
 // early.
 pub fn tag_time(tag: u64, now: Moment) -> Moment {
@@ -17,12 +22,33 @@ pub fn tag_time(tag: u64, now: Moment) -> Moment {
   claim tag <= osc.immediately
     or (result.micros() - tag_epoch.micros()) * (1 << 32) >= tag * 1_000_000
 
+  // It's the very first microsecond that isn't early, on either side of the wrap.
+  claim tag <= osc.immediately
+    or result.micros() - tag_epoch.micros() == (ticks_in(tag, now) * 1_000_000).ceil_div(1 << 32)
+
+  // "Immediately" is due whatever the clock says, from 1900 on.
+  claim if tag <= osc.immediately { result == tag_epoch }
+
   if tag <= osc.immediately { return tag_epoch }
 
   seconds = Int(tag >> 32)
   micros = (Int(tag & 0xffff_ffff) * 1_000_000).ceil_div(1 << 32)
   has_wrapped = now >= near_the_wrap and seconds < 1 << 31
   tag_epoch + (if has_wrapped { seconds + (1 << 32) } else { seconds }) * 1s + micros * 1us
+}
+
+// The tag that a sender writes for a time, by the definition in OSC 1.0.
+spec fn tag_for(meant: Moment) -> Int {
+  ((meant.micros() + 2_208_988_800_000_000) * (1 << 32)).floor_div(1_000_000).floor_mod(1 << 64)
+}
+
+// A cue is due at the very microsecond that its sender meant, if that's from 1970 to 2100 and at
+// most a year ahead. The instant of the wrap is left out, since its tag is 0.
+pub proof fn a_cue_is_due_when_it_was_meant(meant: Moment, tag: u64, now: Moment) {
+  require Moment.epoch() <= meant <= Moment.from_seconds(4_102_444_800)
+  require meant <= now + 365 * 24h
+  require tag == tag_for(meant), meant != Moment.from_seconds(2_085_978_496)
+  claim tag_time(tag, now) == meant
 }
 
 // A bundle's cue comes before those of the bundles inside it, which keep the packet's order.

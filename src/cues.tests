@@ -24,6 +24,14 @@ test "time tags go on working when their seconds wrap" {
   expect tag_time(each(0, 1), now) < now
 }
 
+test "a low time tag changes its meaning a year before the wrap" {
+  switch = at("2035-02-07T06:28:16Z")
+  expect tag_time(0x0000_0001_0000_0000, switch - 1us) == at("1900-01-01T00:00:01Z")
+  expect tag_time(0x0000_0001_0000_0000, switch) == at("2036-02-07T06:28:17Z")
+  expect tag_time(0x7fff_ffff_0000_0000, switch) == at("2104-02-26T09:42:23Z")
+  expect tag_time(0x8000_0000_0000_0000, switch) == at("1968-01-20T03:14:08Z")
+}
+
 test "a lone message and an immediate bundle are due at once" {
   expect outline(each(message("/a"), bundle([message("/a")]))) == [(tag_epoch, "/a")]
 }
