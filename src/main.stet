@@ -37,12 +37,19 @@ fn serve(socket: net.Socket, wall: Wall) {
 }
 
 fn take_cues(socket: net.Socket, wall: Wall, post: fn(take Reply<net.Peer>)) {
+  // Each wait is as long as `time_to_wait` has just said.
+  claim before next_datagram(_, _, wait) { last time_to_wait returned wait }
+
+  // The receiver is only ever told the time that the clock has just given.
+  claim before time_to_wait(_, now) { last Clock.now returned now }
+  claim before Receiver.receive(_, _, _, now) { last Clock.now returned now }
+  claim before Receiver.run_due(_, now) { last Clock.now returned now }
+
   var receiver = Receiver<net.Peer>(wall), bytes = List<u8>()
   while tasks.yield_now() {
     bytes.clear()
-    wait = time_to_wait(receiver.next_time(), Clock.now())
-    arrival = tasks.limit_waits(wait, () => Udp.receive(socket, edit bytes, max_datagram_size))
-    replies = match arrival {
+    wait = time_to_wait(receiver, Clock.now())
+    replies = match next_datagram(socket, edit bytes, wait) {
       :ok(_, sender) => receiver.receive(bytes, sender, Clock.now())
       :timed_out | :canceled | :refused => receiver.run_due(Clock.now())
       :closed | :malformed => return
@@ -52,6 +59,10 @@ fn take_cues(socket: net.Socket, wall: Wall, post: fn(take Reply<net.Peer>)) {
   }
 }
 
+fn next_datagram(socket: net.Socket, edit bytes: List<u8>, wait: Duration) -> Udp.receive {
+  tasks.limit_waits(wait, () => Udp.receive(socket, edit bytes, max_datagram_size))
+}
+
 // As with any datagram, a reply may be lost, and then the painter asks again.
 fn send_reply(socket: net.Socket, reply: Reply<net.Peer>) {
   _ = Udp.reply(socket, reply.to, osc.encode(osc.pack(reply.messages)))
@@ -59,8 +70,14 @@ fn send_reply(socket: net.Socket, reply: Reply<net.Peer>) {
 }
 
 // Time tags follow the wall clock, which may be set forward during a wait.
-fn time_to_wait(next_cue: Moment?, now: Moment) -> Duration {
-  due = next_cue else return forever
+fn time_to_wait(receiver: Receiver<net.Peer>, now: Moment) -> Duration {
+  // The loop sleeps through no cue's time, nor for over 100 ms while a cue waits.
+  claim every due in receiver.due_times() { result <= 100ms and result <= max(due - now, 0s) }
+
+  // It doesn't spin while nothing is due.
+  claim result > 0s or any due in receiver.due_times() { due <= now }
+
+  due = receiver.next_time() else return forever
   (due - now).clamp(0s, clock_check_interval)
 }
 

@@ -44,6 +44,16 @@ test "a timed bundle runs by itself, and the server answers others while it wait
   })
 }
 
+test "a cue that's sent after a later one still runs on time" {
+  with_server(() => {
+    due = Clock.now() + 170ms  // This falls between two of the server's looks at the clock.
+    expect send("bob", bundle_at(due + 1h, [move("left", 9.0)])) is none
+    expect send("ann", bundle_at(due, [ask("left")])) is none
+    expect listen("ann", due - Clock.now() - 15ms) is none
+    expect listen("ann", 20ms) == move("left", 0.0)
+  })
+}
+
 test "cues follow the wall clock when it's set" {
   with_server(() => {
     expect send("ann", bundle_at(Clock.now() + 5s, [ask("left")])) is none

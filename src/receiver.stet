@@ -140,7 +140,16 @@ fn Job.load(self) -> Int { @commands.sum(command => command.load()) }
 // Other addresses get no warning. They belong to other devices, or are replies to our own errors.
 fn is_meant_for_us(message: Message) -> Bool { message.address.starts_with("/projector") }
 
-pub fn Receiver.next_time(self) -> Moment? { @jobs.next_time() }
+pub spec fn Receiver.due_times(self) -> [Moment] { @jobs.waiting().map(job => job.due) }
+
+pub fn Receiver.next_time(self) -> Moment? {
+  claim (result is none) == @due_times().is_empty()
+  claim if result is some(next) {
+    @due_times().has(next) and every due in @due_times() { next <= due }
+  }
+
+  @jobs.next_time()
+}
 
 // Runs every cue that's due, and returns a reply for each one that read something back.
 pub fn Receiver.run_due<Sender: Copy + Owned>(edit self, now: Moment) -> List<Reply<Sender>> {

@@ -2,9 +2,30 @@
 
 data Entry<T> { due: Moment, number: Int, item: T }
 
-pub type Schedule<T> { entries: Heap<Entry<T>>, next_number: Int }
+// The code keeps a heap. For proofs, `line` has the same entries in the order that they'll leave.
+pub type Schedule<T> { entries: Heap<Entry<T>>, next_number: Int, line: ProofOnly<List<Entry<T>>> }
   claim is_heap(@entries.items(), (a, b) => comes_before(a, b))
   claim every entry in @entries.items() { entry.number < @next_number }
+  claim is_permutation(@line, @entries.items())
+  claim is_in_order(@line)
+
+pub spec data Timed<T: Exact> { due: Moment, item: T }
+
+// All that the schedule holds, in the order that it will come out.
+pub spec fn Schedule.waiting(self) -> [Timed<T>] { without_numbers(@line) }
+
+pub spec fn due_by<T: Exact>(line: [Timed<T>], now: Moment) -> [Timed<T>] {
+  line.filter(timed => timed.due <= now)
+}
+
+pub spec fn due_after<T: Exact>(line: [Timed<T>], now: Moment) -> [Timed<T>] {
+  line.filter(timed => timed.due > now)
+}
+
+// A newcomer goes behind all that are due no later, and ahead of the rest.
+pub spec fn joined_by<T: Exact>(line: [Timed<T>], newcomer: Timed<T>) -> [Timed<T>] {
+  due_by(line, newcomer.due) + [newcomer] + due_after(line, newcomer.due)
+}
 
 pub spec fn Schedule.has_due(self, now: Moment) -> Bool {
   any entry in @entries.items() { entry.due <= now }
@@ -14,29 +35,54 @@ pub spec fn Schedule.count_due(self, now: Moment) -> Int {
   @entries.items().count(entry => entry.due <= now)
 }
 
-pub fn Schedule.new<T>() -> Schedule<T> { Schedule { entries: Heap(), next_number: 0 } }
+pub fn Schedule.new<T>() -> Schedule<T> {
+  claim result.waiting().is_empty()
+
+  Schedule { entries: Heap(), next_number: 0, line: proof_only([]) }
+}
 
 fn comes_before<T>(a: Entry<T>, b: Entry<T>) -> Bool {
   a.due < b.due or (a.due == b.due and a.number < b.number)
 }
 
 pub fn Schedule.add(edit self, due: Moment, take item: T) {
+  claim identical(@waiting(), joined_by((old self).waiting(), Timed { due, item: old item }))
   claim is_permutation(
     @entries.items(),
     (old @entries).items() + [Entry { due, number: old @next_number, item }],
   )
 
-  @entries.push(Entry { due, number: @next_number, item }, (a, b) => comes_before(a, b))
+  entry = Entry { due, number: @next_number, item }
+  proof with_entry_keeps_order(@line, entry)
+  proof with_entry_joins(@line, entry)
+  @line = proof_only(with_entry(@line, entry))
+  @entries.push(entry, (a, b) => comes_before(a, b))
   @next_number += 1
 }
 
-pub fn Schedule.next_time(self) -> Moment? { @entries.peek()?.due }
+pub fn Schedule.next_time(self) -> Moment? {
+  claim result == @waiting().first()?.due
+
+  // Nothing is due any earlier.
+  claim every timed in @waiting() { result is some(next) and next <= timed.due }
+
+  @entries.peek()?.due
+}
 
 // Removes the earliest item, if it's due.
 pub fn Schedule.take_due(edit self, now: Moment) -> T? {
   // However many items wait for later, one that's due comes out.
   claim (result is not none) == (old self).has_due(now)
   claim result is not none or identical(self, old self)
+  claim result is not none or every timed in @waiting() { timed.due > now }
+
+  // It was first in line, and the others keep their order.
+  claim if result is some(item) {
+    (old self).waiting().first() is some(first)
+      and first.due <= now
+      and identical(first.item, item)
+      and identical(@waiting(), (old self).waiting()[1..])
+  }
 
   // What comes out is due, and nothing should have come before it.
   claim if result is some(item) {
@@ -52,5 +98,40 @@ pub fn Schedule.take_due(edit self, now: Moment) -> T? {
 
   if (try @next_time()) > now { return none }
   entry = try @entries.pop((a, b) => comes_before(a, b))
+  @line = proof_only(@line[1..])
   entry.item
+}
+
+spec fn without_numbers<T>(line: [Entry<T>]) -> [Timed<T>] {
+  line.map(entry => Timed { due: entry.due, item: entry.item })
+}
+
+spec fn is_in_order<T>(line: [Entry<T>]) -> Bool {
+  every j in 0..line.size {
+    every i in 0..j { comes_before(line[i], line[j]) }
+  }
+}
+
+spec fn with_entry<T>(line: [Entry<T>], entry: Entry<T>) -> [Entry<T>] {
+  line.filter(it => it.due <= entry.due) + [entry] + line.filter(it => it.due > entry.due)
+}
+
+proof fn with_entry_keeps_order<T>(line: [Entry<T>], entry: Entry<T>) {
+  require is_in_order(line), every other in line { other.number < entry.number }
+  claim is_in_order(with_entry(line, entry))
+  claim is_permutation(with_entry(line, entry), line + [entry])
+
+  prove is_in_order(line.filter(it => it.due <= entry.due))
+  prove is_in_order(line.filter(it => it.due > entry.due))
+}
+
+proof fn with_entry_joins<T>(line: [Entry<T>], entry: Entry<T>) {
+  claim identical(
+    without_numbers(with_entry(line, entry)),
+    joined_by(without_numbers(line), Timed { due: entry.due, item: entry.item }),
+  )
+
+  spec all = without_numbers(line)
+  prove identical(without_numbers(line.filter(it => it.due <= entry.due)), due_by(all, entry.due))
+  prove identical(without_numbers(line.filter(it => it.due > entry.due)), due_after(all, entry.due))
 }
