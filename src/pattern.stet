@@ -1,4 +1,5 @@
 // The address patterns of OSC 1.0.
+part proofs/pattern
 
 pub const max_name_size = 32
 
@@ -23,15 +24,118 @@ pub table BadPattern | reason: Str {
 
 const wildcards = ascii_set("*?[\{")
 
+pub spec fn parts_of(pattern: [u8]) -> List<List<u8>> {
+  (if pattern is ['/', ..] { pattern[1..] } else { pattern }).parts('/')
+}
+
+// What OSC 1.0 says that the text of one part matches.
+pub spec fn text_matches(text: [u8], name: [u8]) -> Bool {
+  decreases text.size
+
+  first = text.first() else return name.is_empty()
+  match first {
+    '*' => any cut in 0..name.size + 1 { text_matches(text[1..], name[cut..]) }
+    '?' => name.size > 0 and text_matches(text[1..], name[1..])
+    '[' => text[1..].cut(']') is (inside, some(rest))
+      and name.size > 0
+      and brackets_allow(inside, name[0])
+      and text_matches(rest, name[1..])
+    '{' => text[1..].cut('}') is (inside, some(rest)) and any word in inside.parts(',') {
+      word.is_prefix_of(name) and text_matches(rest, name[word.size..])
+    }
+    else => name.first() == first and text_matches(text[1..], name[1..])
+  }
+}
+
+spec fn brackets_allow(inside: [u8], c: u8) -> Bool {
+  c < 128 and if inside is ['!', ..] { not lists(inside[1..], c) } else { lists(inside, c) }
+}
+
+spec fn lists(list: [u8], c: u8) -> Bool {
+  match list {
+    [low, '-', high, ..] => low <= c <= high or lists(list[3..], c)
+    [only, ..] => only == c or lists(list[1..], c)
+    else => false
+  }
+}
+
+spec fn is_plain(word: [u8]) -> Bool {
+  every c in word { c is not ('*' | '?' | '[' | '{') }
+}
+
+// A painter who spells out a name reaches that name alone, and a lone * reaches them all.
+pub proof fn plain_text_matches_only_itself(text: [u8], name: [u8]) {
+  claim if is_plain(text) { text_matches(text, name) == (name == text) }
+  claim text_matches(['*'], name)
+
+  if is_plain(text) { plain_characters_match_themselves(text, [], name) }
+  prove text_matches([], name[name.size..])
+}
+
+pub spec fn is_well_formed(pattern: [u8]) -> Bool {
+  every text in parts_of(pattern) { is_sound_part(text) }
+}
+
+// Every bracket and brace is closed, and brackets list something, with no backward range.
+spec fn is_sound_part(text: [u8]) -> Bool {
+  decreases text.size
+
+  first = text.first() else return true
+  match first {
+    '[' => text[1..].cut(']') is (inside, some(rest))
+      and are_sound_brackets(inside)
+      and is_sound_part(rest)
+    '{' => text[1..].cut('}') is (_, some(rest)) and is_sound_part(rest)
+    else => is_sound_part(text[1..])
+  }
+}
+
+spec fn are_sound_brackets(inside: [u8]) -> Bool {
+  list = if inside is ['!', ..] { inside[1..] } else { inside }
+  list.size > 0 and runs_forward(list)
+}
+
+spec fn runs_forward(list: [u8]) -> Bool {
+  match list {
+    [low, '-', high, ..] => low <= high and runs_forward(list[3..])
+    [_, ..] => runs_forward(list[1..])
+    else => true
+  }
+}
+
+pub spec fn Part.stands_for(self, text: [u8]) -> Bool {
+  every name: Name { @describes(name.bytes) == text_matches(text, name.bytes) }
+}
+
 // Returns the parts of a pattern such as "/projector/*/scale".
 pub fn parse(pattern: Str) -> List<Part> fails BadPattern {
+  claim succeeds == is_well_formed(pattern.bytes)
+  claim if succeeds {
+    result.size == parts_of(pattern.bytes).size
+      and every at, text in parts_of(pattern.bytes) { result[at].stands_for(text) }
+  }
+
   pattern.trim_prefix("/").split('/').map(text => parse_part(text))
 }
 
 fn parse_part(text: [u8]) -> Part fails BadPattern {
+  claim succeeds == is_sound_part(text)
+  claim if succeeds { result.stands_for(text) }
+
   var tokens = List<Token>(), rest = text
   while not rest.is_empty() {
+    invariant is_sound_part(text) == is_sound_part(rest)
+    invariant every name: Name {
+      text_matches(text, name.bytes) == resumes(tokens, rest, name.bytes)
+    }
+
     (token, after) = parse_token(rest)
+    prove every name: Name {
+      resumes(tokens + [token], after, name.bytes) == resumes(tokens, rest, name.bytes)
+    } by {
+      one_more_token(tokens, token, rest, after, name.bytes)
+    }
+
     tokens.push(token)
     rest = after
   }
@@ -41,6 +145,10 @@ fn parse_part(text: [u8]) -> Part fails BadPattern {
 
 // Returns the first token, and the text after it.
 fn parse_token(text: [u8]) -> (Token, [u8]) fails BadPattern {
+  proved require text.size > 0
+  claim if succeeds { is_first_token(result.0, text, result.1) }
+  claim is_sound_part(text) == (succeeds and is_sound_part(result.1))
+
   match text {
     ['*', ..] => (:any_run, text[1..])
     ['?', ..] => (:any_character, text[1..])
@@ -56,6 +164,7 @@ fn parse_token(text: [u8]) -> (Token, [u8]) fails BadPattern {
     }
     else => {
       end = text.find_in(wildcards) else text.size
+      proof plain_characters_are_sound(text, end)
       (:word_in([copy text[..end]]), text[end..])
     }
   }
@@ -63,11 +172,22 @@ fn parse_token(text: [u8]) -> (Token, [u8]) fails BadPattern {
 
 // OSC gives no meaning to [!] or [!z-a], and to guess at one could move every grid.
 fn parse_characters(inside: [u8]) -> AsciiSet fails BadPattern {
+  claim succeeds == are_sound_brackets(inside)
+  claim if succeeds {
+    every c: u8 { result.has(c) == brackets_allow(inside, c) }
+  }
+
   is_negated = inside.starts_with("!")
   var rest = if is_negated { inside[1..] } else { inside }, ranges = List<(u8, u8)>()
   if rest.is_empty() { fail :empty_brackets }
 
+  spec list = rest
   while rest is [low, ..] {
+    invariant runs_forward(list) == runs_forward(rest)
+    invariant every c: u8 {
+      lists(list, c) == (ranges.any(range => range.0 <= c <= range.1) or lists(rest, c))
+    }
+
     if rest is [_, '-', high, ..] {
       if high < low { fail :backward_range }
       ranges.push((low, high))
@@ -124,14 +244,6 @@ pub fn Part.matches(self, name: Name) -> Bool {
   }
 
   ends[name.size]
-}
-
-proof fn no_match_recovers(tokens: [Token], count: Int, later: Int, name: [u8]) {
-  require 0 <= count <= later <= tokens.size
-  require every end in 0..name.size + 1 { not fits(tokens, count, name, end) }
-  claim every end in 0..name.size + 1 { not fits(tokens, later, name, end) }
-
-  if later > count { no_match_recovers(tokens, count, later - 1, name) }
 }
 
 fn Token.advance(self, starts: Ends, name: [u8]) -> Ends {
