@@ -230,6 +230,8 @@ type Ends = [Bool; max_name_size + 1]
 // This follows every way of matching at once, since backtracking could take years on *a*a*a*….
 pub fn Part.matches(self, name: Name) -> Bool {
   claim result == @describes(name.bytes)
+  claim never panics
+  claim terminates
 
   var ends: Ends = [false; max_name_size + 1]
   ends[0] = true

@@ -1,5 +1,8 @@
 // The projectors and their grids. Each setting has the address /projector/NAME/SETTING.
+part proofs/wall
+
 import ./grid { Change, Grid, Setting }
+import ./meaning { Address, Cell, after_message, is_valid, reaches_any }
 import ./osc { Message }
 import ./pattern { BadPattern, Name, max_name_size }
 
@@ -12,6 +15,21 @@ pub data Projector { name: Name, grid: Grid = Grid {} }
 
 pub type Wall { pub readonly projectors: List<Projector> }
   claim @projectors.size <= max_projectors
+
+pub spec fn Wall.names(self) -> [Name] { @projectors.map(projector => projector.name) }
+
+pub spec fn addresses_of(names: [Name]) -> [Address] {
+  names.flat_map(name => Setting.all.map(setting => Address { name, setting }))
+}
+
+pub spec fn Wall.cells(self) -> [Cell] { @projectors.flat_map(projector => projector.cells()) }
+
+spec fn Projector.cells(self) -> [Cell] {
+  Setting.all.map(setting => Cell {
+    address: Address { name: @name, setting },
+    value: @grid.value(setting),
+  })
+}
 
 pub data BadNames { reason: LogLine }
 
@@ -40,6 +58,19 @@ pub type Action = change(List<Change>) | report(List<Setting>)
 pub data Command {
   targets: [Bool; max_projectors],  // by each projector's place on the wall
   action: Action,
+  message: ProofOnly<Message>,
+}
+
+// Whether the command does what its message says, on a wall with these names.
+pub spec fn Command.is_for(self, names: [Name]) -> Bool {
+  opaque
+
+  names.size <= max_projectors
+    and @action.is_for(@message)
+    and (every at in names.size..max_projectors { not @targets[at] })
+    and every at, name in names {
+      settings_for(@message, name) == if @targets[at] { @action.settings() } else { [] }
+    }
 }
 
 // Returns how many settings the command reads back.
@@ -58,6 +89,15 @@ pub data BadArguments { setting: Setting }
 // A message with arguments changes the settings that it matches, and one without reads them back.
 // Returns none if it matches nothing.
 pub fn Wall.command(self, message: Message) -> Command? fails BadPattern | BadArguments {
+  claim succeeds == is_valid(message, addresses_of(@names()))
+  claim if succeeds {
+    (result is not none) == reaches_any(message, addresses_of(@names()))
+  }
+
+  claim if succeeds and result is some(command) {
+    identical(command.message, message) and command.is_for(@names())
+  }
+
   claim if succeeds and pattern.parse(message.address) is [root, name, last] {
     (result is not none)
       == (root.describes("projector".bytes)
@@ -71,18 +111,32 @@ pub fn Wall.command(self, message: Message) -> Command? fails BadPattern | BadAr
     }
   }
 
+  proof every_setting_has_an_address(@names(), message)
   [root, name, last] = pattern.parse(message.address) else return none
   if not root.matches("projector") { return none }
 
   var targets = [false; max_projectors]
   for at, projector in @projectors { targets[at] = name.matches(projector.name) }
   settings = Setting.all.filter(setting => last.matches(setting.name))
+  spec texts = pattern.parts_of(message.address.bytes)
+  prove every at, projector in @projectors {
+    targets[at] == pattern.text_matches(texts[1], projector.name.bytes)
+  }
+
+  prove settings
+    == Setting.all.filter(setting => pattern.text_matches(texts[2], setting.name.bytes))
+  prove every at, projector in @projectors {
+    settings_for(message, projector.name) == if targets[at] { settings } else { [] }
+  }
+
   if settings.is_empty() or not targets.has(true) { return none }
-  if message.arguments.is_empty() { return Command { targets, action: :report(settings) } }
+  if message.arguments.is_empty() {
+    return Command { targets, action: :report(settings), message: proof_only(message) }
+  }
 
   changes =
     settings.map(setting => setting.parse(message.arguments) else fail BadArguments { setting })
-  Command { targets, action: :change(changes) }
+  Command { targets, action: :change(changes), message: proof_only(message) }
 }
 
 spec fn after_changes(grid: Grid, changes: [Change]) -> Grid {
@@ -93,6 +147,15 @@ spec fn after_changes(grid: Grid, changes: [Change]) -> Grid {
 // Adds whatever the command reads back to `report`.
 pub fn Wall.run(edit self, command: Command, edit report: List<Message>) {
   claim never panics
+
+  // Each setting that the message matches gets the message's value, and the others keep theirs.
+  claim if command.is_for(@names()) {
+    identical(@cells(), after_message((old self).cells(), command.message))
+  } by {
+    if command.is_for(@names()) { wall_follows_message(old @projectors, @projectors, command) }
+  }
+
+  claim @names() == (old self).names()
   claim @projectors.size == (old @projectors).size
   claim every at, before in old @projectors {
     if command.targets[at] and command.action is :change(changes) {

@@ -1,0 +1,43 @@
+// What a message means, for claims to compare the code with. None of this is built.
+import ./grid { Setting }
+import ./osc { Message }
+import ./pattern { Name, text_matches }
+
+// /projector/NAME/SETTING
+pub data Address { name: Name, setting: Setting }
+
+// A wall is a list of these, one for each setting of each projector.
+pub spec data Cell { address: Address, value: List<F32> }
+
+pub spec fn matches(message: Message, address: Address) -> Bool {
+  pattern.parts_of(message.address.bytes) is [root, name, last]
+    and text_matches(root, "projector".bytes)
+    and text_matches(name, address.name.bytes)
+    and text_matches(last, address.setting.name.bytes)
+}
+
+pub spec fn reaches_any(message: Message, addresses: [Address]) -> Bool {
+  any address in addresses { matches(message, address) }
+}
+
+pub spec fn sets(message: Message, address: Address) -> Bool {
+  matches(message, address) and not message.arguments.is_empty()
+}
+
+pub spec fn asks_for(message: Message, address: Address) -> Bool {
+  matches(message, address) and message.arguments.is_empty()
+}
+
+pub spec fn is_valid(message: Message, addresses: [Address]) -> Bool {
+  pattern.is_well_formed(message.address.bytes) and every address in addresses {
+    if sets(message, address) { address.setting.suits(message.arguments) }
+  }
+}
+
+pub spec fn after_message(cells: [Cell], message: Message) -> [Cell] {
+  cells.map(cell => if sets(message, cell.address) {
+    Cell { ..cell, value: cell.address.setting.value_of(message.arguments) }
+  } else {
+    cell
+  })
+}
