@@ -62,7 +62,7 @@ pub spec fn Setting.value_of(self, arguments: [Argument]) -> [F32] {
   }
 }
 
-spec fn amount(argument: Argument) -> F32 {
+pub spec fn amount(argument: Argument) -> F32 {
   match argument {
     :int(value) => F32(value)
     :float(value) => value
@@ -151,6 +151,7 @@ pub fn Grid.changed(self, change: Change) -> Grid {
 // Returns the arguments that would give a setting its present value.
 pub fn Grid.arguments(self, setting: Setting) -> List<Argument> {
   claim setting.suits(result) and identical(setting.value_of(result), @value(setting))
+  claim identical(result.map(argument => amount(argument)), @value(setting))
 
   match setting {
     :position => [:float(@x), :float(@y)]

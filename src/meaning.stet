@@ -41,3 +41,31 @@ pub spec fn after_message(cells: [Cell], message: Message) -> [Cell] {
     cell
   })
 }
+
+pub spec fn count_asked(message: Message, addresses: [Address]) -> Int {
+  addresses.count(address => asks_for(message, address))
+}
+
+// A setting's address and value, as a reply gives them.
+pub spec data Reading { address: List<u8>, value: List<F32> }
+
+pub spec fn reading_in(message: Message) -> Reading {
+  Reading {
+    address: message.address.bytes,
+    value: message.arguments.map(argument => grid.amount(argument)),
+  }
+}
+
+pub spec fn reading_of(cell: Cell) -> Reading {
+  Reading {
+    address: "/projector/".bytes
+      + cell.address.name.bytes
+      + ['/']
+      + cell.address.setting.name.bytes,
+    value: cell.value,
+  }
+}
+
+pub spec fn read_back(cells: [Cell], message: Message) -> [Reading] {
+  cells.filter(cell => asks_for(message, cell.address)).map(cell => reading_of(cell))
+}

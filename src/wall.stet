@@ -2,7 +2,9 @@
 part proofs/wall
 
 import ./grid { Change, Grid, Setting }
-import ./meaning { Address, Cell, after_message, is_valid, reaches_any }
+import ./meaning {
+  Address, Cell, Reading, after_message, is_valid, reaches_any, read_back, reading_in, reading_of,
+}
 import ./osc { Message }
 import ./pattern { BadPattern, Name, max_name_size }
 
@@ -24,11 +26,14 @@ pub spec fn addresses_of(names: [Name]) -> [Address] {
 
 pub spec fn Wall.cells(self) -> [Cell] { @projectors.flat_map(projector => projector.cells()) }
 
-spec fn Projector.cells(self) -> [Cell] {
-  Setting.all.map(setting => Cell {
-    address: Address { name: @name, setting },
-    value: @grid.value(setting),
-  })
+spec fn Projector.cells(self) -> [Cell] { Setting.all.map(setting => @cell(setting)) }
+
+spec fn Projector.cell(self, setting: Setting) -> Cell {
+  Cell { address: Address { name: @name, setting }, value: @grid.value(setting) }
+}
+
+pub spec fn readings_in(report: [Message]) -> [Reading] {
+  report.map(message => reading_in(message))
 }
 
 pub data BadNames { reason: LogLine }
@@ -71,6 +76,15 @@ pub spec fn Command.is_for(self, names: [Name]) -> Bool {
     and every at, name in names {
       settings_for(@message, name) == if @targets[at] { @action.settings() } else { [] }
     }
+}
+
+pub proof fn readings_are_those_asked(command: Command, names: [Name]) {
+  require command.is_for(names)
+  claim command.readings() == meaning.count_asked(command.message, addresses_of(names))
+
+  asked_of_first_names(command, names, names.size)
+  prove command.targets[names.size..].count(is_target => is_target) == 0
+  prove command.targets[..] == command.targets[..names.size] + command.targets[names.size..]
 }
 
 // Returns how many settings the command reads back.
@@ -155,6 +169,18 @@ pub fn Wall.run(edit self, command: Command, edit report: List<Message>) {
     if command.is_for(@names()) { wall_follows_message(old @projectors, @projectors, command) }
   }
 
+  // It reads back each setting that the message asks for, once, and in the wall's order.
+  claim if command.is_for(@names()) {
+    identical(
+      readings_in(report),
+      readings_in(old report) + read_back((old self).cells(), command.message),
+    )
+  } by {
+    if command.is_for(@names()) {
+      first_projectors_read_for_message(old @projectors, command, @projectors.size)
+    }
+  }
+
   claim @names() == (old self).names()
   claim @projectors.size == (old @projectors).size
   claim every at, before in old @projectors {
@@ -167,14 +193,28 @@ pub fn Wall.run(edit self, command: Command, edit report: List<Message>) {
   }
 
   for at, edit projector in @projectors {
+    invariant identical(
+      readings_in(report),
+      readings_in(old report) + read_by(command, (old @projectors)[..at]),
+    )
+
     if not command.targets[at] { continue }
     match command.action {
       :change(changes) => for change in changes { projector.grid = projector.grid.changed(change) }
-      :report(settings) => for setting in settings { report.push(projector.reading(setting)) }
+      :report(settings) => {
+        spec earlier = readings_in(report)
+        for _done, setting in settings {
+          invariant identical(readings_in(report), earlier + projector.readings(settings[.._done]))
+
+          report.push(projector.reading(setting))
+        }
+      }
     }
   }
 }
 
 fn Projector.reading(self, setting: Setting) -> Message {
+  claim identical(reading_in(result), reading_of(@cell(setting)))
+
   Message { address: "/projector/{@name}/{setting.name}", arguments: @grid.arguments(setting) }
 }

@@ -128,3 +128,81 @@ proof fn wall_follows_message(before: [Projector], after: [Projector], command: 
 
   cells_follow_projectors(before, after, command.message)
 }
+
+spec fn Projector.readings(self, settings: [Setting]) -> [Reading] {
+  settings.map(setting => reading_of(@cell(setting)))
+}
+
+spec fn settings_read(command: Command, at: Int) -> [Setting] {
+  if 0 <= at < max_projectors and command.targets[at] and command.action is :report(settings) {
+    settings
+  } else {
+    []
+  }
+}
+
+spec fn read_by(command: Command, projectors: [Projector]) -> [Reading] {
+  last = projectors.last() else return []
+  at = projectors.size - 1
+  read_by(command, projectors[..at]) + last.readings(settings_read(command, at))
+}
+
+proof fn settings_read_are_those_asked(command: Command, names: [Name], at: Int) {
+  require command.is_for(names), 0 <= at < names.size
+  claim settings_read(command, at)
+    == Setting.all.filter(setting => meaning.asks_for(command.message, Address {
+      name: names[at],
+      setting,
+    }))
+}
+
+proof fn projector_reads_what_is_asked(
+  projector: Projector,
+  settings: [Setting],
+  message: Message,
+) {
+  claim identical(
+    read_back(settings.map(setting => projector.cell(setting)), message),
+    projector.readings(settings.filter(setting => meaning.asks_for(message, Address {
+      name: projector.name,
+      setting,
+    }))),
+  )
+
+  if settings.size > 0 {
+    projector_reads_what_is_asked(projector, settings[..settings.size - 1], message)
+  }
+}
+
+proof fn first_projectors_read_for_message(projectors: [Projector], command: Command, count: Int) {
+  require command.is_for(projectors.map(projector => projector.name)), 0 <= count <= projectors.size
+  claim identical(
+    read_by(command, projectors[..count]),
+    read_back(projectors[..count].flat_map(projector => projector.cells()), command.message),
+  )
+
+  if count > 0 {
+    first_projectors_read_for_message(projectors, command, count - 1)
+    settings_read_are_those_asked(command, projectors.map(projector => projector.name), count - 1)
+    projector_reads_what_is_asked(projectors[count - 1], Setting.all, command.message)
+  }
+}
+
+proof fn asked_of_first_names(command: Command, names: [Name], count: Int) {
+  require command.is_for(names), 0 <= count <= names.size <= max_projectors
+  claim meaning.count_asked(command.message, addresses_of(names[..count]))
+    == if command.action is :report(settings) {
+      command.targets[..count].count(is_target => is_target) * settings.size
+    } else {
+      0
+    }
+
+  if count > 0 {
+    asked_of_first_names(command, names, count - 1)
+    settings_read_are_those_asked(command, names, count - 1)
+    prove meaning.count_asked(command.message, addresses_of([names[count - 1]]))
+      == settings_read(command, count - 1).size
+    prove addresses_of(names[..count])
+      == addresses_of(names[..count - 1]) + addresses_of([names[count - 1]])
+  }
+}
