@@ -1,5 +1,6 @@
 // Splits a packet into cues, and works out when each is due.
 import ./osc { Bundle, Message, Packet }
+import ./schedule { Timed }
 
 // A lone message, or a bundle's own messages. They run in order, with nothing between them.
 pub data Cue { due: Moment, messages: List<Message> }
@@ -53,6 +54,8 @@ pub proof fn a_cue_is_due_when_it_was_meant(meant: Moment, tag: u64, now: Moment
 
 // A bundle's cue comes before those of the bundles inside it, which keep the packet's order.
 pub fn split(packet: Packet, now: Moment) -> List<Cue> {
+  claim identical(timed(result), cues_of(packet, now))
+
   match packet {
     :message(message) => [Cue { due: tag_epoch, messages: [message] }]
     :bundle(bundle) => split_bundle(bundle, tag_epoch, now)
@@ -65,13 +68,26 @@ spec fn own_messages(elements: [Packet]) -> [Message] {
   if last is :message(message) { earlier + [message] } else { earlier }
 }
 
-// When each bundle among the elements is due, at any depth, in the packet's order.
-spec fn nested_times(elements: [Packet], parent_due: Moment, now: Moment) -> [Moment] {
+// A cue for each bundle among the elements, at any depth, in the packet's order.
+spec fn nested_cues(elements: [Packet], parent_due: Moment, now: Moment) -> [Timed<List<Message>>] {
   last = elements.last() else return []
-  earlier = nested_times(elements[..elements.size - 1], parent_due, now)
+  earlier = nested_cues(elements[..elements.size - 1], parent_due, now)
   :bundle(inner) = last else return earlier
   due = max(tag_time(inner.time_tag, now), parent_due)
-  earlier + [due] + nested_times(inner.elements, due, now)
+  earlier
+    + [Timed { due, item: own_messages(inner.elements) }]
+    + nested_cues(inner.elements, due, now)
+}
+
+pub spec fn cues_of(packet: Packet, now: Moment) -> [Timed<List<Message>>] {
+  match packet {
+    :message(message) => [Timed { due: tag_epoch, item: [message] }]
+    :bundle(_) => nested_cues([packet], tag_epoch, now)
+  }
+}
+
+pub spec fn timed(cues: [Cue]) -> [Timed<List<Message>>] {
+  cues.map(cue => Timed<List<Message>> { due: cue.due, item: cue.messages })
 }
 
 fn split_bundle(bundle: Bundle, parent_due: Moment, now: Moment) -> List<Cue> {
@@ -83,8 +99,8 @@ fn split_bundle(bundle: Bundle, parent_due: Moment, now: Moment) -> List<Cue> {
     cue.due >= tag_time(bundle.time_tag, now) and cue.due >= parent_due
   }
 
-  // Each bundle inside it keeps a time of its own.
-  claim result[1..].map(cue => cue.due) == nested_times(bundle.elements, result[0].due, now)
+  // Each bundle inside it keeps its own time and its own messages.
+  claim identical(timed(result[1..]), nested_cues(bundle.elements, result[0].due, now))
 
   // It doesn't wait for the bundles inside it.
   claim result[0].due == tag_time(bundle.time_tag, now) or result[0].due == parent_due
