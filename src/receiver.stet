@@ -1,10 +1,14 @@
 // All of the server's state, and what packets and passing time do to it. Nothing here waits or
 // uses a port, so nothing can come between the commands of a cue.
-import ./cues
+part proofs/receiver
+
+import ./cues { cues_of }
+import ./meaning { is_valid, reaches_any }
 import ./osc { Malformed, Message, Packet }
-import ./pattern { BadPattern }
-import ./schedule { Schedule }
-import ./wall { BadArguments, Command, Wall }
+import ./pattern { BadPattern, Name }
+import ./schedule { Schedule, Timed }
+import ./show { Request, is_acceptable, requests_for, total_asked }
+import ./wall { BadArguments, Command, Wall, addresses_of, readings_are_those_asked }
 
 // So many read-backs fit in one datagram, whatever the names.
 const max_readings = 512
@@ -25,6 +29,13 @@ pub type Receiver<Sender> {
   load: Int,  // of all the jobs
 }
 
+pub spec fn Receiver.addresses(self) -> [meaning.Address] { addresses_of(@wall.names()) }
+
+// Whether a datagram is malformed, has a bad pattern or bad arguments, or reads back too much.
+spec fn Receiver.refuses(self, bytes: [u8], now: Moment) -> Bool {
+  not (osc.decode(bytes) returns packet and is_acceptable(packet, now, @addresses()))
+}
+
 // Why some of a packet that was accepted won't run.
 type Warning = no_match(address: Text) | no_room
 
@@ -42,7 +53,9 @@ pub fn Receiver.receive<Sender: Copy + Owned>(
   now: Moment,
 ) -> List<Reply<Sender>> {
   claim not @jobs.has_due(now)
-  claim if osc.decode(bytes) fails _ and not (old @jobs).has_due(now) { identical(self, old self) }
+  claim if (old self).refuses(bytes, now) and not (old @jobs).has_due(now) {
+    identical(self, old self)
+  }
 
   // Cues that came due before the packet arrived mustn't overwrite it.
   var replies = @run_due(now)
@@ -80,7 +93,7 @@ fn Receiver.accept<Sender: Copy + Owned>(
   sender: Sender,
   now: Moment,
 ) -> Warning? {
-  claim if osc.decode(bytes) fails _ { fails }
+  claim fails == (old self).refuses(bytes, now)
   claim if fails { identical(self, old self) }
 
   (jobs, warning) = check(@wall, osc.decode(bytes), sender, now)
@@ -94,12 +107,39 @@ fn check<Sender: Copy + Owned>(
   now: Moment,
 ) -> (List<Job<Sender>>, Warning?) {
   claim never panics except ["deep recursion"]  // which `osc.decode` keeps shallow
+  spec addresses = addresses_of(wall.names())
+  spec all = cues_of(packet, now)
+  claim succeeds == is_acceptable(packet, now, addresses)
+
+  // Each cue becomes one job, with the same time and the same messages.
+  claim if succeeds {
+    identical(requests_in(result.0), requests_for(all, sender, addresses))
+      and every job in result.0 { job.is_for(wall.names()) }
+  }
 
   var jobs = List<Job<Sender>>(), warning: Warning? = none, readings = 0
-  for cue in cues.split(packet, now) {
+  for _done, cue in cues.split(packet, now) {
+    invariant show.are_acceptable(all[.._done], addresses)
+    invariant readings == all[.._done].sum(it => total_asked(it.item, addresses))
+    invariant identical(requests_in(jobs), requests_for(all[.._done], sender, addresses))
+    invariant every job in jobs { job.is_for(wall.names()) }
+
+    spec earlier = readings
+    prove identical(all[_done].item, cue.messages) and all[_done].due == cue.due
     var commands = List<Command>()
-    for message in cue.messages {
+    for _at, message in cue.messages {
+      invariant every it in cue.messages[.._at] { is_valid(it, addresses) }
+      invariant readings == earlier + total_asked(cue.messages[.._at], addresses)
+        and readings <= 512
+      invariant identical(
+        messages_in(commands),
+        cue.messages[.._at].filter(it => reaches_any(it, addresses)),
+      )
+      invariant every command in commands { command.is_for(wall.names()) }
+
+      proof asked_so_far(all, _done, _at, addresses)
       if wall.command(message) is some(command) {
+        proof readings_are_those_asked(command, wall.names())
         readings += command.readings()
         if readings > max_readings { fail TooManyReadings {} }
         commands.push(command)
