@@ -6,9 +6,12 @@ import ./cues { cues_of }
 import ./meaning { is_valid, reaches_any }
 import ./osc { Malformed, Message, Packet }
 import ./pattern { BadPattern, Name }
-import ./schedule { Schedule, Timed }
-import ./show { Request, is_acceptable, requests_for, total_asked }
-import ./wall { BadArguments, Command, Wall, addresses_of, readings_are_those_asked }
+import ./schedule { Schedule, Timed, due_after, due_by }
+import ./show {
+  Answer, Request, after_cues, after_messages, answers_to, read_during, is_acceptable, requests_for,
+  total_asked,
+}
+import ./wall { BadArguments, Command, Wall, addresses_of, readings_are_those_asked, readings_in }
 
 // So many read-backs fit in one datagram, whatever the names.
 const max_readings = 512
@@ -27,6 +30,19 @@ pub type Receiver<Sender> {
   pub readonly wall: Wall,
   jobs: Schedule<Job<Sender>>,
   load: Int,  // of all the jobs
+}
+  claim every job in @jobs.waiting() { job.item.is_for(@wall.names()) }
+
+// The cues that haven't run yet, in the order that they will.
+pub spec fn Receiver.waiting(self) -> [Timed<Request<Sender>>] { as_requests(@jobs.waiting()) }
+
+// The read-backs among some replies, which leaves out the errors.
+spec fn answers_in<Sender>(replies: [Reply<Sender>]) -> [Answer<Sender>] {
+  replies.flat_map(reply => if reply.messages is [only] and only.address == "/error" {
+    []
+  } else {
+    [Answer { to: reply.to, readings: readings_in(reply.messages) }]
+  })
 }
 
 pub spec fn Receiver.addresses(self) -> [meaning.Address] { addresses_of(@wall.names()) }
@@ -161,6 +177,7 @@ fn Receiver.admit<Sender: Copy + Owned>(
   take jobs: List<Job<Sender>>,
   now: Moment,
 ) -> Bool {
+  proved require every job in jobs { job.is_for(@wall.names()) }
   claim @jobs.count_due(now) == (old @jobs).count_due(now) + (old jobs).count(job => job.due <= now)
 
   later_load = jobs.sum(job => if job.due > now { job.load() } else { 0 })
@@ -196,13 +213,52 @@ pub fn Receiver.run_due<Sender: Copy + Owned>(edit self, now: Moment) -> List<Re
   claim not @jobs.has_due(now)
   claim (old @jobs).has_due(now) or identical(self, old self)
 
+  // The cues that are due run, each whole and in its turn, and the others go on waiting.
+  spec start = old @wall.cells()
+  spec line = (old self).waiting()
+  claim identical(@wall.cells(), after_cues(start, due_by(line, now)))
+  claim identical(answers_in(result), answers_to(start, due_by(line, now)))
+  claim identical(@waiting(), due_after(line, now))
+  claim @wall.names() == (old @wall).names()
+
   var replies = List<Reply<Sender>>()
+  spec var count = 0
   while @jobs.take_due(now) is some(job) {
+    invariant 0 <= count <= line.size and identical(@jobs.waiting(), (old @jobs).waiting()[count..])
+    invariant every cue in line[..count] { cue.due <= now }
+    invariant @wall.names() == (old @wall).names()
+    invariant identical(@wall.cells(), after_cues(start, line[..count]))
+    invariant identical(answers_in(replies), answers_to(start, line[..count]))
+
+    prove identical(line[count].item, job.request())
     @load -= job.load()
-    var report = List<Message>()
-    for command in job.commands { @wall.run(command, edit report) }
+    report = job.run(edit @wall)
     if not report.is_empty() { replies.push(Reply { to: job.sender, messages: report }) }
+    spec count += 1
   }
 
+  proof schedule.splits_at(line, count, now)
   replies
+}
+
+// Returns whatever the job reads back.
+fn Job.run(self, edit wall: Wall) -> List<Message> {
+  proved require @is_for(wall.names())
+  spec start = (old wall).cells()
+  claim identical(wall.cells(), after_messages(start, messages_in(@commands)))
+  claim identical(readings_in(result), read_during(start, messages_in(@commands)))
+  claim every message in result { message.address != "/error" }
+  claim wall.names() == (old wall).names()
+
+  var report = List<Message>()
+  for _done, command in @commands {
+    invariant wall.names() == (old wall).names()
+    invariant identical(wall.cells(), after_messages(start, messages_in(@commands)[.._done]))
+    invariant identical(readings_in(report), read_during(start, messages_in(@commands)[.._done]))
+
+    wall.run(command, edit report)
+  }
+
+  proof readings_are_not_errors(start, messages_in(@commands))
+  report
 }

@@ -135,3 +135,11 @@ proof fn with_entry_joins<T>(line: [Entry<T>], entry: Entry<T>) {
   prove identical(without_numbers(line.filter(it => it.due <= entry.due)), due_by(all, entry.due))
   prove identical(without_numbers(line.filter(it => it.due > entry.due)), due_after(all, entry.due))
 }
+
+pub proof fn splits_at<T: Exact>(line: [Timed<T>], count: Int, now: Moment) {
+  require 0 <= count <= line.size
+  require every timed in line[..count] { timed.due <= now }
+  require every timed in line[count..] { timed.due > now }
+  claim identical(due_by(line, now), line[..count])
+    and identical(due_after(line, now), line[count..])
+}

@@ -1,7 +1,9 @@
 // What packets and passing time mean, for claims to compare the receiver with. None of this is
 // built.
 import ./cues { cues_of }
-import ./meaning { Address, count_asked, is_valid, reaches_any }
+import ./meaning {
+  Address, Cell, Reading, after_message, count_asked, is_valid, reaches_any, read_back,
+}
 import ./osc { Message, Packet }
 import ./schedule { Timed }
 
@@ -38,4 +40,36 @@ pub spec fn requests_for<Sender: Exact>(
       [Timed { due: cue.due, item: Request { messages, sender } }]
     }
   })
+}
+
+// What one cue reads back.
+pub spec data Answer<Sender: Exact> { to: Sender, readings: List<Reading> }
+
+pub spec fn after_messages(cells: [Cell], messages: [Message]) -> [Cell] {
+  last = messages.last() else return cells
+  after_message(after_messages(cells, messages[..messages.size - 1]), last)
+}
+
+// Each message reads the wall as the message before it left it.
+pub spec fn read_during(cells: [Cell], messages: [Message]) -> [Reading] {
+  last = messages.last() else return []
+  earlier = messages[..messages.size - 1]
+  read_during(cells, earlier) + read_back(after_messages(cells, earlier), last)
+}
+
+// Each cue runs whole, before the next begins.
+pub spec fn after_cues<Sender: Exact>(cells: [Cell], line: [Timed<Request<Sender>>]) -> [Cell] {
+  last = line.last() else return cells
+  after_messages(after_cues(cells, line[..line.size - 1]), last.item.messages)
+}
+
+pub spec fn answers_to<Sender: Exact>(
+  cells: [Cell],
+  line: [Timed<Request<Sender>>],
+) -> [Answer<Sender>] {
+  last = line.last() else return []
+  earlier = line[..line.size - 1]
+  readings = read_during(after_cues(cells, earlier), last.item.messages)
+  answers_to(cells, earlier)
+    + if readings.is_empty() { [] } else { [Answer { to: last.item.sender, readings }] }
 }

@@ -27,3 +27,11 @@ proof fn asked_so_far(
       + total_asked(all[done].item[..at + 1], addresses)
     <= all.sum(cue => total_asked(cue.item, addresses))
 }
+
+spec fn as_requests<Sender>(line: [Timed<Job<Sender>>]) -> [Timed<Request<Sender>>] {
+  line.map(job => Timed { due: job.due, item: job.item.request() })
+}
+
+proof fn readings_are_not_errors(cells: [meaning.Cell], messages: [Message]) {
+  claim every reading in read_during(cells, messages) { reading.address.size > "/error".size }
+}
