@@ -8,8 +8,8 @@ import ./osc { Malformed, Message, Packet }
 import ./pattern { BadPattern, Name }
 import ./schedule { Schedule, Timed, due_after, due_by }
 import ./show {
-  Answer, Request, after_cues, after_messages, answers_to, read_during, is_acceptable, requests_for,
-  total_asked,
+  joined_by_all, left_waiting, load_of, played, Answer, Request, after_cues, after_messages,
+  answers_to, read_during, is_acceptable, requests_for, total_asked,
 }
 import ./wall { BadArguments, Command, Wall, addresses_of, readings_are_those_asked, readings_in }
 
@@ -32,6 +32,7 @@ pub type Receiver<Sender> {
   load: Int,  // of all the jobs
 }
   claim every job in @jobs.waiting() { job.item.is_for(@wall.names()) }
+  claim @load == load_of(as_requests(@jobs.waiting()), addresses_of(@wall.names()))
 
 // The cues that haven't run yet, in the order that they will.
 pub spec fn Receiver.waiting(self) -> [Timed<Request<Sender>>] { as_requests(@jobs.waiting()) }
@@ -52,12 +53,28 @@ spec fn Receiver.refuses(self, bytes: [u8], now: Moment) -> Bool {
   not (osc.decode(bytes) returns packet and is_acceptable(packet, now, @addresses()))
 }
 
+// The cues in a datagram. One that's refused has none.
+spec fn Receiver.arrivals(
+  self,
+  bytes: [u8],
+  sender: Sender,
+  now: Moment,
+) -> [Timed<Request<Sender>>] {
+  if osc.decode(bytes) returns packet and not @refuses(bytes, now) {
+    requests_for(cues_of(packet, now), sender, @addresses())
+  } else {
+    []
+  }
+}
+
 // Why some of a packet that was accepted won't run.
 type Warning = no_match(address: Text) | no_room
 
 data TooManyReadings {}
 
 pub fn Receiver.new<Sender>(take wall: Wall) -> Receiver<Sender> {
+  claim identical(result.wall, old wall) and result.waiting().is_empty()
+
   Receiver { wall, jobs: Schedule(), load: 0 }
 }
 
@@ -73,8 +90,19 @@ pub fn Receiver.receive<Sender: Copy + Owned>(
     identical(self, old self)
   }
 
+  // The grids, the read-backs and the waiting cues are exactly what show.stet says.
+  spec start = old @wall.cells()
+  spec line = (old self).waiting()
+  spec arrived = (old self).arrivals(bytes, sender, now)
+  claim identical(@wall.cells(), after_cues(start, played(line, arrived, now)))
+  claim identical(answers_in(result), answers_to(start, played(line, arrived, now)))
+  claim identical(@waiting(), left_waiting(line, arrived, now, @addresses()))
+
   // Cues that came due before the packet arrived mustn't overwrite it.
   var replies = @run_due(now)
+  prove identical(@arrivals(bytes, sender, now), arrived)
+  spec answers = answers_in(replies)
+  spec has_room = @has_room_for(arrived, now)
   problem = @accept(bytes, sender, now).map(warning => warning.explain()) catch refusal {
     reason = match refusal {
       Malformed(malformed) => copy malformed.reason
@@ -92,6 +120,10 @@ pub fn Receiver.receive<Sender: Copy + Owned>(
     replies.push(Reply { to: sender, messages: [error] })
   }
 
+  prove identical(answers_in(replies), answers)
+  prove identical(@waiting(), joined_by_all(due_after(line, now), admitted(arrived, has_room, now)))
+  proof admitted_cues_part_at(line, arrived, has_room, now)
+  proof cues_run_in_two_goes(start, due_by(line, now), joined_by_all([], due_by(arrived, now)))
   replies + @run_due(now)
 }
 
@@ -111,6 +143,8 @@ fn Receiver.accept<Sender: Copy + Owned>(
 ) -> Warning? {
   claim fails == (old self).refuses(bytes, now)
   claim if fails { identical(self, old self) }
+  claim identical(@wall, old @wall)
+  claim identical(@waiting(), (old self).waiting_with((old self).arrivals(bytes, sender, now), now))
 
   (jobs, warning) = check(@wall, osc.decode(bytes), sender, now)
   if @admit(jobs, now) { warning } else { :no_room }
@@ -179,10 +213,22 @@ fn Receiver.admit<Sender: Copy + Owned>(
 ) -> Bool {
   proved require every job in jobs { job.is_for(@wall.names()) }
   claim @jobs.count_due(now) == (old @jobs).count_due(now) + (old jobs).count(job => job.due <= now)
+  claim identical(@wall, old @wall)
+  spec arrived = requests_in(old jobs)
+  claim result == (old self).has_room_for(arrived, now)
+  claim identical(@waiting(), (old self).waiting_with(arrived, now))
 
   later_load = jobs.sum(job => if job.due > now { job.load() } else { 0 })
+  proof load_of_later_jobs(jobs, @wall.names(), now)
   has_room = later_load <= max_waiting_load - @load
-  for job in take jobs {
+  for _done, job in take jobs {
+    invariant identical(
+      @waiting(),
+      joined_by_all((old self).waiting(), admitted(arrived[.._done], has_room, now)),
+    )
+
+    proof job_has_its_load(job, @wall.names())
+    proof job_joins_as_its_request(@jobs.waiting(), job, @wall.names())
     if has_room or job.due <= now {
       @load += job.load()
       @jobs.add(job.due, job)
@@ -227,10 +273,12 @@ pub fn Receiver.run_due<Sender: Copy + Owned>(edit self, now: Moment) -> List<Re
     invariant 0 <= count <= line.size and identical(@jobs.waiting(), (old @jobs).waiting()[count..])
     invariant every cue in line[..count] { cue.due <= now }
     invariant @wall.names() == (old @wall).names()
+    invariant @load == load_of(line[count..], @addresses())
     invariant identical(@wall.cells(), after_cues(start, line[..count]))
     invariant identical(answers_in(replies), answers_to(start, line[..count]))
 
     prove identical(line[count].item, job.request())
+    proof job_has_its_load(job, @wall.names())
     @load -= job.load()
     report = job.run(edit @wall)
     if not report.is_empty() { replies.push(Reply { to: job.sender, messages: report }) }

@@ -5,10 +5,10 @@ import ./meaning {
   Address, Cell, Reading, after_message, count_asked, is_valid, reaches_any, read_back,
 }
 import ./osc { Message, Packet }
-import ./schedule { Timed }
+import ./schedule { Timed, due_after, due_by, joined_by }
 
 // The messages of one cue, and where its read-backs go.
-pub spec data Request<Sender: Exact> { messages: List<Message>, sender: Sender }
+pub spec data Request<Sender> { messages: List<Message>, sender: Sender }
 
 pub spec fn total_asked(messages: [Message], addresses: [Address]) -> Int {
   claim result >= 0
@@ -27,7 +27,7 @@ pub spec fn are_acceptable(cues: [Timed<List<Message>>], addresses: [Address]) -
 }
 
 // Messages that match nothing are left out, and so are the cues that have no others.
-pub spec fn requests_for<Sender: Exact>(
+pub spec fn requests_for<Sender>(
   cues: [Timed<List<Message>>],
   sender: Sender,
   addresses: [Address],
@@ -43,7 +43,7 @@ pub spec fn requests_for<Sender: Exact>(
 }
 
 // What one cue reads back.
-pub spec data Answer<Sender: Exact> { to: Sender, readings: List<Reading> }
+pub spec data Answer<Sender> { to: Sender, readings: List<Reading> }
 
 pub spec fn after_messages(cells: [Cell], messages: [Message]) -> [Cell] {
   last = messages.last() else return cells
@@ -58,18 +58,51 @@ pub spec fn read_during(cells: [Cell], messages: [Message]) -> [Reading] {
 }
 
 // Each cue runs whole, before the next begins.
-pub spec fn after_cues<Sender: Exact>(cells: [Cell], line: [Timed<Request<Sender>>]) -> [Cell] {
+pub spec fn after_cues<Sender>(cells: [Cell], line: [Timed<Request<Sender>>]) -> [Cell] {
   last = line.last() else return cells
   after_messages(after_cues(cells, line[..line.size - 1]), last.item.messages)
 }
 
-pub spec fn answers_to<Sender: Exact>(
-  cells: [Cell],
-  line: [Timed<Request<Sender>>],
-) -> [Answer<Sender>] {
+pub spec fn answers_to<Sender>(cells: [Cell], line: [Timed<Request<Sender>>]) -> [Answer<Sender>] {
   last = line.last() else return []
   earlier = line[..line.size - 1]
   readings = read_during(after_cues(cells, earlier), last.item.messages)
   answers_to(cells, earlier)
     + if readings.is_empty() { [] } else { [Answer { to: last.item.sender, readings }] }
+}
+
+pub spec fn joined_by_all<T: Exact>(line: [Timed<T>], newcomers: [Timed<T>]) -> [Timed<T>] {
+  last = newcomers.last() else return line
+  joined_by(joined_by_all(line, newcomers[..newcomers.size - 1]), last)
+}
+
+// What runs when some cues arrive: the waiting ones that are due, and then the new ones that are
+// due, in order of time. Cues for later play no part in it.
+pub spec fn played<T: Exact>(waiting: [Timed<T>], arrived: [Timed<T>], now: Moment) -> [Timed<T>] {
+  due_by(waiting, now) + joined_by_all([], due_by(arrived, now))
+}
+
+// What waits afterward. The new cues for later all join the line, or if there isn't room, none do.
+pub spec fn left_waiting<Sender>(
+  waiting: [Timed<Request<Sender>>],
+  arrived: [Timed<Request<Sender>>],
+  now: Moment,
+  addresses: [Address],
+) -> [Timed<Request<Sender>>] {
+  staying = due_after(waiting, now)
+  joining = due_after(arrived, now)
+  if load_of(staying, addresses) + load_of(joining, addresses) <= 100_000 {
+    joined_by_all(staying, joining)
+  } else {
+    staying
+  }
+}
+
+pub spec fn load_of<Sender>(line: [Timed<Request<Sender>>], addresses: [Address]) -> Int {
+  line.sum(cue => room_for(cue.item.messages, addresses))
+}
+
+// A message takes the room of one, or of as many as it reads back.
+pub spec fn room_for(messages: [Message], addresses: [Address]) -> Int {
+  messages.sum(message => max(count_asked(message, addresses), 1))
 }
