@@ -70,6 +70,8 @@ spec fn own_messages(elements: [Packet]) -> [Message] {
 
 // A cue for each bundle among the elements, at any depth, in the packet's order.
 spec fn nested_cues(elements: [Packet], parent_due: Moment, now: Moment) -> [Timed<List<Message>>] {
+  claim every cue in result { cue.due >= parent_due }
+
   last = elements.last() else return []
   earlier = nested_cues(elements[..elements.size - 1], parent_due, now)
   :bundle(inner) = last else return earlier

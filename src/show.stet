@@ -46,6 +46,9 @@ pub spec fn requests_for<Sender>(
 pub spec data Answer<Sender> { to: Sender, readings: List<Reading> }
 
 pub spec fn after_messages(cells: [Cell], messages: [Message]) -> [Cell] {
+  claim result.size == cells.size
+  claim every at, cell in cells { result[at].address == cell.address }
+
   last = messages.last() else return cells
   after_message(after_messages(cells, messages[..messages.size - 1]), last)
 }
@@ -59,6 +62,9 @@ pub spec fn read_during(cells: [Cell], messages: [Message]) -> [Reading] {
 
 // Each cue runs whole, before the next begins.
 pub spec fn after_cues<Sender>(cells: [Cell], line: [Timed<Request<Sender>>]) -> [Cell] {
+  claim result.size == cells.size
+  claim every at, cell in cells { result[at].address == cell.address }
+
   last = line.last() else return cells
   after_messages(after_cues(cells, line[..line.size - 1]), last.item.messages)
 }
