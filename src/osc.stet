@@ -45,6 +45,8 @@ fn read_bundle(body: [u8]) -> Bundle fails Malformed | TooDeep {
   var input = cursor.new(body), elements = List<Packet>()
   time_tag = input.be64() catch _ { fail :truncated }
   while not input.is_at_end() {
+    decreases input.rest.size
+
     size = read_word(edit input)
     if size == 0 or size % 4 != 0 { fail :bad_element_size }
     element = input.bytes(size) catch _ { fail :bad_element_size }

@@ -124,6 +124,7 @@ fn parse_part(text: [u8]) -> Part fails BadPattern {
 
   var tokens = List<Token>(), rest = text
   while not rest.is_empty() {
+    decreases rest.size
     invariant is_sound_part(text) == is_sound_part(rest)
     invariant every name: Name {
       text_matches(text, name.bytes) == resumes(tokens, rest, name.bytes)
@@ -146,7 +147,10 @@ fn parse_part(text: [u8]) -> Part fails BadPattern {
 // Returns the first token, and the text after it.
 fn parse_token(text: [u8]) -> (Token, [u8]) fails BadPattern {
   proved require text.size > 0
-  claim if succeeds { is_first_token(result.0, text, result.1) }
+  claim if succeeds {
+    is_first_token(result.0, text, result.1) and result.1.size < text.size
+  }
+
   claim is_sound_part(text) == (succeeds and is_sound_part(result.1))
 
   match text {

@@ -85,6 +85,11 @@ pub fn Receiver.receive<Sender: Copy + Owned>(
   sender: Sender,
   now: Moment,
 ) -> List<Reply<Sender>> {
+  // No datagram stalls or stops the server. What's let off is the stack for 64 nested bundles, and
+  // the 64-bit counts of the cues and their load.
+  claim terminates
+  claim never panics except ["deep recursion", Schedule.add, Receiver.admit, prelude.Slice.sum]
+
   claim not @jobs.has_due(now)
   claim if (old self).refuses(bytes, now) and not (old @jobs).has_due(now) {
     identical(self, old self)
@@ -257,6 +262,7 @@ pub fn Receiver.next_time(self) -> Moment? {
 // Runs every cue that's due, and returns a reply for each one that read something back.
 pub fn Receiver.run_due<Sender: Copy + Owned>(edit self, now: Moment) -> List<Reply<Sender>> {
   claim not @jobs.has_due(now)
+  claim never panics except [prelude.Slice.sum]
   claim (old @jobs).has_due(now) or identical(self, old self)
 
   // The cues that are due run, each whole and in its turn, and the others go on waiting.
@@ -270,6 +276,7 @@ pub fn Receiver.run_due<Sender: Copy + Owned>(edit self, now: Moment) -> List<Re
   var replies = List<Reply<Sender>>()
   spec var count = 0
   while @jobs.take_due(now) is some(job) {
+    decreases line.size - count
     invariant 0 <= count <= line.size and identical(@jobs.waiting(), (old @jobs).waiting()[count..])
     invariant every cue in line[..count] { cue.due <= now }
     invariant @wall.names() == (old @wall).names()

@@ -105,10 +105,14 @@ pub spec fn left_waiting<Sender>(
 }
 
 pub spec fn load_of<Sender>(line: [Timed<Request<Sender>>], addresses: [Address]) -> Int {
+  claim result >= 0
+
   line.sum(cue => room_for(cue.item.messages, addresses))
 }
 
 // A message takes the room of one, or of as many as it reads back.
 pub spec fn room_for(messages: [Message], addresses: [Address]) -> Int {
+  claim result >= 0
+
   messages.sum(message => max(count_asked(message, addresses), 1))
 }
