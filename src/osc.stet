@@ -1,5 +1,6 @@
 // The wire format of Open Sound Control 1.0, without blobs or extension types.
 import cursor { Cursor }
+import ./wire { are_elements, is_message, is_packet, is_string }
 
 const max_nesting = 64
 pub const immediately: u64 = 1  // the time tag that means "now"
@@ -29,34 +30,50 @@ pub fn begins_like_packet(bytes: [u8]) -> Bool {
 }
 
 pub fn decode(bytes: [u8]) -> Packet fails Malformed {
+  // Whatever is accepted is well formed to its last byte, and is read as it was written.
+  claim if succeeds { is_packet(bytes, result) }
+
   claim never panics except ["deep recursion"]  // which `max_nesting` keeps shallow
 
   read_packet(bytes) catch TooDeep(_) { fail :too_deep }
 }
 
 fn read_packet(bytes: [u8]) -> Packet fails Malformed | TooDeep {
+  claim if succeeds { is_packet(bytes, result) }
+
   body = bytes.strip_prefix(bundle_mark) else return :message(read_message(bytes))
   :bundle(read_bundle(body))
 }
 
 fn read_bundle(body: [u8]) -> Bundle fails Malformed | TooDeep {
   max_depth max_nesting
+  claim if succeeds {
+    body.size >= 8
+      and big_endian(body[..8]) == result.time_tag
+      and are_elements(body[8..], result.elements)
+  }
 
   var input = cursor.new(body), elements = List<Packet>()
   time_tag = input.be64() catch _ { fail :truncated }
   while not input.is_at_end() {
     decreases input.rest.size
+    invariant input.rest.size <= body.size - 8 and input.rest == body[body.size - input.rest.size..]
+    invariant are_elements(body[8..body.size - input.rest.size], elements)
 
+    spec start = body.size - input.rest.size
     size = read_word(edit input)
     if size == 0 or size % 4 != 0 { fail :bad_element_size }
     element = input.bytes(size) catch _ { fail :bad_element_size }
     elements.push(read_packet(element))
+    proof wire.one_more_element(body[8..body.size - input.rest.size], start - 8, elements)
   }
 
   Bundle { time_tag, elements }
 }
 
 fn read_message(bytes: [u8]) -> Message fails Malformed {
+  claim if succeeds { is_message(bytes, result) }
+
   var input = cursor.new(bytes)
   address = read_string(edit input)
   if not address.starts_with("/") { fail :bad_address }
@@ -66,13 +83,33 @@ fn read_message(bytes: [u8]) -> Message fails Malformed {
 
   tags = read_string(edit input).strip_prefix(",") else fail :bad_type_tags
   var arguments = List<Argument>()
-  for tag in tags.bytes { arguments.push(read_argument(edit input, tag)) }
+  spec values = input.rest
+  for _done, tag in tags.bytes {
+    invariant arguments.map(argument => wire.tag_of(argument)) == tags.bytes[.._done]
+    invariant input.rest.size <= values.size
+      and input.rest == values[values.size - input.rest.size..]
+    invariant wire.are_values(values[..values.size - input.rest.size], arguments)
+
+    spec start = values.size - input.rest.size
+    arguments.push(read_argument(edit input, tag))
+    proof wire.one_more_value(values[..values.size - input.rest.size], start, arguments)
+  }
+
   if not input.is_at_end() { fail :extra_bytes }
 
   Message { address, arguments }
 }
 
 fn read_argument(edit input: Cursor, tag: u8) -> Argument fails Malformed {
+  spec before = old input.rest
+  claim if succeeds {
+    size = before.size - input.rest.size
+    size > 0
+      and input.rest == before[size..]
+      and wire.is_value(before[..size], result)
+      and wire.tag_of(result) == tag
+  }
+
   match tag {
     'i' => :int(i32.wrap(read_word(edit input)))
     'f' => :float(F32.from_bits(read_word(edit input)))
@@ -87,6 +124,10 @@ fn read_word(edit input: Cursor) -> u32 fails Malformed {
 
 // A string ends with one to four zeros, which bring its size to a multiple of four.
 fn read_string(edit input: Cursor) -> Text fails Malformed {
+  claim if succeeds {
+    is_string(result.bytes) and old input.rest == wire.padded(result.bytes) + input.rest
+  }
+
   size = input.rest.find(0) else fail :truncated
   padded = input.bytes((size + 1).round_up(4)) catch _ { fail :truncated }
   if padded[size..].any(byte => byte != 0) { fail :bad_padding }
