@@ -83,3 +83,36 @@ test "bundles nest 64 deep, and no deeper" {
   expect decode(encode(packet)) == packet
   expect decode(encode(:bundle(Bundle { elements: [packet] }))) fails :too_deep
 }
+
+// The decoder is proved to accept only well-formed packets. This tries that it accepts them all.
+type Value = int(i32) | float(i16) | string(List<u8>)
+type Shape = message(List<u8>, List<Value>) | bundle(u64, List<Shape>)
+
+fn ascii(bytes: [u8]) -> Text { bytes.map(byte => 1 + byte % 127).utf8_lossy() }
+
+fn packet_of(shape: Shape) -> Packet {
+  match shape {
+    :message(path, values) => :message(Message {
+      address: "/{ascii(path)}",
+      arguments: values.map(value => match value {
+        :int(number) => Argument.int(number)
+        :float(eighths) => Argument.float(F32(eighths) / 8.0)
+        :string(bytes) => Argument.string(ascii(bytes))
+      }),
+    })
+    :bundle(time_tag, shapes) =>
+      :bundle(Bundle { time_tag, elements: shapes.map(inner => packet_of(inner)) })
+  }
+}
+
+test "any packet reads back as it was written" (shape: Shape) {
+  packet = packet_of(shape)
+  expect decode(encode(packet)) == packet
+}
+
+test "a reply of one message is sent bare, and a longer one as an immediate bundle" {
+  a = Message { address: "/a" }
+  b = Message { address: "/b" }
+  expect pack([a]) == :message(a)
+  expect pack([a, b]) == :bundle(Bundle { time_tag: 1, elements: [:message(a), :message(b)] })
+}

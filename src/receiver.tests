@@ -94,6 +94,53 @@ test "a message that matches nothing doesn't stop the rest of its bundle" {
   expect xs(receiver) == [0.0, 2.0]
 }
 
+test "a packet gets one error, which quotes the start of its first address that matches nothing" {
+  var receiver = new_receiver()
+  packet = bundle([message("/lamp"), move("x".repeat(200), 1.0), bundle([move("lfet", 1.0)])])
+  expect send(edit receiver, packet) == ["ann: nothing matches /projector/{"x".repeat(89)}"]
+}
+
+test "another device's message stops a packet if it's malformed, but not for its arguments" {
+  var receiver = new_receiver()
+  _ = send(edit receiver, bundle([move("left", 1.0), message("/lamp/1/scale", [:int(0)])]))
+  expect send(edit receiver, bundle([move("right", 1.0), message("/lamp/[z-a]")]))
+    == ["ann: packet refused: a range runs backward"]
+  expect xs(receiver) == [1.0, 0.0]
+}
+
+test "a refused packet leaves the waiting cues as they were, and lets those that are due run" {
+  var receiver = new_receiver()
+  _ = send(edit receiver, bundle_at(noon + 1s, [move("left", 1.0), ask("left")]), sender: "bob")
+  _ = send(edit receiver, bundle_at(noon + 2s, [move("right", 2.0)]))
+  bad = each(
+    message("x"),
+    message("/["),
+    message("/*/*/scale", [:int(0)]),
+    bundle(List.filled(257, ask("*"))),
+  )
+  [answer, error] =
+    send(edit receiver, bundle([move("*", 9.0), bad]), noon + 1s) else panic("not two replies")
+  expect answer == "bob: 1 0" and error.starts_with("ann: packet refused: ")
+  expect receiver.run_due(noon + 1h).is_empty() and xs(receiver) == [1.0, 2.0]
+}
+
+test "a saved reply restores the whole wall" {
+  var receiver = new_receiver()
+  start = copy receiver.wall
+  expect send(edit receiver, message("/projector/*/*")) == ["ann: 0 0 1 0 1 0 0 1 0 1"]
+  _ = send(edit receiver, bundle([
+    move("left", 0.1, -2.0),
+    message(`/projector/right/{scale,rotation}`, [:int(450)]),
+    message("/projector/left/visible", [:string("off")]),
+  ]))
+  [saved] =
+    receiver.receive(osc.encode(message("/projector/*/*")), "ann", noon) else panic("no reply")
+
+  var restored = Receiver<Text>(start)
+  expect send(edit restored, osc.pack(saved.messages)).is_empty()
+  expect restored.wall.projectors == receiver.wall.projectors
+}
+
 test "the sender is told why a packet was refused" {
   var receiver = new_receiver()
   expect lines(receiver.receive("/a", "bob", noon))

@@ -39,6 +39,11 @@ pub spec fn readings_in(report: [Message]) -> [Reading] {
 pub data BadNames { reason: LogLine }
 
 pub fn Wall.new(names: [Text]) -> Wall fails BadNames {
+  claim if succeeds {
+    result.names() == names
+      and every projector in result.projectors { identical(projector.grid, Grid {}) }
+  }
+
   if not 1 <= names.size <= max_projectors {
     fail BadNames { reason: "name 1 to {max_projectors} projectors" }
   }
