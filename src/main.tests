@@ -4,7 +4,7 @@ import server/scenarios {
   checkpoint, move_clock, run_command, send_sigterm, udp_connect_to, wait, write_bytes,
 }
 import ./osc { Packet }
-import ./packets { ask, bundle, bundle_at, move }
+import ./packets { ask, bundle, bundle_at, message, move }
 
 with scenarios
 
@@ -32,6 +32,26 @@ test "one painter moves a grid, and another reads it back" {
 fn listen(painter: Str, limit: Duration) -> Packet? {
   reply = write_bytes(painter, [], limit).bytes()
   if reply.is_empty() { none } else { osc.decode(reply) }
+}
+
+test "a malformed datagram gets an error, and leaves nothing behind for the next one" {
+  with_server(() => {
+    bytes = osc.encode(move("left", 1.0))
+    expect osc.decode(write_bytes("ann", bytes[..bytes.size - 4], 10ms).bytes())
+      == message("/error", [:string("packet refused: the packet ends too soon")])
+    expect write_bytes("ann", bytes[bytes.size - 4..], 10ms).bytes().is_empty()
+    expect send("bob", ask("left")) == move("left", 0.0)
+  })
+}
+
+test "cues that are due together each answer their own sender" {
+  with_server(() => {
+    due = Clock.now() + 1s
+    expect send("bob", bundle_at(due, [move("left", 1.0), ask("left")])) is none
+    expect send("ann", bundle_at(due, [move("left", 2.0), ask("left")])) is none
+    expect listen("bob", 2s) == move("left", 1.0)
+    expect listen("ann", 10ms) == move("left", 2.0)
+  })
 }
 
 test "a timed bundle runs by itself, and the server answers others while it waits" {
@@ -107,6 +127,24 @@ test "a reply that's slow to send holds up no cue" {
   })
 }
 
+test "replies that don't fit in the outbox are dropped, and hold up no cue" {
+  scenarios.run(main_with_slow_replies, settings: ["--listen", "127.0.0.1:8090", "left"], () => {
+    for painter in ["ann", "bob"] { udp_connect_to(painter, 8090) }
+
+    // One reply is being sent, and 1,024 wait. Ann's last and Bob's first are dropped.
+    for count in [512, 512, 2] {
+      expect send("ann", bundle(List.filled(count, bundle([ask("left")])))) is none
+    }
+
+    expect send("bob", bundle([ask("left"), bundle_at(Clock.now() + 7s, [ask("left")])])) is none
+    wait(8s)
+    expect send("bob", move("left", 1.0)) is none
+    for _ in 0..1025 { expect listen("ann", 6s) == move("left", 0.0) }
+    expect listen("bob", 6s) == move("left", 0.0)
+    expect listen("bob", 10s) is none and listen("ann", 10ms) is none
+  })
+}
+
 test "a shutdown is prompt and clean, even with a cue waiting" {
   with_server(() => {
     if each(false, true) {
@@ -123,5 +161,28 @@ test "the server doesn't start with bad names" {
   scenarios.run(main, autostart: false, () => {
     ended = run_command("--listen 127.0.0.1:8090 left left")
     expect ended.exit_code == 2 and ended.stderr == "mural: two projectors share a name\n"
+  })
+}
+
+// A network on which the server's socket breaks as soon as it's read.
+data BrokenSocket {}
+
+BrokenSocket is Udp {
+  forward listen, connect, connect_public, write, write_all, send, send_public
+  forward reply, receive_now, reply_all, close
+
+  fn receive(self, _socket: net.Socket, edit _into: List<u8>, _max_bytes: Int) -> Udp.receive {
+    :closed
+  }
+}
+
+fn main_with_broken_socket() -> u8 {
+  with Udp = BrokenSocket {} { main() }
+}
+
+test "the server says so if its socket fails" {
+  scenarios.run(main_with_broken_socket, autostart: false, () => {
+    ended = run_command("--listen 127.0.0.1:8090 left")
+    expect ended.exit_code == 1 and ended.stderr == "mural: the socket failed\n"
   })
 }

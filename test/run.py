@@ -1,6 +1,8 @@
 #!/usr/bin/env python3
 """Drives the built server over real sockets, with OSC that's encoded without any of its code."""
 import os
+import random
+import signal
 import socket
 import struct
 import subprocess
@@ -110,13 +112,56 @@ def check_many_painters(_):
             assert painter.recv(65536) == message(address, float(i), float(turn))
 
 
-def run(names, check):
-    command = [os.environ["PROGRAM"], "--listen", f"127.0.0.1:{PORT}", *names]
-    with subprocess.Popen(command, stdout=subprocess.PIPE) as server, connect() as painter:
+def check_damaged_packets(painter):
+    """The server outlives an empty datagram and 5,000 damaged ones. None that it refuses counts."""
+    rng = random.Random(1)
+    reader = connect()
+    everything = message("/projector/*/*")
+    fresh = ask(reader, everything)
+    good = bundle([
+        message("/projector/{left,x}/position", 1, 2.5),
+        bundle([message("/*/[!l]*/vis?ble", "off"), message("/projector/r[a-z]ght/scale", 3)]),
+    ])
+    packets = [b""]
+    for _ in range(5000):
+        packet = bytearray(good)
+        at = rng.randrange(len(good))
+        byte = rng.choice(b"\0\4\x7f\xff/*[]{}!-,ifsb")
+        packet[at:at + rng.choice([1, 1, 1, 4])] = [byte]
+        packets.append(bytes(packet))
+
+    end_of_replies = message("/error", "nothing matches /projector/end")
+    refused = 0
+    for packet in packets:
+        painter.send(packet)
+        painter.send(message("/projector/end"))
+        replies = list(iter(lambda: painter.recv(65536), end_of_replies))
+        if any(b"packet refused" in reply for reply in replies):
+            refused += 1
+            assert ask(reader, everything) == fresh, packet
+        painter.send(fresh)
+    assert 1000 < refused < 5000, refused
+
+
+def check_failing_to_start(_):
+    def exit_code(command):
+        return subprocess.run(command, capture_output=True, timeout=20).returncode
+
+    assert exit_code(command_for(["left"])) == 1  # The port is taken.
+    assert exit_code(command_for(["--unknown", "left"])) == 2
+    assert exit_code(command_for([])) == 2
+
+
+def command_for(names):
+    return [os.environ["PROGRAM"], "--listen", f"127.0.0.1:{PORT}", *names]
+
+
+def run(names, check, stop=signal.SIGTERM):
+    with subprocess.Popen(command_for(names), stdout=subprocess.PIPE) as server, connect() as painter:
         try:
             assert server.stdout.readline().startswith(b"listening on")
             check(painter)
-            server.terminate()
+            server.send_signal(stop)
             assert server.wait(20) == 0
         finally:
             server.kill()
@@ -125,3 +170,5 @@ def run(names, check):
 for check in [check_reading_back, check_timing, check_full_schedule, check_many_painters]:
     run(["left", "right"], check)
 run(LONGEST_NAMES, check_largest_packets)
+run(["left", "right"], check_damaged_packets)
+run(["left"], check_failing_to_start, stop=signal.SIGINT)
