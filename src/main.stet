@@ -72,10 +72,10 @@ fn send_reply(socket: net.Socket, reply: Reply<net.Peer>) {
 // Time tags follow the wall clock, which may be set forward during a wait.
 fn time_to_wait(receiver: Receiver<net.Peer>, now: Moment) -> Duration {
   // The loop sleeps through no cue's time, nor for over 100 ms while a cue waits.
-  claim every due in receiver.due_times() { result <= 100ms and result <= max(due - now, 0s) }
+  claim every cue in receiver.waiting() { result <= 100ms and result <= max(cue.due - now, 0s) }
 
   // It doesn't spin while nothing is due.
-  claim result > 0s or any due in receiver.due_times() { due <= now }
+  claim result > 0s or any cue in receiver.waiting() { cue.due <= now }
 
   due = receiver.next_time() else return forever
   (due - now).clamp(0s, clock_check_interval)

@@ -248,13 +248,9 @@ fn Job.load(self) -> Int { @commands.sum(command => command.load()) }
 // Other addresses get no warning. They belong to other devices, or are replies to our own errors.
 fn is_meant_for_us(message: Message) -> Bool { message.address.starts_with("/projector") }
 
-pub spec fn Receiver.due_times(self) -> [Moment] { @jobs.waiting().map(job => job.due) }
-
 pub fn Receiver.next_time(self) -> Moment? {
-  claim (result is none) == @due_times().is_empty()
-  claim if result is some(next) {
-    @due_times().has(next) and every due in @due_times() { next <= due }
-  }
+  claim result == @waiting().first()?.due
+  claim every cue in @waiting() { result is some(next) and next <= cue.due }
 
   @jobs.next_time()
 }

@@ -202,19 +202,30 @@ pub fn Wall.run(edit self, command: Command, edit report: List<Message>) {
       readings_in(report),
       readings_in(old report) + read_by(command, (old @projectors)[..at]),
     )
-
-    if not command.targets[at] { continue }
-    match command.action {
-      :change(changes) => for change in changes { projector.grid = projector.grid.changed(change) }
-      :report(settings) => {
-        spec earlier = readings_in(report)
-        for _done, setting in settings {
-          invariant identical(readings_in(report), earlier + projector.readings(settings[.._done]))
-
-          report.push(projector.reading(setting))
-        }
-      }
+    invariant every place, before in old @projectors {
+      identical(
+        @projectors[place],
+        if place < at { after_command(before, place, command) } else { before },
+      )
     }
+
+    if command.targets[at] { projector.run(command.action, edit report) }
+  }
+}
+
+fn Projector.run(edit self, action: Action, edit report: List<Message>) {
+  claim match action {
+    :change(changes) => identical(self, Projector {
+      ..old self,
+      grid: after_changes(old @grid, changes),
+    }) and identical(report, old report)
+    :report(settings) => identical(self, old self)
+      and identical(readings_in(report), readings_in(old report) + @readings(settings))
+  }
+
+  match action {
+    :change(changes) => for change in changes { @grid = @grid.changed(change) }
+    :report(settings) => for setting in settings { report.push(@reading(setting)) }
   }
 }
 
