@@ -36,11 +36,6 @@ pub spec fn Grid.value(self, setting: Setting) -> [F32] {
 pub proof fn settings_are_all_of_a_grid(a: Grid, b: Grid) {
   require every setting: Setting { identical(a.value(setting), b.value(setting)) }
   claim identical(a, b)
-
-  prove identical(a.value(:position), b.value(:position))
-    and identical(a.value(:scale), b.value(:scale))
-  prove identical(a.value(:rotation), b.value(:rotation))
-    and identical(a.value(:visible), b.value(:visible))
 }
 
 // The table of addresses in README.md.

@@ -83,11 +83,6 @@ pub proof fn no_cue_is_lost_or_repeated<T: Exact>(line: [Timed<T>], newcomers: [
   if newcomers.last() is some(last) {
     earlier = newcomers[..newcomers.size - 1]
     no_cue_is_lost_or_repeated(line, earlier)
-    permutation_partition(
-      joined_by_all(line, earlier),
-      cue => cue.due <= last.due,
-      cue => cue.due > last.due,
-    )
   }
 }
 

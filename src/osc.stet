@@ -60,12 +60,10 @@ fn read_bundle(body: [u8]) -> Bundle fails Malformed | TooDeep {
     invariant input.rest.size <= body.size - 8 and input.rest == body[body.size - input.rest.size..]
     invariant are_elements(body[8..body.size - input.rest.size], elements)
 
-    spec start = body.size - input.rest.size
     size = read_word(edit input)
     if size == 0 or size % 4 != 0 { fail :bad_element_size }
     element = input.bytes(size) catch _ { fail :bad_element_size }
     elements.push(read_packet(element))
-    proof wire.one_more_element(body[8..body.size - input.rest.size], start - 8, elements)
   }
 
   Bundle { time_tag, elements }
@@ -90,9 +88,7 @@ fn read_message(bytes: [u8]) -> Message fails Malformed {
       and input.rest == values[values.size - input.rest.size..]
     invariant wire.are_values(values[..values.size - input.rest.size], arguments)
 
-    spec start = values.size - input.rest.size
     arguments.push(read_argument(edit input, tag))
-    proof wire.one_more_value(values[..values.size - input.rest.size], start, arguments)
   }
 
   if not input.is_at_end() { fail :extra_bytes }

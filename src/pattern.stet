@@ -67,9 +67,6 @@ spec fn is_plain(word: [u8]) -> Bool {
 pub proof fn plain_text_matches_only_itself(text: [u8], name: [u8]) {
   claim if is_plain(text) { text_matches(text, name) == (name == text) }
   claim text_matches(['*'], name)
-
-  if is_plain(text) { plain_characters_match_themselves(text, [], name) }
-  prove text_matches([], name[name.size..])
 }
 
 pub spec fn is_well_formed(pattern: [u8]) -> Bool {
@@ -187,7 +184,6 @@ fn parse_characters(inside: [u8]) -> AsciiSet fails BadPattern {
 
   spec list = rest
   while rest is [low, ..] {
-    invariant runs_forward(list) == runs_forward(rest)
     invariant every c: u8 {
       lists(list, c) == (ranges.any(range => range.0 <= c <= range.1) or lists(rest, c))
     }

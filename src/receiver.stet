@@ -8,8 +8,8 @@ import ./osc { Malformed, Message, Packet }
 import ./pattern { BadPattern, Name }
 import ./schedule { Schedule, Timed, due_after, due_by }
 import ./show {
-  joined_by_all, left_waiting, load_of, played, Answer, Request, after_cues, after_messages,
-  answers_to, read_during, is_acceptable, requests_for, total_asked,
+  Answer, Request, after_cues, after_messages, answers_to, is_acceptable, joined_by_all,
+  left_waiting, load_of, played, read_during, requests_for, total_asked,
 }
 import ./wall { BadArguments, Command, Wall, addresses_of, readings_are_those_asked, readings_in }
 
@@ -105,7 +105,6 @@ pub fn Receiver.receive<Sender: Copy + Owned>(
 
   // Cues that came due before the packet arrived mustn't overwrite it.
   var replies = @run_due(now)
-  prove identical(@arrivals(bytes, sender, now), arrived)
   spec answers = answers_in(replies)
   spec has_room = @has_room_for(arrived, now)
   problem = @accept(bytes, sender, now).map(warning => warning.explain()) catch refusal {
@@ -304,6 +303,8 @@ fn Job.run(self, edit wall: Wall) -> List<Message> {
   var report = List<Message>()
   for _done, command in @commands {
     invariant wall.names() == (old wall).names()
+
+    // So far, the wall and the report are just what the messages before this one make of them.
     invariant identical(wall.cells(), after_messages(start, messages_in(@commands)[.._done]))
     invariant identical(readings_in(report), read_during(start, messages_in(@commands)[.._done]))
 

@@ -122,7 +122,6 @@ proof fn with_entry_keeps_order<T>(line: [Entry<T>], entry: Entry<T>) {
   claim is_permutation(with_entry(line, entry), line + [entry])
 
   prove is_in_order(line.filter(it => it.due <= entry.due))
-  prove is_in_order(line.filter(it => it.due > entry.due))
 }
 
 proof fn with_entry_joins<T>(line: [Entry<T>], entry: Entry<T>) {

@@ -88,8 +88,6 @@ pub proof fn readings_are_those_asked(command: Command, names: [Name]) {
   claim command.readings() == meaning.count_asked(command.message, addresses_of(names))
 
   asked_of_first_names(command, names, names.size)
-  prove command.targets[names.size..].count(is_target => is_target) == 0
-  prove command.targets[..] == command.targets[..names.size] + command.targets[names.size..]
 }
 
 // Returns how many settings the command reads back.

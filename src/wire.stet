@@ -65,18 +65,3 @@ pub spec fn is_string(text: [u8]) -> Bool {
 }
 
 pub spec fn padded(text: [u8]) -> [u8] { text + repeated_byte(0, 4 - text.size % 4) }
-
-pub proof fn one_more_element(bytes: [u8], start: Int, elements: [Packet]) {
-  require 0 <= start <= bytes.size - 4, elements.size > 0
-  require are_elements(bytes[..start], elements[..elements.size - 1])
-  require big_endian(bytes[start..start + 4]) == bytes.size - start - 4
-  require is_packet(bytes[start + 4..], elements[elements.size - 1])
-  claim are_elements(bytes, elements)
-}
-
-pub proof fn one_more_value(bytes: [u8], start: Int, arguments: [Argument]) {
-  require 0 <= start < bytes.size, arguments.size > 0
-  require are_values(bytes[..start], arguments[..arguments.size - 1])
-  require is_value(bytes[start..], arguments[arguments.size - 1])
-  claim are_values(bytes, arguments)
-}

@@ -85,8 +85,6 @@ proof fn projector_follows_message(projector: Projector, at: Int, command: Comma
       },
     )
   } by {
-    prove meaning.matches(command.message, Address { name: projector.name, setting })
-      == settings_for(command.message, projector.name).has(setting)
     if command.action is :change(changes) {
       changes_give_their_values(projector.grid, changes, command.message, setting)
     }
