@@ -187,6 +187,7 @@ test "when the room for waiting cues is full, cues that are due still run" {
   full = "ann: {Warning.no_room.explain()}"
   both = bundle_at(noon + 1s, [ask("*")])
   expect send(edit receiver, bundle([both, both])) == [full]
+  expect send(edit receiver, bundle([move("lfet", 1.0), both, both])) == [full]
   expect send(edit receiver, bundle_at(noon + 1s, [move("right", 2.0), ask("*")])).is_empty()
 
   packet = bundle([move("left", 1.0), bundle_at(noon + 1s, [move("left", 5.0)]), ask("left")])

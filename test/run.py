@@ -85,7 +85,10 @@ def check_largest_packets(painter):
     positions = [message(f"/projector/{name}/position", 0.0, 0.0) for name in LONGEST_NAMES]
     assert ask(painter, bundle([message("/*/*/position")] * 8)) == bundle(positions * 8)
 
-    deepest = message(last, 99)
+    deepest = bundle([message(last, 99), message(last)])
+    for _ in range(63):
+        deepest = bundle([deepest])
+    assert ask(painter, deepest) == message(last, 99.0)
     while len(deepest) + 20 <= MAX_DATAGRAM:
         deepest = bundle([deepest])
     assert b"nested more than 64 deep" in ask(painter, deepest)
