@@ -21,7 +21,8 @@
 
 ## Other rules
 - A message that matches nothing is skipped, and the rest of its packet runs. The sender gets one
-  `/error` for the packet, but only if the address begins with `/projector`.
+  `/error` for the packet, but only if the address begins with `/projector`. If the packet's cues
+  were also dropped for lack of room, the error says that instead.
 - A datagram that begins with neither `/` nor `#bundle` gets no reply.
 - A blob, an extension type or a string that isn't ASCII makes the whole packet malformed, even in a
   message for another device. A message with no type tags counts as having no arguments.

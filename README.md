@@ -46,22 +46,44 @@ dropped with an error, and whatever is due still runs.
 
 ## What's proved, and what's tested
 
-Proved for every input:
-- A parsed pattern selects exactly the projectors whose names it matches, and a message changes the
-  selected grids and no others. Parsing a pattern's text, and choosing and filling in the settings,
-  are only tested.
-- A bundle's cue holds its own messages in order, and no others. It's due at the later of its own
-  time and its parent's, and a time tag is never rounded to an earlier time.
-- The schedule gives out only cues that are due, earliest first, and ties in the order added.
-- A cue that's due always gets into the schedule, and none is left there after a packet or a timer
-  has been handled, however many wait for later.
-- A packet that's refused changes neither the grids nor the schedule. Which packets count as
-  malformed is only tested.
-- Decoding a packet, matching its patterns and changing the grids can't panic, given enough stack
-  for 64 nested bundles. The sums that count waiting cues are checked at run time.
+The rules are written out in src/wire.stet (a packet's bytes), src/meaning.stet (one message) and
+src/show.stet (cues and time), and the code is proved to follow them. src/harm.stet proves that
+those rules can't move a grid unasked, or let a cue be early, lost or held up.
 
-Only tested: that each cue reaches the schedule as it was made and then runs whole (against a slow
-model, on random shows), that good packets are accepted, the replies, the limits, and the loop that
-waits on the socket and the clock.
+Proved for every datagram, at any time, whatever is waiting:
+- **Decoding.** A packet is accepted only if it's well formed to its last byte, and its messages,
+  arguments and time tags are read as they were written. That every well-formed packet is decoded
+  is only tested.
+- **Patterns.** A message sets exactly the settings whose addresses its text matches, to the values
+  of its arguments, and every other setting keeps its value.
+- **Refusals.** A decoded packet is refused if it has a bad pattern or unsuitable arguments, or
+  reads back over 512 settings, and for no other reason. No part of a refused or malformed packet
+  runs or waits. Earlier cues that have come due still run, and nothing else changes.
+- **Order.** Cues run once each, whole, with their messages in order and nothing between them.
+  Waiting cues that have come due run first, and then the new ones that are due. Each of those two
+  groups runs by time, and ties run in the order that they arrived.
+- **Time.** A bundle is due at the later of its own time and its parent's, and doesn't run before
+  that. A tag gives the very microsecond that its sender meant, for any time from 1970 to 2100
+  that's at most a year ahead, except the instant of the wrap of 2036 (see NOTES.md).
+- **No holding up.** Whatever is due has run by the time a datagram or a timer has been handled,
+  however many cues wait for later. A packet's cues for later all wait if there's room, and are all
+  dropped if there isn't. One that's waiting is never dropped.
+- **Read-backs.** Each cue's reply is for its own sender, and has just the settings that it asked
+  for, with the values that they had at that point in the cue.
+- **Sleeping.** The wait that the loop asks for ends by the earliest cue's time, and within 100 ms
+  while any cue waits. The time that it gives the receiver is always the clock's latest.
+- **Staying up.** Handling a datagram always ends, and can't panic, given enough memory and the
+  stack for 64 nested bundles. The 64-bit counts of cues and their load are checked at run time.
 
-test/run.py tries the built server with real timing, the largest packets and 50 painters at once.
+The proofs stop at the socket. They believe the system's clock and timer, and say nothing of how
+long the work takes. These are only tested:
+- that the loop passes each datagram to the receiver and posts each reply, and that a slow or full
+  outbox holds up no cue
+- encoding and sending replies, which has a check at run time on their size, and that the largest
+  fits in a datagram
+- when an `/error` is sent and what it says, the limit on nesting, the rules for names, and the exit
+  codes
+
+src/model.tests plays random shows against a slow model that shares no code with the rules or the
+receiver. test/run.py tries the built server with real timing, the largest and deepest packets, 5,000
+damaged ones, and 50 painters at once.
