@@ -11,6 +11,7 @@ import time
 PORT = int(os.environ["PORT"])
 MAX_DATAGRAM = 65507
 LONGEST_NAMES = [f"{i:032}" for i in range(64)]
+MAX_DELAY = 0.03  # in seconds, that one packet may cause. It leaves room for a slow machine.
 
 
 def string(text):
@@ -63,6 +64,24 @@ def check_timing(painter):
     late = time.time() - due
     print(f"a timed cue's reply came {late * 1000:.1f} ms after its time")
     assert 0 <= late < 5
+
+
+def is_ever_prompt(measure_delay):
+    """A busy machine can spoil one try, but slow code spoils them all."""
+    return any(measure_delay() < MAX_DELAY for _ in range(10))
+
+
+def check_cue_behind_long_pattern(painter):
+    scale = f"/projector/{LONGEST_NAMES[0]}/scale"
+    long_message = message("/projector/*{" + "x," * 32700 + "}/scale", 2)
+
+    def lateness():
+        due = time.time() + 0.01
+        painter.send(bundle([message(scale)], at=due))
+        assert ask(painter, bundle([long_message], at=due + 3600)) == message(scale, 1.0)
+        return time.time() - due
+
+    assert is_ever_prompt(lateness), "a cue for later held up one that was due"
 
 
 def check_largest_packets(painter):
@@ -172,6 +191,7 @@ def run(names, check, stop=signal.SIGTERM):
 
 for check in [check_reading_back, check_timing, check_full_schedule, check_many_painters]:
     run(["left", "right"], check)
-run(LONGEST_NAMES, check_largest_packets)
+for check in [check_cue_behind_long_pattern, check_largest_packets]:
+    run(LONGEST_NAMES, check)
 run(["left", "right"], check_damaged_packets)
 run(["left"], check_failing_to_start, stop=signal.SIGINT)
