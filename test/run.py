@@ -33,8 +33,8 @@ def bundle(elements, at=None):
     return b"#bundle\0" + struct.pack(">Q", tag) + b"".join(sized)
 
 
-def fullest_bundle(element):
-    return bundle([element] * ((MAX_DATAGRAM - 16) // (4 + len(element))))
+def fullest_bundle(element, at=None):
+    return bundle([element] * ((MAX_DATAGRAM - 16) // (4 + len(element))), at)
 
 
 def connect():
@@ -82,6 +82,41 @@ def check_cue_behind_long_pattern(painter):
         return time.time() - due
 
     assert is_ever_prompt(lateness), "a cue for later held up one that was due"
+
+
+def draw_full_packet(rng):
+    """A bundle for later, filled with copies of a message whose address repeats a few pieces."""
+    pieces = ["*", "?", "0", "x", "[0]", "[!x]", "[!-~]", "[ -~]", "{}", "{,}", "{,0}", "{0,00}"]
+    start, choices, end = rng.choice([
+        ("", pieces, ""),
+        ("*", pieces, "*"),
+        ("*", pieces + ["/"], ""),
+        ("*{", [",", "0,", "x,", "0" * 16, "0"], "}*"),
+        ("*[!", ["x", "a-z", "~"], "]*"),
+    ])
+    unit = "".join(rng.choices(choices, k=rng.randint(1, 3)))
+    repeats = rng.choice([4, 40, 400, 65400]) // len(unit)
+    parts = ["*", "*", "scale"]
+    parts[rng.choice([0, 1, 1, 2])] = start + unit * repeats + end
+    address = "/" + "/".join(parts)
+    return address, fullest_bundle(message(address, 1), at=time.time() + 3600)
+
+
+def check_delays(painter):
+    """Whatever a packet for later holds, a message that's right behind it runs promptly."""
+    rng = random.Random(1)
+    scale = f"/projector/{LONGEST_NAMES[0]}/scale"
+    planner = connect()
+
+    def delay_behind(packet):
+        start = time.monotonic()
+        planner.send(packet)
+        assert ask(painter, message(scale)) == message(scale, 1.0)
+        return time.monotonic() - start
+
+    for _ in range(500):
+        address, packet = draw_full_packet(rng)
+        assert is_ever_prompt(lambda: delay_behind(packet)), f"held up by {address[:40]}"
 
 
 def check_largest_packets(painter):
@@ -191,7 +226,7 @@ def run(names, check, stop=signal.SIGTERM):
 
 for check in [check_reading_back, check_timing, check_full_schedule, check_many_painters]:
     run(["left", "right"], check)
-for check in [check_cue_behind_long_pattern, check_largest_packets]:
+for check in [check_delays, check_cue_behind_long_pattern, check_largest_packets]:
     run(LONGEST_NAMES, check)
 run(["left", "right"], check_damaged_packets)
 run(["left"], check_failing_to_start, stop=signal.SIGINT)
