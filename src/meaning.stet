@@ -1,7 +1,8 @@
 // What a message means, for claims to compare the code with. None of this is built.
 import ./grid { Setting }
 import ./osc { Message }
-import ./pattern { Name, text_matches }
+import ./pattern { text_matches }
+import ./roster { Name }
 
 // /projector/NAME/SETTING
 pub data Address { name: Name, setting: Setting }

@@ -1,16 +1,21 @@
 // The address patterns of OSC 1.0.
 part proofs/pattern
 
-pub const max_name_size = 32
+import arrays
+import ./roster { Group, Name, Roster, Row, everybody, max_name_size, nobody }
 
-// One part of an address, between two slashes.
-pub type Name = Text where it.size <= max_name_size
+// The ASCII characters that are in one of the ranges, or if it's negated, in none.
+data Characters { ranges: List<(u8, u8)>, is_negated: Bool }
+
+spec fn Characters.has(self, c: u8) -> Bool {
+  c < 128 and @ranges.any(range => range.0 <= c <= range.1) != @is_negated
+}
 
 type Token =
-  | any_run                  // *
-  | any_character            // ?
-  | character_in(AsciiSet)   // [a-z] or [!a-z]
-  | word_in(List<List<u8>>)  // {left,right}, or plain characters as a single word
+  | any_run                   // *
+  | any_character             // ?
+  | character_in(Characters)  // [a-z] or [!a-z]
+  | word_in(List<List<u8>>)   // {left,right}, or plain characters as a single word
 
 // One part of a pattern, between two slashes. No wildcard reaches beyond its part.
 pub type Part { tokens: List<Token> }
@@ -172,7 +177,7 @@ fn parse_token(text: [u8]) -> (Token, [u8]) fails BadPattern {
 }
 
 // OSC gives no meaning to [!] or [!z-a], and to guess at one could move every grid.
-fn parse_characters(inside: [u8]) -> AsciiSet fails BadPattern {
+fn parse_characters(inside: [u8]) -> Characters fails BadPattern {
   claim succeeds == are_sound_brackets(inside)
   claim if succeeds {
     every c: u8 { result.has(c) == brackets_allow(inside, c) }
@@ -198,7 +203,7 @@ fn parse_characters(inside: [u8]) -> AsciiSet fails BadPattern {
     }
   }
 
-  ascii_set_where(c => ranges.any(((low, high)) => low <= c <= high) != is_negated)
+  Characters { ranges, is_negated }
 }
 
 // What OSC 1.0 says that each kind of token matches.
@@ -224,50 +229,106 @@ pub spec fn Part.describes(self, name: [u8]) -> Bool {
   fits(@tokens, @tokens.size, name, name.size)
 }
 
-// For each length, whether the tokens so far match that much of the start of a name.
-type Ends = [Bool; max_name_size + 1]
+// For each length, the names that the tokens so far match that much of the start of.
+type Ends = [Group; max_name_size + 1]
 
-// This follows every way of matching at once, since backtracking could take years on *a*a*a*….
-pub fn Part.matches(self, name: Name) -> Bool {
-  claim result == @describes(name.bytes)
+// Returns the names that the part matches. It follows every way of matching at once, since
+// backtracking could take years on *a*a*a*…, and every name at once, since cues that are due wait
+// while a packet is checked.
+pub fn Part.select(self, roster: Roster) -> Group {
+  claim every place, name in roster.names { result.has(place) == @describes(name.bytes) }
   claim never panics
   claim terminates
 
-  var ends: Ends = [false; max_name_size + 1]
-  ends[0] = true
+  var ends: Ends = [nobody; max_name_size + 1]
+  ends[0] = everybody
   for count, token in @tokens {
-    invariant every end in 0..name.size + 1 { ends[end] == fits(@tokens, count, name.bytes, end) }
+    invariant every place, name in roster.names {
+      every end in 0..name.size + 1 {
+        ends[end].has(place) == fits(@tokens, count, name.bytes, end)
+      }
+    }
 
-    ends = token.advance(ends, name.bytes)
-    if not ends.has(true) {
-      proof no_match_recovers(@tokens, count + 1, @tokens.size, name.bytes)
-      return false
+    ends = token.advance(ends, roster)
+  }
+
+  roster.ending(ends)
+}
+
+fn Token.advance(self, starts: Ends, roster: Roster) -> Ends {
+  claim every place, name in roster.names {
+    every end in 0..name.size + 1 {
+      result[end].has(place) == any cut in 0..end + 1 {
+        starts[cut].has(place) and accepts(self, name.bytes[cut..end])
+      }
     }
   }
 
-  ends[name.size]
-}
-
-fn Token.advance(self, starts: Ends, name: [u8]) -> Ends {
-  require name.size <= max_name_size
-  claim every end in 0..name.size + 1 {
-    result[end] == any cut in 0..end + 1 { starts[cut] and accepts(self, name[cut..end]) }
-  }
-
-  var ends: Ends = [false; max_name_size + 1]
+  var ends: Ends = [nobody; max_name_size + 1]
   match self {
     :any_run => {
       ends[0] = starts[0]
-      for at in 0..name.size { ends[at + 1] = ends[at] or starts[at + 1] }
+      for at in 0..max_name_size { ends[at + 1] = ends[at].plus(starts[at + 1]) }
     }
-    :any_character => for at in 0..name.size { ends[at + 1] = starts[at] }
-    :character_in(set) => for at in 0..name.size { ends[at + 1] = starts[at] and set.has(name[at]) }
-    :word_in(words) => for end in 0..name.size + 1 {
-      ends[end] = words.any(word => {
-        word.size <= end and starts[end - word.size] and name[end - word.size..end] == word
-      })
+    :any_character => for at in 0..max_name_size { ends[at + 1] = starts[at] }
+    :character_in(set) => for at, group in set.select(roster) {
+      ends[at + 1] = starts[at].within(group)
+    }
+    :word_in(words) => for _done, word in words {
+      invariant every place, name in roster.names {
+        every end in 0..name.size + 1 {
+          ends[end].has(place)
+            == any earlier in words[.._done] { leads_to(starts, earlier, place, name.bytes, end) }
+        }
+      }
+
+      add_ends_of(word, edit ends, starts, roster)
     }
   }
 
   ends
+}
+
+// Whether the name has the word just before `end`, and was matched up to that word.
+spec fn leads_to(starts: Ends, word: [u8], place: Int, name: [u8], end: Int) -> Bool {
+  word.size <= end <= min(name.size, max_name_size)
+    and starts[end - word.size].has(place)
+    and name[end - word.size..end] == word
+}
+
+fn add_ends_of(word: [u8], edit ends: Ends, starts: Ends, roster: Roster) {
+  claim every place, name in roster.names {
+    every end in 0..name.size + 1 {
+      ends[end].has(place)
+        == ((old ends)[end].has(place) or leads_to(starts, word, place, name.bytes, end))
+    }
+  }
+
+  for end in word.size..max_name_size + 1 {
+    start = end - word.size
+    ends[end] = ends[end].plus(starts[start].within(roster.spelling(start, word)))
+  }
+}
+
+// Returns the names that have one of these characters, at each position.
+fn Characters.select(self, roster: Roster) -> Row {
+  claim every place, name in roster.names {
+    every at in 0..name.size { result[at].has(place) == @has(name[at]) }
+  }
+
+  var listed: Row = [nobody; max_name_size]
+  for _done, (low, high) in @ranges {
+    invariant every place, name in roster.names {
+      every at in 0..name.size {
+        listed[at].has(place) == @ranges[.._done].any(range => range.0 <= name[at] <= range.1)
+      }
+    }
+
+    listed = arrays.filled_by(at => listed[at].plus(roster.having(at, low, high)))
+  }
+
+  arrays.filled_by(at => {
+    ascii = roster.having(at, 0, 127)
+    if @is_negated { ascii.minus(listed[at]) } else { ascii.within(listed[at]) }
+  })
 }

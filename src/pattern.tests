@@ -1,6 +1,16 @@
 fn matching(pattern: Str, names: Str) -> Text {
   [part] = parse("/{pattern}") else panic("the pattern has several parts")
-  names.words().filter(name => part.matches(name)).join(" ")
+  selected(part, Roster(names.words().map(name => name))).join(" ")
+}
+
+fn selected(part: Part, roster: Roster) -> List<Name> {
+  group = part.select(roster)
+  var names = List<Name>()
+  for place, name in roster.names {
+    if group.has(place) { names.push(name) }
+  }
+
+  names
 }
 
 test "plain characters match only the whole name, in the same case" {
@@ -93,9 +103,11 @@ fn joins(pieces: [Text], most: Int) -> List<Text> {
 
 test "every short pattern agrees with the model on every short name" {
   pieces: List<Text> = ["a", "b", "*", "?", "[a-b]", "[!a]", "[b-]", `{a,ab}`, `{,-b}`]
-  names = joins(["a", "b", "-"], 4)
+  rosters = joins(["a", "b", "-"], 4).chunks(64).map(names => Roster(names.map(name => name)))
   for pattern in joins(pieces, 4) {
     part = parse_part(pattern)
-    for name in names { expect part.matches(name) == model_matches(pattern, name) }
+    for roster in rosters {
+      expect selected(part, roster) == roster.names.filter(name => model_matches(pattern, name))
+    }
   }
 }

@@ -5,7 +5,8 @@ part proofs/receiver
 import ./cues { cues_of }
 import ./meaning { is_valid, reaches_any }
 import ./osc { Malformed, Message, Packet }
-import ./pattern { BadPattern, Name }
+import ./pattern { BadPattern }
+import ./roster { Name }
 import ./schedule { Schedule, Timed, due_after, due_by }
 import ./show {
   Answer, Request, after_cues, after_messages, answers_to, is_acceptable, joined_by_all,

@@ -6,7 +6,8 @@ import ./meaning {
   Address, Cell, Reading, after_message, is_valid, reaches_any, read_back, reading_in, reading_of,
 }
 import ./osc { Message }
-import ./pattern { BadPattern, Name, max_name_size }
+import ./pattern { BadPattern }
+import ./roster { Name, Roster, max_name_size }
 
 pub const max_projectors = 64
 
@@ -15,8 +16,16 @@ const name_characters = ascii_set_where(c => c is '!'..='~' and not "#*,/?[]\{}"
 
 pub data Projector { name: Name, grid: Grid = Grid {} }
 
-pub type Wall { pub readonly projectors: List<Projector> }
+// Each part of an address is matched against a roster of the names that it can have.
+pub type Wall {
+  pub readonly projectors: List<Projector>,
+  roots: Roster,
+  projector_names: Roster,
+  setting_names: Roster,
+}
   claim @projectors.size <= max_projectors
+  claim @roots.names == ["projector"] and @projector_names.names == @names()
+  claim @setting_names.names == Setting.all.map(setting => setting.name)
 
 pub spec fn Wall.names(self) -> [Name] { @projectors.map(projector => projector.name) }
 
@@ -55,7 +64,12 @@ pub fn Wall.new(names: [Text]) -> Wall fails BadNames {
   }
 
   if Set.of(names).size < names.size { fail BadNames { reason: "two projectors share a name" } }
-  Wall { projectors: names.map(name => Projector { name }) }
+  Wall {
+    projectors: names.map(name => Projector { name }),
+    roots: Roster(["projector"]),
+    projector_names: Roster(names.map(name => name)),
+    setting_names: Roster(Setting.all.map(setting => setting.name)),
+  }
 }
 
 fn is_name(name: Str) -> Bool {
@@ -130,11 +144,13 @@ pub fn Wall.command(self, message: Message) -> Command? fails BadPattern | BadAr
 
   proof every_setting_has_an_address(@names(), message)
   [root, name, last] = pattern.parse(message.address) else return none
-  if not root.matches("projector") { return none }
+  if not root.select(@roots).has(0) { return none }
 
   var targets = [false; max_projectors]
-  for at, projector in @projectors { targets[at] = name.matches(projector.name) }
-  settings = Setting.all.filter(setting => last.matches(setting.name))
+  named = name.select(@projector_names)
+  for at in 0..@projectors.size { targets[at] = named.has(at) }
+  chosen = last.select(@setting_names)
+  settings = Setting.all.filter(setting => chosen.has(Int(setting)))
   spec texts = pattern.parts_of(message.address.bytes)
   prove every at, projector in @projectors {
     targets[at] == pattern.text_matches(texts[1], projector.name.bytes)

@@ -1,14 +1,6 @@
 // Why the tokens that are parsed from a pattern match just the names that its text does.
 part of pattern
 
-proof fn no_match_recovers(tokens: [Token], count: Int, later: Int, name: [u8]) {
-  require 0 <= count <= later <= tokens.size
-  require every end in 0..name.size + 1 { not fits(tokens, count, name, end) }
-  claim every end in 0..name.size + 1 { not fits(tokens, later, name, end) }
-
-  if later > count { no_match_recovers(tokens, count, later - 1, name) }
-}
-
 // Whether the text is this token, followed by `after`.
 spec fn is_first_token(token: Token, text: [u8], after: [u8]) -> Bool {
   first = text.first() else return false
