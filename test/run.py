@@ -159,6 +159,20 @@ def check_full_schedule(painter):
     assert ask(painter, bundle([message(scale, 2), message(scale)])) == message(scale, 2.0)
 
 
+def check_full_schedule_of_read_backs(painter):
+    """100,000 read-backs come due together. Each painter's share fits in its socket's buffer."""
+    scale = "/projector/left/scale"
+    painters = [connect() for _ in range(800)]
+    cues = bundle([bundle([message(scale)])] * 125, at=time.time() + 2)
+    for each in painters:
+        each.send(cues)
+        ask(painter, message(scale))
+
+    for each in painters:
+        for _ in range(125):
+            assert each.recv(65536) == message(scale, 1.0)
+
+
 def check_many_painters(_):
     painters = [connect() for _ in range(50)]
     address = "/projector/left/position"
@@ -228,5 +242,6 @@ for check in [check_reading_back, check_timing, check_full_schedule, check_many_
     run(["left", "right"], check)
 for check in [check_delays, check_cue_behind_long_pattern, check_largest_packets]:
     run(LONGEST_NAMES, check)
-run(["left", "right"], check_damaged_packets)
+for check in [check_full_schedule_of_read_backs, check_damaged_packets]:
+    run(["left", "right"], check)
 run(["left"], check_failing_to_start, stop=signal.SIGINT)
