@@ -100,6 +100,27 @@ test "painters who send bundles at once each read back only their own moves" {
   })
 }
 
+// One painter's packet of cues that each read back a position.
+data ReadBacks { is_later: Bool, cue_count: CueCount }
+type CueCount = Int where 1 <= it <= 256  // A painter's simulated socket holds no more replies.
+
+test "on a healthy network, every cue that reads back is answered" (packets: [ReadBacks; 16]) {
+  with_server(() => {
+    soon = Clock.now() + 1s
+    for i, packet in packets {
+      udp_connect_to("painter {i}", 8090)
+      cues = List.filled(packet.cue_count, bundle([ask("left")]))
+      due = if packet.is_later { soon + 1s } else { soon }
+      expect send("painter {i}", bundle_at(due, cues)) is none
+    }
+
+    for i, packet in packets {
+      for _ in 0..packet.cue_count { expect listen("painter {i}", 3s) == move("left", 0.0) }
+      expect listen("painter {i}", 3s) is none
+    }
+  })
+}
+
 // A network on which each reply takes five seconds to send.
 data SlowReplies {}
 
