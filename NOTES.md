@@ -39,5 +39,6 @@
 - A read-back in a timed bundle is answered when it runs. Each bundle gets a reply of its own, with
   projectors in the order of the command line, and settings in the order of README.md's table.
 - A waiting read-back takes the room of one message for each setting that it reads.
-- If 1,024 replies are still unsent, further ones are dropped, so that no cue waits for them.
+- Unsent replies may hold 524,288 messages in all. One that doesn't fit is dropped whole, without an
+  error, so that no cue waits for it.
 - SIGTERM and SIGINT stop the server with exit code 0. A bad option gives 2, and any other failure 1.

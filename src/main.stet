@@ -4,18 +4,23 @@
 import cli
 import io
 import net
-import queue
 import serving
 import sockets { Datagrams }
 import tasks
 import ./osc
+import ./outbox { Outbox }
 import ./receiver { Receiver, Reply }
 import ./wall { Wall }
 
 const max_datagram_size = 65_536  // UDP carries nothing larger.
 const clock_check_interval = 100ms
-const max_unsent_replies = 1024
 const receive_buffer_size = 4 << 20
+
+// This is 1,024 of the largest replies, or five times the read-backs that can come due together.
+const max_unsent_messages = 1024 * 512
+
+shared port Unsent = Outbox<net.Peer> { post, take_oldest }
+const reply_posted = tasks.Notify.new()
 
 // Positions mural tracing grids, by cues in Open Sound Control 1.0.
 data Options {
@@ -27,16 +32,18 @@ Options is cli.Cli { projectors as "NAME" }
 
 // Returns when it's canceled, or if the socket fails. Replies go out from a task of their own,
 // since a send waits when the network is slow, and no cue may wait for that.
-fn serve(socket: net.Socket, wall: Wall) {
-  queue.Queue<Reply<net.Peer>>(max_unsent_replies).with_handle(outbox => {
+fn serve(socket: net.Socket, wall: Wall, outbox_room: Size = max_unsent_messages) {
+  with Unsent = Outbox<net.Peer>(outbox_room) {
     tasks.cancel_when(
-      () => take_cues(socket, wall, reply => { _ = queue.try_put(outbox, reply) }),
-      () => while queue.pop(outbox) is :ok(reply) { send_reply(socket, reply) },
+      () => take_cues(socket, wall),
+      () => while reply_posted.wait_for_item(() => Unsent.take_oldest()) is :ok(reply) {
+        send_reply(socket, reply)
+      },
     )
-  })
+  }
 }
 
-fn take_cues(socket: net.Socket, wall: Wall, post: fn(take Reply<net.Peer>)) {
+fn take_cues(socket: net.Socket, wall: Wall) {
   // Each wait is as long as `time_to_wait` has just said.
   claim before next_datagram(_, _, wait) { last time_to_wait returned wait }
 
@@ -55,7 +62,10 @@ fn take_cues(socket: net.Socket, wall: Wall, post: fn(take Reply<net.Peer>)) {
       :closed | :malformed => return
     }
 
-    for reply in take replies { post(reply) }
+    for reply in take replies {
+      Unsent.post(reply)
+      reply_posted.wake_all()
+    }
   }
 }
 

@@ -148,8 +148,20 @@ test "a reply that's slow to send holds up no cue" {
   })
 }
 
+fn serve_with_small_outbox() -> u8 {
+  with Udp = SlowReplies {} {
+    (socket, wall) = (net.listen_udp("127.0.0.1", 8090), Wall(["left"])) catch _ { return 1 }
+    tasks.cancel_when(
+      () => serve(socket, wall, outbox_room: 1024),
+      () => { _ = Signal.wait_for_term() },
+    )
+  }
+
+  0
+}
+
 test "replies that don't fit in the outbox are dropped, and hold up no cue" {
-  scenarios.run(main_with_slow_replies, settings: ["--listen", "127.0.0.1:8090", "left"], () => {
+  scenarios.run(serve_with_small_outbox, () => {
     for painter in ["ann", "bob"] { udp_connect_to(painter, 8090) }
 
     // One reply is being sent, and 1,024 wait. Ann's last and Bob's first are dropped.
