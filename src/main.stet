@@ -52,6 +52,10 @@ fn take_cues(socket: net.Socket, wall: Wall) {
   claim before Receiver.receive(_, _, _, now) { last Clock.now returned now }
   claim before Receiver.run_due(_, now) { last Clock.now returned now }
 
+  // That's never a time from before the wait, during which the clock may have been set back.
+  claim before Receiver.receive { has_read_clock_since_waiting() }
+  claim before Receiver.run_due { has_read_clock_since_waiting() }
+
   var receiver = Receiver<net.Peer>(wall), bytes = List<u8>()
   while tasks.yield_now() {
     bytes.clear()
@@ -67,6 +71,10 @@ fn take_cues(socket: net.Socket, wall: Wall) {
       reply_posted.wake_all()
     }
   }
+}
+
+spec fn has_read_clock_since_waiting() -> Bool {
+  after next_datagram returned _ { Clock.now called }
 }
 
 fn next_datagram(socket: net.Socket, edit bytes: List<u8>, wait: Duration) -> Udp.receive {

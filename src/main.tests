@@ -84,6 +84,16 @@ test "cues follow the wall clock when it's set" {
   })
 }
 
+test "a cue isn't early if the clock was set back while the server was idle" {
+  with_server(() => {
+    expect send("ann", ask("left")) == move("left", 0.0)
+    move_clock(-1h)
+    expect send("ann", bundle_at(Clock.now() + 5s, [ask("left")])) is none
+    expect listen("ann", 4s) is none
+    expect listen("ann", 2s) == move("left", 0.0)
+  })
+}
+
 test "painters who send bundles at once each read back only their own moves" {
   with_server(() => {
     painters = ["ann", "bob"]
