@@ -7,7 +7,7 @@ import ./meaning { is_valid, reaches_any }
 import ./osc { Malformed, Message, Packet }
 import ./pattern { BadPattern }
 import ./roster { Name }
-import ./schedule { Schedule, Timed, due_after, due_by }
+import ./schedule { Schedule, Timed, count_overflowed, due_after, due_by }
 import ./show {
   Answer, Request, after_cues, after_messages, answers_to, is_acceptable, joined_by_all,
   left_waiting, load_of, played, read_during, requests_for, total_asked,
@@ -89,7 +89,7 @@ pub fn Receiver.receive<Sender: Copy + Owned>(
   // No datagram stalls or stops the server. What's let off is the stack for 64 nested bundles, and
   // the 64-bit counts of the cues and their load.
   claim terminates
-  claim never panics except ["deep recursion", Schedule.add, Receiver.admit, prelude.Slice.sum]
+  claim never panics except ["deep recursion", count_overflowed, prelude.Slice.sum]
 
   claim not @jobs.has_due(now)
   claim if (old self).refuses(bytes, now) and not (old @jobs).has_due(now) {
@@ -235,7 +235,7 @@ fn Receiver.admit<Sender: Copy + Owned>(
     proof job_has_its_load(job, @wall.names())
     proof job_joins_as_its_request(@jobs.waiting(), job, @wall.names())
     if has_room or job.due <= now {
-      @load += job.load()
+      @load = @load.checked_add(job.load()) else count_overflowed()
       @jobs.add(job.due, job)
     }
   }

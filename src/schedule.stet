@@ -57,8 +57,11 @@ pub fn Schedule.add(edit self, due: Moment, take item: T) {
   proof with_entry_joins(@line, entry)
   @line = proof_only(with_entry(@line, entry))
   @entries.push(entry, (a, b) => comes_before(a, b))
-  @next_number += 1
+  @next_number = @next_number.checked_add(1) else count_overflowed()
 }
+
+// A claim that nothing panics can let off this alone, and not the whole function that counts.
+pub fn count_overflowed() -> never { panic("a 64-bit count of cues overflowed") }
 
 pub fn Schedule.next_time(self) -> Moment? {
   claim result == @waiting().first()?.due
