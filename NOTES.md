@@ -3,13 +3,25 @@
 ## Open questions
 - **Does a nested bundle run in the middle of its parent?** SPEC.md lets no other message slip
   between a bundle's messages, so it doesn't. In `[a, [b], c]` the order is a, c, b, even if both
-  bundles are due at once. Some OSC servers run a, b, c.
+  bundles are due at once, so b has the last word. Some OSC servers run a, b, c.
 - **Should the grids outlast a restart?** SPEC.md doesn't ask for it, so nothing is saved.
 - **Should a painter be able to cancel a waiting cue?** SPEC.md doesn't ask for it, so one that's
-  sent with the wrong time stays until it runs or the server restarts.
+  sent with the wrong time stays until it runs or the server restarts. Such cues also fill the room
+  that all painters share: on a wall of 64 projectors, 196 packets of 48 bytes do it, and then all
+  cues for later are refused. An address that cancels, a limit on how far ahead a cue may be, or a
+  share for each sender would each help.
 - **May a cue for after the wrap of 2036 run early?** Two kinds do, since their tags also mean
   something else: one that's sent before February 2035, whose tag reads as the early 1900s, and one
-  for the very instant of the wrap, whose tag is 0. Both run at once.
+  for the very instant of the wrap, whose tag is 0. Both run at once. Reading a tag as the nearer of
+  its two times would mend the first, but a sender that writes Unix seconds by mistake would then
+  have its cues wait for decades.
+- **Should an unknown type stop a whole bundle?** It does, so that half a cue never runs, even if
+  the message is another device's. OSC 1.0 advises discarding just that message, which would suit
+  a show whose bundles also go to lights or sound.
+- **Should one sender be able to crowd out the others?** Packets are checked in the order that they
+  arrive, and the largest takes about 7 ms, whenever it's due. So a burst of 40 delays the packets
+  behind it by a quarter of a second, and a flood of read-backs fills the outbox. A limit on each
+  sender's pace would help, but would also slow a painter who loads a whole show.
 
 ## Rules that must always hold
 1. A pattern moves exactly the grids that it matches, and no others.

@@ -71,14 +71,17 @@ Proved for every datagram, at any time, whatever is waiting:
 - **Read-backs.** Each cue's reply is for its own sender, and has just the settings that it asked
   for, with the values that they had at that point in the cue.
 - **Sleeping.** The wait that the loop asks for ends by the earliest cue's time, and within 100 ms
-  while any cue waits. The time that it gives the receiver is always the clock's latest.
+  while any cue waits. A datagram or a timer is handled by a time that was read after that wait.
 - **Staying up.** Handling a datagram always ends, and can't panic, given enough memory and the
   stack for 64 nested bundles. The 64-bit counts of cues and their load are checked at run time.
 
 The proofs stop at the socket. They believe the system's clock and timer, and say nothing of how
 long the work takes. These are only tested:
-- that the loop passes each datagram to the receiver and posts each reply, and that a slow or full
-  outbox holds up no cue
+- that the loop waits as long as it asked to, runs the cues that are then due, and passes each
+  datagram to the receiver
+- that checking one packet, whatever its patterns, delays other cues by under 30 ms
+- that every read-back is answered on a healthy network, even 100,000 that come due together, and
+  that a slow or full outbox holds up no cue
 - encoding and sending replies, which has a check at run time on their size, and that the largest
   fits in a datagram
 - when an `/error` is sent and what it says, the limit on nesting, the rules for names, and the exit
