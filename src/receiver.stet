@@ -303,10 +303,10 @@ fn Job.run(self, edit wall: Wall) -> List<Message> {
 
   var report = List<Message>()
   for _done, command in @commands {
-    invariant wall.names() == (old wall).names()
-
-    // So far, the wall and the report are just what the messages before this one make of them.
+    // So far, the wall is just what the messages before this one make of it.
     invariant identical(wall.cells(), after_messages(start, messages_in(@commands)[.._done]))
+
+    // The report is just what they read back.
     invariant identical(readings_in(report), read_during(start, messages_in(@commands)[.._done]))
 
     wall.run(command, edit report)
