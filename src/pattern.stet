@@ -1,7 +1,6 @@
 // The address patterns of OSC 1.0.
 part proofs/pattern
 
-import arrays
 import ./roster { Group, Name, Roster, Row, everybody, max_name_size, nobody }
 
 // The ASCII characters that are in one of the ranges, or if it's negated, in none.
@@ -324,11 +323,26 @@ fn Characters.select(self, roster: Roster) -> Row {
       }
     }
 
-    listed = arrays.filled_by(at => listed[at].plus(roster.having(at, low, high)))
+    listed = with_range(listed, low, high, roster)
   }
 
-  arrays.filled_by(at => {
+  var row: Row = [nobody; max_name_size]
+  for at, group in listed {
     ascii = roster.having(at, 0, 127)
-    if @is_negated { ascii.minus(listed[at]) } else { ascii.within(listed[at]) }
-  })
+    row[at] = if @is_negated { ascii.minus(group) } else { ascii.within(group) }
+  }
+
+  row
+}
+
+fn with_range(listed: Row, low: u8, high: u8, roster: Roster) -> Row {
+  claim every place, name in roster.names {
+    every at in 0..name.size {
+      result[at].has(place) == (listed[at].has(place) or low <= name[at] <= high)
+    }
+  }
+
+  var row: Row = [nobody; max_name_size]
+  for at, group in listed { row[at] = group.plus(roster.having(at, low, high)) }
+  row
 }

@@ -1,5 +1,4 @@
 // Up to 64 names, indexed by their bytes, so that one step of a pattern tests them all at once.
-import arrays
 
 pub const max_names = 64
 pub const max_name_size = 32
@@ -65,7 +64,9 @@ fn row_for(names: [Name], limit: Int) -> Row {
   proved require names.size <= max_names
   claim is_row(result, names, limit)
 
-  arrays.filled_by(at => group_below(names, at, limit))
+  var row: Row = [nobody; max_name_size]
+  for at in 0..max_name_size { row[at] = group_below(names, at, limit) }
+  row
 }
 
 fn group_below(names: [Name], at: Size, limit: Int) -> Group {
