@@ -14,7 +14,7 @@ pub const everybody = Group { bits: 0xffff_ffff_ffff_ffff }
 
 pub fn Group.has(self, place: Int) -> Bool { 0 <= place < max_names and (@bits >> place) & 1 == 1 }
 
-fn only(place: Int) -> Group {
+pub fn only(place: Int) -> Group {
   proved require 0 <= place < max_names
   claim every other in 0..max_names { result.has(other) == (other == place) }
 
