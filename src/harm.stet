@@ -1,14 +1,14 @@
 // What must never happen to a painter. The receiver is proved to follow show.stet, and these check
 // show.stet itself, in case a rule there is wrong.
 import ./cues { cues_of, tag_time }
-import ./meaning { Address, Cell, sets }
+import ./meaning { Address, Cell, Step, sets }
 import ./osc { Bundle, Message }
 import ./schedule { Timed, due_after, due_by }
 import ./show {
-  Request, after_cues, after_messages, joined_by_all, left_waiting, played, requests_for,
+  Request, after_cues, after_steps, joined_by_all, left_waiting, played, requests_for,
 }
 
-// A setting keeps its value, unless a cue whose time has come has a message that sets it.
+// A setting keeps its value, unless a cue whose time has come has a step that sets it.
 pub proof fn nothing_moves_unasked<Sender>(
   cells: [Cell],
   at: Int,
@@ -18,7 +18,7 @@ pub proof fn nothing_moves_unasked<Sender>(
 ) {
   require 0 <= at < cells.size
   require every cue in waiting + arrived {
-    cue.due > now or every message in cue.item.messages { not sets(message, cells[at].address) }
+    cue.due > now or every step in cue.item.steps { not step.sets(cells[at].address) }
   }
 
   claim identical(after_cues(cells, played(waiting, arrived, now))[at], cells[at])
@@ -58,7 +58,7 @@ pub proof fn a_message_is_never_held_up<Sender>(
   )
 
   prove meaning.reaches_any(message, cells.map(cell => cell.address))
-  prove arrived is [cue] and cue.due <= now and identical(cue.item.messages, [message])
+  prove arrived is [cue] and cue.due <= now and identical(cue.item.steps, [Step.sent(message)])
   prove identical(played(waiting, arrived, now), due_by(waiting, now) + arrived)
 }
 
@@ -89,22 +89,20 @@ pub proof fn no_cue_is_lost_or_repeated<T: Exact>(line: [Timed<T>], newcomers: [
 proof fn cues_leave_alone<Sender>(cells: [Cell], at: Int, line: [Timed<Request<Sender>>]) {
   require 0 <= at < cells.size
   require every cue in line {
-    every message in cue.item.messages { not sets(message, cells[at].address) }
+    every step in cue.item.steps { not step.sets(cells[at].address) }
   }
 
   claim identical(after_cues(cells, line)[at], cells[at])
 
   if line.last() is some(last) {
     cues_leave_alone(cells, at, line[..line.size - 1])
-    messages_leave_alone(after_cues(cells, line[..line.size - 1]), at, last.item.messages)
+    steps_leave_alone(after_cues(cells, line[..line.size - 1]), at, last.item.steps)
   }
 }
 
-proof fn messages_leave_alone(cells: [Cell], at: Int, messages: [Message]) {
-  require 0 <= at < cells.size, every message in messages { not sets(message, cells[at].address) }
-  claim identical(after_messages(cells, messages)[at], cells[at])
+proof fn steps_leave_alone(cells: [Cell], at: Int, steps: [Step]) {
+  require 0 <= at < cells.size, every step in steps { not step.sets(cells[at].address) }
+  claim identical(after_steps(cells, steps)[at], cells[at])
 
-  if messages.size > 0 {
-    messages_leave_alone(cells, at, messages[..messages.size - 1])
-  }
+  if steps.size > 0 { steps_leave_alone(cells, at, steps[..steps.size - 1]) }
 }

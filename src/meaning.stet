@@ -1,5 +1,5 @@
 // What a message means, for claims to compare the code with. None of this is built.
-import ./grid { Setting }
+import ./grid { Change, Setting }
 import ./osc { Message }
 import ./pattern { text_matches }
 import ./roster { Name }
@@ -69,4 +69,51 @@ pub spec fn reading_of(cell: Cell) -> Reading {
 
 pub spec fn read_back(cells: [Cell], message: Message) -> [Reading] {
   cells.filter(cell => asks_for(message, cell.address)).map(cell => reading_of(cell))
+}
+
+// What a restart keeps of a message: the projectors that it matched, and what it does to each.
+pub spec data Kept { names: List<Name>, changes: List<Change> }
+
+// A cue is a list of these.
+pub spec type Step = sent(Message) | kept(Kept)
+
+pub spec fn Step.sets(self, address: Address) -> Bool {
+  match self {
+    :sent(message) => sets(message, address)
+    :kept(kept) => kept.names.has(address.name)
+      and kept.changes.any(change => change.setting() == address.setting)
+  }
+}
+
+pub spec fn after_step(cells: [Cell], step: Step) -> [Cell] {
+  match step {
+    :sent(message) => after_message(cells, message)
+    :kept(kept) => after_kept(cells, kept)
+  }
+}
+
+pub spec fn after_kept(cells: [Cell], kept: Kept) -> [Cell] {
+  cells.map(cell => if kept.names.has(cell.address.name) {
+    Cell { ..cell, value: value_after(cell, kept.changes) }
+  } else {
+    cell
+  })
+}
+
+pub spec fn value_after(cell: Cell, changes: [Change]) -> [F32] {
+  claim changes.any(change => change.setting() == cell.address.setting)
+    or identical(result, cell.value)
+
+  last = changes.last() else return cell.value
+  if last.setting() == cell.address.setting { return last.value() }
+  value_after(cell, changes[..changes.size - 1])
+}
+
+// Read-backs aren't kept.
+pub spec fn read_in(cells: [Cell], step: Step) -> [Reading] {
+  if step is :sent(message) { read_back(cells, message) } else { [] }
+}
+
+pub spec fn count_read(step: Step, addresses: [Address]) -> Int {
+  if step is :sent(message) { count_asked(message, addresses) } else { 0 }
 }

@@ -3,13 +3,14 @@
 part proofs/receiver
 
 import ./cues { cues_of }
-import ./meaning { is_valid, reaches_any }
+import ./meaning { Step, is_valid, reaches_any }
 import ./osc { Malformed, Message, Packet }
 import ./pattern { BadPattern }
 import ./roster { Name }
+import ./saved { Saved }
 import ./schedule { Schedule, Timed, count_overflowed, due_after, due_by }
 import ./show {
-  Answer, Request, after_cues, after_messages, answers_to, is_acceptable, joined_by_all,
+  Answer, Request, after_cues, after_steps, answers_to, as_sent, is_acceptable, joined_by_all,
   left_waiting, load_of, played, read_during, requests_for, total_asked,
 }
 import ./wall { BadArguments, Command, Wall, addresses_of, readings_are_those_asked, readings_in }
@@ -77,6 +78,27 @@ pub fn Receiver.new<Sender>(take wall: Wall) -> Receiver<Sender> {
   claim identical(result.wall, old wall) and result.waiting().is_empty()
 
   Receiver { wall, jobs: Schedule(), load: 0 }
+}
+
+// Goes on from what was saved. Its cues read nothing back, so nothing is ever sent to `no_sender`.
+pub fn Receiver.resume<Sender: Copy + Owned>(
+  take wall: Wall,
+  saved: Saved,
+  no_sender: Sender,
+) -> Receiver<Sender> {
+  proved require saved.names() == wall.names()
+  spec requests = saved.cues.map(cue => cue.request(saved.names(), saved.names(), no_sender))
+  claim identical(result.wall.projectors, saved.projectors)
+  claim identical(result.waiting(), joined_by_all([], requests))
+
+  wall.set_grids(saved.projectors)
+  var receiver = Receiver<Sender>(wall)
+  for cue in saved.cues {
+    commands = cue.moves.map(move => receiver.wall.command_for(move))
+    receiver.add(Job { due: cue.due, commands, sender: no_sender })
+  }
+
+  receiver
 }
 
 // Takes in a datagram that arrived at `now`, and runs whatever of it is due.
@@ -187,8 +209,8 @@ fn check<Sender: Copy + Owned>(
       invariant readings == earlier + total_asked(cue.messages[.._at], addresses)
         and readings <= 512
       invariant identical(
-        messages_in(commands),
-        cue.messages[.._at].filter(it => reaches_any(it, addresses)),
+        steps_in(commands),
+        as_sent(cue.messages[.._at].filter(it => reaches_any(it, addresses))),
       )
       invariant every command in commands { command.is_for(wall.names()) }
 
@@ -232,15 +254,26 @@ fn Receiver.admit<Sender: Copy + Owned>(
       joined_by_all((old self).waiting(), admitted(arrived[.._done], has_room, now)),
     )
 
-    proof job_has_its_load(job, @wall.names())
-    proof job_joins_as_its_request(@jobs.waiting(), job, @wall.names())
-    if has_room or job.due <= now {
-      @load = @load.checked_add(job.load()) else count_overflowed()
-      @jobs.add(job.due, job)
-    }
+    if has_room or job.due <= now { @add(job) }
   }
 
   has_room
+}
+
+fn Receiver.add<Sender: Copy + Owned>(edit self, take job: Job<Sender>) {
+  proved require job.is_for(@wall.names())
+  claim identical(
+    @waiting(),
+    schedule.joined_by((old self).waiting(), Timed {
+      due: (old job).due,
+      item: (old job).request(),
+    }),
+  )
+
+  proof job_has_its_load(job, @wall.names())
+  proof job_joins_as_its_request(@jobs.waiting(), job, @wall.names())
+  @load = @load.checked_add(job.load()) else count_overflowed()
+  @jobs.add(job.due, job)
 }
 
 fn Job.load(self) -> Int { @commands.sum(command => command.load()) }
@@ -296,22 +329,22 @@ pub fn Receiver.run_due<Sender: Copy + Owned>(edit self, now: Moment) -> List<Re
 fn Job.run(self, edit wall: Wall) -> List<Message> {
   proved require @is_for(wall.names())
   spec start = (old wall).cells()
-  claim identical(wall.cells(), after_messages(start, messages_in(@commands)))
-  claim identical(readings_in(result), read_during(start, messages_in(@commands)))
+  claim identical(wall.cells(), after_steps(start, steps_in(@commands)))
+  claim identical(readings_in(result), read_during(start, steps_in(@commands)))
   claim every message in result { message.address != "/error" }
   claim wall.names() == (old wall).names()
 
   var report = List<Message>()
   for _done, command in @commands {
     // So far, the wall is just what the messages before this one make of it.
-    invariant identical(wall.cells(), after_messages(start, messages_in(@commands)[.._done]))
+    invariant identical(wall.cells(), after_steps(start, steps_in(@commands)[.._done]))
 
     // The report is just what they read back.
-    invariant identical(readings_in(report), read_during(start, messages_in(@commands)[.._done]))
+    invariant identical(readings_in(report), read_during(start, steps_in(@commands)[.._done]))
 
     wall.run(command, edit report)
   }
 
-  proof readings_are_not_errors(start, messages_in(@commands))
+  proof readings_are_not_errors(start, steps_in(@commands))
   report
 }

@@ -1,4 +1,8 @@
 import ./packets { ask, bundle, bundle_at, message, move }
+import ./grid { Grid }
+import ./roster { Group }
+import ./saved { SavedCue }
+import ./wall { Move, Projector }
 
 const noon = Moment.from_seconds(1_799_236_800)
 
@@ -198,4 +202,34 @@ test "when the room for waiting cues is full, cues that are due still run" {
   expect send(edit receiver, bundle_at(noon + 2s, [ask("*")]), noon + 1s) == ["ann: 1 0 2 0"]
   expect lines(receiver.run_due(noon + 1h)) == ["ann: 1 0 2 0"]
   expect xs(receiver) == [1.0, 9.0] and receiver.load == 0
+}
+
+fn saved_move(due: Moment, targets: u64, x: grid.Finite) -> SavedCue {
+  SavedCue { due, moves: [Move { targets: Group { bits: targets }, changes: [:position(x, 0.0)] }] }
+}
+
+// Left's grid was saved at 7.
+fn resumed_with(cues: [SavedCue]) -> Receiver<Text> {
+  projectors = [Projector { name: "left", grid: Grid { x: 7.0 } }, Projector { name: "right" }]
+  Receiver.resume(Wall(["left", "right"]), Saved { projectors, left_out: [], cues }, "nobody")
+}
+
+test "saved cues keep their times and order, and overdue ones run before the first packet" {
+  var receiver = resumed_with([
+    saved_move(noon + 1s, 0b11, 3.0),
+    saved_move(noon - 1s, 0b10, 2.0),
+    saved_move(noon + 1s, 0b01, 4.0),
+    saved_move(noon - 2s, 0b10, 1.0),
+  ])
+  expect send(edit receiver, ask("*")) == ["ann: 7 0 2 0"]
+  expect send(edit receiver, bundle_at(noon + 1s, [ask("*")])).is_empty()
+  expect receiver.run_due(noon + 1s - 1us).is_empty() and xs(receiver) == [7.0, 2.0]
+  expect lines(receiver.run_due(noon + 1s)) == ["ann: 4 0 3 0"]
+}
+
+test "saved cues count against the room" {
+  var receiver = resumed_with(List.filled(99_999, saved_move(noon + 1h, 0b11, 1.0)))
+  later = bundle_at(noon + 1s, [move("left", 2.0)])
+  expect send(edit receiver, later).is_empty()
+  expect send(edit receiver, later) == ["ann: {Warning.no_room.explain()}"]
 }

@@ -1,13 +1,11 @@
 // What outlasts a restart: the grids and the waiting cues, as they stood at one moment.
 import bytes { Bytes }
 import crc
-import ./grid { Change }
-import ./roster { Group, Name, nobody }
-import ./wall { Projector, Wall, max_projectors }
-
-// What's kept of a message that sets something. It has the projectors that the message matched,
-// by their places on the wall, and not its pattern, which could match a newcomer.
-pub data Move { targets: Group, changes: List<Change> }
+import ./roster { Name, nobody }
+import ./meaning { Step }
+import ./schedule { Timed }
+import ./show { Request }
+import ./wall { Move, Projector, Wall, max_projectors }
 
 pub data SavedCue { due: Moment, moves: List<Move> }
 
@@ -20,6 +18,19 @@ pub data Saved {
 pub Saved is Bytes { is_saved = true }
 
 pub const nothing_saved = Saved { projectors: [], left_out: [], cues: [] }
+
+pub spec fn Saved.names(self) -> [Name] { @projectors.map(projector => projector.name) }
+
+// The cue by name, if it was saved on a wall with the names `was`, and the wall now has `names`.
+pub spec fn SavedCue.request<Sender>(
+  self,
+  was: [Name],
+  names: [Name],
+  sender: Sender,
+) -> Timed<Request<Sender>> {
+  steps = @moves.map(move => Step.kept(move.by_name(was, names)))
+  Timed { due: @due, item: Request { steps, sender } }
+}
 
 // The bytes end with a checksum, so that damage isn't taken for other values.
 pub fn Saved.encode(self) -> List<u8> {
@@ -45,7 +56,7 @@ pub fn Saved.fitted_to(self, wall: Wall) -> Saved {
   old_places = wall.projectors.map(named => @projectors.find_where(it => it.name == named.name))
   var cues = List<SavedCue>()
   for cue in @cues {
-    moves = cue.moves.filter_map(move => move.rearranged(old_places))
+    moves = cue.moves.filter_map(move => rearranged(move, old_places))
     if not moves.is_empty() { cues.push(SavedCue { due: cue.due, moves }) }
   }
 
@@ -53,13 +64,15 @@ pub fn Saved.fitted_to(self, wall: Wall) -> Saved {
 }
 
 // `old_places` says where each projector was on the last wall. Returns none if no target is left.
-fn Move.rearranged(self, old_places: [Int?]) -> Move? {
+fn rearranged(move: Move, old_places: [Int?]) -> Move? {
   require old_places.size <= max_projectors
 
   var targets = nobody
   for place, old_place in old_places {
-    if old_place is some(was) and @targets.has(was) { targets = targets.plus(roster.only(place)) }
+    if old_place is some(was) and move.targets.has(was) {
+      targets = targets.plus(roster.only(place))
+    }
   }
 
-  if targets == nobody { none } else { Move { targets, changes: @changes } }
+  if targets == nobody { none } else { Move { targets, changes: move.changes } }
 }

@@ -1,4 +1,5 @@
 import ./grid { Grid }
+import ./roster { Group }
 
 fn scaled(name: Name, scale: grid.Scale) -> Projector { Projector { name, grid: Grid { scale } } }
 

@@ -2,13 +2,15 @@
 // built.
 import ./cues { cues_of }
 import ./meaning {
-  Address, Cell, Reading, after_message, count_asked, is_valid, reaches_any, read_back,
+  Address, Cell, Reading, Step, after_step, count_asked, count_read, is_valid, reaches_any, read_in,
 }
 import ./osc { Message, Packet }
 import ./schedule { Timed, due_after, due_by, joined_by }
 
-// The messages of one cue, and where its read-backs go.
-pub spec data Request<Sender> { messages: List<Message>, sender: Sender }
+// The steps of one cue, and where its read-backs go.
+pub spec data Request<Sender> { steps: List<Step>, sender: Sender }
+
+pub spec fn as_sent(messages: [Message]) -> [Step] { messages.map(message => Step.sent(message)) }
 
 pub spec fn total_asked(messages: [Message], addresses: [Address]) -> Int {
   claim result >= 0
@@ -37,7 +39,7 @@ pub spec fn requests_for<Sender>(
     if messages.is_empty() {
       []
     } else {
-      [Timed { due: cue.due, item: Request { messages, sender } }]
+      [Timed { due: cue.due, item: Request { steps: as_sent(messages), sender } }]
     }
   })
 }
@@ -45,19 +47,19 @@ pub spec fn requests_for<Sender>(
 // What one cue reads back.
 pub spec data Answer<Sender> { to: Sender, readings: List<Reading> }
 
-pub spec fn after_messages(cells: [Cell], messages: [Message]) -> [Cell] {
+pub spec fn after_steps(cells: [Cell], steps: [Step]) -> [Cell] {
   claim result.size == cells.size
   claim every at, cell in cells { result[at].address == cell.address }
 
-  last = messages.last() else return cells
-  after_message(after_messages(cells, messages[..messages.size - 1]), last)
+  last = steps.last() else return cells
+  after_step(after_steps(cells, steps[..steps.size - 1]), last)
 }
 
-// Each message reads the wall as the message before it left it.
-pub spec fn read_during(cells: [Cell], messages: [Message]) -> [Reading] {
-  last = messages.last() else return []
-  earlier = messages[..messages.size - 1]
-  read_during(cells, earlier) + read_back(after_messages(cells, earlier), last)
+// Each step reads the wall as the step before it left it.
+pub spec fn read_during(cells: [Cell], steps: [Step]) -> [Reading] {
+  last = steps.last() else return []
+  earlier = steps[..steps.size - 1]
+  read_during(cells, earlier) + read_in(after_steps(cells, earlier), last)
 }
 
 // Each cue runs whole, before the next begins.
@@ -66,13 +68,13 @@ pub spec fn after_cues<Sender>(cells: [Cell], line: [Timed<Request<Sender>>]) ->
   claim every at, cell in cells { result[at].address == cell.address }
 
   last = line.last() else return cells
-  after_messages(after_cues(cells, line[..line.size - 1]), last.item.messages)
+  after_steps(after_cues(cells, line[..line.size - 1]), last.item.steps)
 }
 
 pub spec fn answers_to<Sender>(cells: [Cell], line: [Timed<Request<Sender>>]) -> [Answer<Sender>] {
   last = line.last() else return []
   earlier = line[..line.size - 1]
-  readings = read_during(after_cues(cells, earlier), last.item.messages)
+  readings = read_during(after_cues(cells, earlier), last.item.steps)
   answers_to(cells, earlier)
     + if readings.is_empty() { [] } else { [Answer { to: last.item.sender, readings }] }
 }
@@ -107,12 +109,12 @@ pub spec fn left_waiting<Sender>(
 pub spec fn load_of<Sender>(line: [Timed<Request<Sender>>], addresses: [Address]) -> Int {
   claim result >= 0
 
-  line.sum(cue => room_for(cue.item.messages, addresses))
+  line.sum(cue => room_for(cue.item.steps, addresses))
 }
 
-// A message takes the room of one, or of as many as it reads back.
-pub spec fn room_for(messages: [Message], addresses: [Address]) -> Int {
+// A step takes the room of one, or of as many as it reads back.
+pub spec fn room_for(steps: [Step], addresses: [Address]) -> Int {
   claim result >= 0
 
-  messages.sum(message => max(count_asked(message, addresses), 1))
+  steps.sum(step => max(count_read(step, addresses), 1))
 }

@@ -3,11 +3,12 @@ part proofs/wall
 
 import ./grid { Change, Grid, Setting }
 import ./meaning {
-  Address, Cell, Reading, after_message, is_valid, reaches_any, read_back, reading_in, reading_of,
+  Address, Cell, Kept, Reading, Step, after_kept, after_message, after_step, is_valid, reaches_any,
+  read_back, read_in, reading_in, reading_of,
 }
 import ./osc { Message }
 import ./pattern { BadPattern }
-import ./roster { Name, Roster, max_name_size }
+import ./roster { Group, Name, Roster, max_name_size }
 
 pub const max_projectors = 64
 
@@ -23,7 +24,7 @@ pub type Wall {
   projector_names: Roster,
   setting_names: Roster,
 }
-  claim @projectors.size <= max_projectors
+  claim @projectors.size <= max_projectors and @names().all_distinct(name => name)
   claim @roots.names == ["projector"] and @projector_names.names == @names()
   claim @setting_names.names == Setting.all.map(setting => setting.name)
 
@@ -72,6 +73,13 @@ pub fn Wall.new(names: [Text]) -> Wall fails BadNames {
   }
 }
 
+pub fn Wall.set_grids(edit self, projectors: [Projector]) {
+  proved require projectors.map(projector => projector.name) == @names()
+  claim identical(@projectors, projectors)
+
+  @projectors = projectors
+}
+
 fn is_name(name: Str) -> Bool {
   1 <= name.size <= max_name_size and name.bytes.all(byte => name_characters.has(byte))
 }
@@ -82,26 +90,42 @@ pub type Action = change(List<Change>) | report(List<Setting>)
 pub data Command {
   targets: [Bool; max_projectors],  // by each projector's place on the wall
   action: Action,
-  message: ProofOnly<Message>,
+  step: ProofOnly<Step>,
 }
 
-// Whether the command does what its message says, on a wall with these names.
+// Whether the command does what its step says, on a wall with these names.
 pub spec fn Command.is_for(self, names: [Name]) -> Bool {
   opaque
 
+  match @step {
+    :sent(message) => @follows(message, names)
+    :kept(kept) => @resumes(kept, names)
+  }
+}
+
+spec fn Command.resumes(self, kept: Kept, names: [Name]) -> Bool {
   names.size <= max_projectors
-    and @action.is_for(@message)
+    and @action is :change(changes)
+    and identical(changes, kept.changes)
+    and every at, name in names { @targets[at] == kept.names.has(name) }
+}
+
+spec fn Command.follows(self, message: Message, names: [Name]) -> Bool {
+  opaque
+
+  names.size <= max_projectors
+    and @action.is_for(message)
     and (every at in names.size..max_projectors { not @targets[at] })
     and every at, name in names {
-      settings_for(@message, name) == if @targets[at] { @action.settings() } else { [] }
+      settings_for(message, name) == if @targets[at] { @action.settings() } else { [] }
     }
 }
 
 pub proof fn readings_are_those_asked(command: Command, names: [Name]) {
   require command.is_for(names)
-  claim command.readings() == meaning.count_asked(command.message, addresses_of(names))
+  claim command.readings() == meaning.count_read(command.step, addresses_of(names))
 
-  asked_of_first_names(command, names, names.size)
+  if command.step is :sent(message) { asked_of_first_names(command, message, names, names.size) }
 }
 
 // Returns how many settings the command reads back.
@@ -126,7 +150,7 @@ pub fn Wall.command(self, message: Message) -> Command? fails BadPattern | BadAr
   }
 
   claim if succeeds and result is some(command) {
-    identical(command.message, message) and command.is_for(@names())
+    identical(command.step, Step.sent(message)) and command.is_for(@names())
   }
 
   claim if succeeds and pattern.parse(message.address) is [root, name, last] {
@@ -164,12 +188,38 @@ pub fn Wall.command(self, message: Message) -> Command? fails BadPattern | BadAr
 
   if settings.is_empty() or not targets.has(true) { return none }
   if message.arguments.is_empty() {
-    return Command { targets, action: :report(settings), message: proof_only(message) }
+    return Command { targets, action: :report(settings), step: proof_only(Step.sent(message)) }
   }
 
   changes =
     settings.map(setting => setting.parse(message.arguments) else fail BadArguments { setting })
-  Command { targets, action: :change(changes), message: proof_only(message) }
+  Command { targets, action: :change(changes), step: proof_only(Step.sent(message)) }
+}
+
+// What's saved of a message that sets something. It has the projectors that the message matched,
+// by their places on the wall, and not its pattern, which could match a newcomer.
+pub data Move { targets: Group, changes: List<Change> }
+
+// The move by name, if it was saved on a wall with the names `was`, and the wall now has `names`.
+pub spec fn Move.by_name(self, was: [Name], names: [Name]) -> Kept {
+  Kept { names: names.filter(name => @matched(was, name)), changes: @changes }
+}
+
+pub spec fn Move.matched(self, was: [Name], name: Name) -> Bool {
+  any place, other in was { other == name and @targets.has(place) }
+}
+
+pub fn Wall.command_for(self, move: Move) -> Command {
+  claim identical(result.step, Step.kept(move.by_name(@names(), @names())))
+  claim result.is_for(@names())
+
+  var targets = [false; max_projectors]
+  for at in 0..@projectors.size { targets[at] = move.targets.has(at) }
+  Command {
+    targets,
+    action: :change(move.changes),
+    step: proof_only(Step.kept(move.by_name(@names(), @names()))),
+  }
 }
 
 spec fn after_changes(grid: Grid, changes: [Change]) -> Grid {
@@ -183,21 +233,19 @@ pub fn Wall.run(edit self, command: Command, edit report: List<Message>) {
 
   // Each setting that the message matches gets the message's value, and the others keep theirs.
   claim if command.is_for(@names()) {
-    identical(@cells(), after_message((old self).cells(), command.message))
+    identical(@cells(), after_step((old self).cells(), command.step))
   } by {
-    if command.is_for(@names()) { wall_follows_message(old @projectors, @projectors, command) }
+    if command.is_for(@names()) { wall_follows_step(old @projectors, @projectors, command) }
   }
 
   // It reads back each setting that the message asks for, once, and in the wall's order.
   claim if command.is_for(@names()) {
     identical(
       readings_in(report),
-      readings_in(old report) + read_back((old self).cells(), command.message),
+      readings_in(old report) + read_in((old self).cells(), command.step),
     )
   } by {
-    if command.is_for(@names()) {
-      first_projectors_read_for_message(old @projectors, command, @projectors.size)
-    }
+    if command.is_for(@names()) { projectors_read_for_step(old @projectors, command) }
   }
 
   claim @names() == (old self).names()

@@ -1,10 +1,10 @@
 // How the receiver's jobs stand for the requests of show.stet.
 part of receiver
 
-spec fn messages_in(commands: [Command]) -> [Message] { commands.map(command => command.message) }
+spec fn steps_in(commands: [Command]) -> [Step] { commands.map(command => command.step) }
 
 spec fn Job.request(self) -> Request<Sender> {
-  Request { messages: messages_in(@commands), sender: @sender }
+  Request { steps: steps_in(@commands), sender: @sender }
 }
 
 spec fn Job.is_for(self, names: [Name]) -> Bool {
@@ -32,8 +32,8 @@ spec fn as_requests<Sender>(line: [Timed<Job<Sender>>]) -> [Timed<Request<Sender
   line.map(job => Timed { due: job.due, item: job.item.request() })
 }
 
-proof fn readings_are_not_errors(cells: [meaning.Cell], messages: [Message]) {
-  claim every reading in read_during(cells, messages) { reading.address.size > "/error".size }
+proof fn readings_are_not_errors(cells: [meaning.Cell], steps: [Step]) {
+  claim every reading in read_during(cells, steps) { reading.address.size > "/error".size }
 }
 
 spec fn Receiver.has_room_for(self, arrived: [Timed<Request<Sender>>], now: Moment) -> Bool {
@@ -56,10 +56,10 @@ spec fn Job.exact_load(self) -> Int { @commands.sum(command => command.load()) }
 
 proof fn job_has_its_load<Sender>(job: Job<Sender>, names: [Name]) {
   require job.is_for(names)
-  claim job.exact_load() == show.room_for(messages_in(job.commands), addresses_of(names))
+  claim job.exact_load() == show.room_for(steps_in(job.commands), addresses_of(names))
 
   prove every command in job.commands {
-    command.load() == max(meaning.count_asked(command.message, addresses_of(names)), 1)
+    command.load() == max(meaning.count_read(command.step, addresses_of(names)), 1)
   } by {
     readings_are_those_asked(command, names)
   }
@@ -89,7 +89,7 @@ proof fn job_joins_as_its_request<Sender>(
   }))
 
   claim load_of(joined, addresses)
-    == load_of(as_requests(line), addresses) + show.room_for(messages_in(job.commands), addresses)
+    == load_of(as_requests(line), addresses) + show.room_for(steps_in(job.commands), addresses)
 
   prove identical(as_requests(due_by(line, job.due)), due_by(as_requests(line), job.due))
   prove identical(as_requests(due_after(line, job.due)), due_after(as_requests(line), job.due))

@@ -66,27 +66,32 @@ spec fn after_command(projector: Projector, at: Int, command: Command) -> Projec
   }
 }
 
-proof fn projector_follows_message(projector: Projector, at: Int, command: Command) {
-  require 0 <= at < max_projectors, command.action.is_for(command.message)
-  require settings_for(command.message, projector.name)
+proof fn projector_follows_message(
+  projector: Projector,
+  at: Int,
+  command: Command,
+  message: Message,
+) {
+  require 0 <= at < max_projectors, command.action.is_for(message)
+  require settings_for(message, projector.name)
     == if command.targets[at] { command.action.settings() } else { [] }
   claim identical(
     after_command(projector, at, command).cells(),
-    after_message(projector.cells(), command.message),
+    after_message(projector.cells(), message),
   )
 
   prove every setting in Setting.all {
     identical(
       after_command(projector, at, command).grid.value(setting),
-      if meaning.sets(command.message, Address { name: projector.name, setting }) {
-        setting.value_of(command.message.arguments)
+      if meaning.sets(message, Address { name: projector.name, setting }) {
+        setting.value_of(message.arguments)
       } else {
         projector.grid.value(setting)
       },
     )
   } by {
     if command.action is :change(changes) {
-      changes_give_their_values(projector.grid, changes, command.message, setting)
+      changes_give_their_values(projector.grid, changes, message, setting)
     }
   }
 }
@@ -107,7 +112,78 @@ proof fn cells_follow_projectors(before: [Projector], after: [Projector], messag
   }
 }
 
-proof fn wall_follows_message(before: [Projector], after: [Projector], command: Command) {
+proof fn wall_follows_message(
+  before: [Projector],
+  after: [Projector],
+  command: Command,
+  message: Message,
+) {
+  require command.follows(message, before.map(projector => projector.name)),
+    before.size == after.size
+  require every at, projector in before {
+    identical(after[at], after_command(projector, at, command))
+  }
+
+  claim identical(
+    after.flat_map(projector => projector.cells()),
+    after_message(before.flat_map(projector => projector.cells()), message),
+  )
+
+  prove every at, projector in before {
+    identical(after[at].cells(), after_message(projector.cells(), message))
+  } by {
+    projector_follows_message(projector, at, command, message)
+  }
+
+  cells_follow_projectors(before, after, message)
+}
+
+proof fn changes_give_the_last_value(projector: Projector, changes: [Change], setting: Setting) {
+  claim identical(
+    after_changes(projector.grid, changes).value(setting),
+    meaning.value_after(projector.cell(setting), changes),
+  )
+
+  if changes.size > 0 {
+    changes_give_the_last_value(projector, changes[..changes.size - 1], setting)
+  }
+}
+
+proof fn projector_follows_kept(projector: Projector, at: Int, command: Command, kept: Kept) {
+  require 0 <= at < max_projectors, command.targets[at] == kept.names.has(projector.name)
+  require command.action is :change(changes) and identical(changes, kept.changes)
+  claim identical(
+    after_command(projector, at, command).cells(),
+    after_kept(projector.cells(), kept),
+  )
+
+  prove every setting in Setting.all {
+    identical(
+      after_changes(projector.grid, kept.changes).value(setting),
+      meaning.value_after(projector.cell(setting), kept.changes),
+    )
+  } by {
+    changes_give_the_last_value(projector, kept.changes, setting)
+  }
+}
+
+proof fn cells_follow_kept(before: [Projector], after: [Projector], kept: Kept) {
+  require before.size == after.size
+  require every at, projector in before {
+    identical(after[at].cells(), after_kept(projector.cells(), kept))
+  }
+
+  claim identical(
+    after.flat_map(projector => projector.cells()),
+    after_kept(before.flat_map(projector => projector.cells()), kept),
+  )
+
+  if before.size > 0 {
+    cells_follow_kept(before[..before.size - 1], after[..after.size - 1], kept)
+  }
+}
+
+proof fn wall_follows_step(before: [Projector], after: [Projector], command: Command) {
   require command.is_for(before.map(projector => projector.name)), before.size == after.size
   require every at, projector in before {
     identical(after[at], after_command(projector, at, command))
@@ -115,16 +191,21 @@ proof fn wall_follows_message(before: [Projector], after: [Projector], command: 
 
   claim identical(
     after.flat_map(projector => projector.cells()),
-    after_message(before.flat_map(projector => projector.cells()), command.message),
+    after_step(before.flat_map(projector => projector.cells()), command.step),
   )
 
-  prove every at, projector in before {
-    identical(after[at].cells(), after_message(projector.cells(), command.message))
-  } by {
-    projector_follows_message(projector, at, command)
-  }
+  match command.step {
+    :sent(message) => wall_follows_message(before, after, command, message)
+    :kept(kept) => {
+      prove every at, projector in before {
+        identical(after[at].cells(), after_kept(projector.cells(), kept))
+      } by {
+        projector_follows_kept(projector, at, command, kept)
+      }
 
-  cells_follow_projectors(before, after, command.message)
+      cells_follow_kept(before, after, kept)
+    }
+  }
 }
 
 spec fn Projector.readings(self, settings: [Setting]) -> [Reading] {
@@ -140,15 +221,17 @@ spec fn settings_read(command: Command, at: Int) -> [Setting] {
 }
 
 spec fn read_by(command: Command, projectors: [Projector]) -> [Reading] {
+  claim command.action is :report(_) or result.is_empty()
+
   last = projectors.last() else return []
   at = projectors.size - 1
   read_by(command, projectors[..at]) + last.readings(settings_read(command, at))
 }
 
-proof fn settings_read_are_those_asked(command: Command, names: [Name], at: Int) {
-  require command.is_for(names), 0 <= at < names.size
+proof fn settings_read_are_those_asked(command: Command, message: Message, names: [Name], at: Int) {
+  require command.follows(message, names), 0 <= at < names.size
   claim settings_read(command, at)
-    == Setting.all.filter(setting => meaning.asks_for(command.message, Address {
+    == Setting.all.filter(setting => meaning.asks_for(message, Address {
       name: names[at],
       setting,
     }))
@@ -172,23 +255,46 @@ proof fn projector_reads_what_is_asked(
   }
 }
 
-proof fn first_projectors_read_for_message(projectors: [Projector], command: Command, count: Int) {
-  require command.is_for(projectors.map(projector => projector.name)), 0 <= count <= projectors.size
+proof fn first_projectors_read_for_message(
+  projectors: [Projector],
+  command: Command,
+  message: Message,
+  count: Int,
+) {
+  require command.follows(message, projectors.map(projector => projector.name)),
+    0 <= count <= projectors.size
   claim identical(
     read_by(command, projectors[..count]),
-    read_back(projectors[..count].flat_map(projector => projector.cells()), command.message),
+    read_back(projectors[..count].flat_map(projector => projector.cells()), message),
   )
 
   if count > 0 {
-    first_projectors_read_for_message(projectors, command, count - 1)
-    settings_read_are_those_asked(command, projectors.map(projector => projector.name), count - 1)
-    projector_reads_what_is_asked(projectors[count - 1], Setting.all, command.message)
+    first_projectors_read_for_message(projectors, command, message, count - 1)
+    settings_read_are_those_asked(
+      command,
+      message,
+      projectors.map(projector => projector.name),
+      count - 1,
+    )
+    projector_reads_what_is_asked(projectors[count - 1], Setting.all, message)
   }
 }
 
-proof fn asked_of_first_names(command: Command, names: [Name], count: Int) {
-  require command.is_for(names), 0 <= count <= names.size <= max_projectors
-  claim meaning.count_asked(command.message, addresses_of(names[..count]))
+proof fn projectors_read_for_step(projectors: [Projector], command: Command) {
+  require command.is_for(projectors.map(projector => projector.name))
+  claim identical(
+    read_by(command, projectors),
+    read_in(projectors.flat_map(projector => projector.cells()), command.step),
+  )
+
+  if command.step is :sent(message) {
+    first_projectors_read_for_message(projectors, command, message, projectors.size)
+  }
+}
+
+proof fn asked_of_first_names(command: Command, message: Message, names: [Name], count: Int) {
+  require command.follows(message, names), 0 <= count <= names.size <= max_projectors
+  claim meaning.count_asked(message, addresses_of(names[..count]))
     == if command.action is :report(settings) {
       command.targets[..count].count(is_target => is_target) * settings.size
     } else {
@@ -196,9 +302,9 @@ proof fn asked_of_first_names(command: Command, names: [Name], count: Int) {
     }
 
   if count > 0 {
-    asked_of_first_names(command, names, count - 1)
-    settings_read_are_those_asked(command, names, count - 1)
-    prove meaning.count_asked(command.message, addresses_of([names[count - 1]]))
+    asked_of_first_names(command, message, names, count - 1)
+    settings_read_are_those_asked(command, message, names, count - 1)
+    prove meaning.count_asked(message, addresses_of([names[count - 1]]))
       == settings_read(command, count - 1).size
     prove addresses_of(names[..count])
       == addresses_of(names[..count - 1]) + addresses_of([names[count - 1]])
