@@ -1,7 +1,9 @@
 // Plays random shows on a Receiver and on a slow model of the rules, which shares none of its code.
+import ./backlog { Backlog }
 import ./osc { Packet }
 import ./packets { ask, bundle, bundle_at, message, move }
 import ./receiver { Receiver, Reply }
+import ./saved { nothing_saved }
 import ./wall { Wall }
 
 table Target | pattern: Str  | places: List<Int> {
@@ -123,6 +125,100 @@ test "a receiver agrees with the model" (steps: List<Step>) {
 
     expect readings_in(replies) == model.run(now)
     expect receiver.wall.projectors.map(projector => projector.grid.x) == model.xs
+  }
+
+  expect receiver.next_time() is none
+}
+
+// With saving, the wall is any of these names, in any order.
+const all_names: List<Text> = ["left", "top1", "top2"]
+
+table Lineup | places: List<Int> {
+  usual      | [0, 1, 2]
+  shuffled   | [2, 0, 1]
+  no_top1    | [2, 0]
+  only_top1  | [1]
+}
+
+type LongStep = send(Element) | pass_a_second | set_clock_back | save | crash(Lineup)
+
+// A move's places are those in `all_names`, whatever the wall's order.
+data ModelMove { places: List<Int>, x: F32 }
+data KeptCue { second: Int, moves: List<ModelMove> }
+data KeptModel { xs: List<F32> = [0.0, 0.0, 0.0], waiting: List<KeptCue> = [] }
+
+fn KeptModel.add(edit self, element: Element, now: Int) {
+  var arrived = Model {}
+  arrived.add(element, long_ago, now, 0)
+  for cue in arrived.waiting {
+    moves = cue.messages.filter_map(it => {
+      if it is :move(target, x) { ModelMove { places: target.places, x: F32(x) } } else { none }
+    })
+
+    @waiting.push(KeptCue { second: cue.second, moves })
+  }
+}
+
+fn KeptModel.keep_only(edit self, lineup: Lineup) {
+  for edit cue in @waiting {
+    for edit it in cue.moves { it.places.retain(place => lineup.places.has(place)) }
+  }
+}
+
+fn KeptModel.run(edit self, now: Int) {
+  for cue in @waiting.filter(cue => cue.second <= now).sorted_by(cue => cue.second) {
+    for it in cue.moves {
+      for place in it.places { @xs[place] = it.x }
+    }
+  }
+
+  @waiting.retain(cue => cue.second > now)
+}
+
+fn wall_of(lineup: Lineup) -> Wall { Wall(lineup.places.map(place => all_names[place])) }
+
+test "through saves, crashes and changed walls, a receiver agrees with the model" (
+  steps: List<LongStep>,
+) {
+  var lineup = Lineup.usual, kept = nothing_saved.fitted_to(wall_of(lineup)), unsaved = Backlog()
+  var receiver = Receiver.resume(wall_of(lineup), kept, 0), now = 0
+  var model = KeptModel {}, saved_model = KeptModel {}
+  ending: List<LongStep> = [:save, :crash(:usual)]
+  for step in steps + ending + List.filled(steps.size + 3, LongStep.pass_a_second) {
+    match step {
+      :send(element) => {
+        if count_readings(element) > 512 { continue }
+        model.run(now)
+        model.add(element, now)
+        model.keep_only(lineup)
+        model.run(now)
+        _ = receiver.receive(osc.encode(packet(element, now)), 0, moment(now))
+      }
+      :pass_a_second => {
+        now += 1
+        model.run(now)
+        _ = receiver.run_due(moment(now))
+      }
+      :set_clock_back => now -= 1
+      :save => {
+        replace(edit unsaved, Backlog()).apply_to(edit kept)
+        saved_model = model
+      }
+      :crash(next) => {
+        (lineup, unsaved) = (next, Backlog())
+        kept = (saved.decode(kept.encode()) else panic("damaged")).fitted_to(wall_of(lineup))
+        receiver = Receiver.resume(wall_of(lineup), kept, 0)
+        saved_model.keep_only(lineup)
+        model = saved_model
+      }
+    }
+
+    events = receiver.take_journal()
+    if not events.is_empty() {
+      unsaved.note(events, receiver.wall.projectors.map(it => it.grid))
+    }
+
+    expect receiver.wall.projectors.map(it => it.grid.x) == lineup.places.map(at => model.xs[at])
   }
 
   expect receiver.next_time() is none

@@ -2,12 +2,13 @@
 // uses a port, so nothing can come between the commands of a cue.
 part proofs/receiver
 
+import ./backlog { Event }
 import ./cues { cues_of }
 import ./meaning { Step, is_valid, reaches_any }
 import ./osc { Malformed, Message, Packet }
 import ./pattern { BadPattern }
 import ./roster { Name }
-import ./saved { Saved }
+import ./saved { Saved, SavedCue }
 import ./schedule { Schedule, Timed, count_overflowed, due_after, due_by }
 import ./show {
   Answer, Request, after_cues, after_steps, answers_to, as_sent, is_acceptable, joined_by_all,
@@ -31,7 +32,8 @@ pub data Reply<Sender> { to: Sender, messages: List<Message> }
 pub type Receiver<Sender> {
   pub readonly wall: Wall,
   jobs: Schedule<Job<Sender>>,
-  load: Int,  // of all the jobs
+  load: Int,                     // of all the jobs
+  journal: List<Event>? = none,  // what the saver has yet to be told, if anything is saved
 }
   claim every job in @jobs.waiting() { job.item.is_for(@wall.names()) }
   claim @load == load_of(as_requests(@jobs.waiting()), addresses_of(@wall.names()))
@@ -98,7 +100,16 @@ pub fn Receiver.resume<Sender: Copy + Owned>(
     receiver.add(Job { due: cue.due, commands, sender: no_sender })
   }
 
+  receiver.journal = some([])
   receiver
+}
+
+// Returns what has happened since the last call. It's empty unless the receiver was resumed.
+pub fn Receiver.take_journal(edit self) -> List<Event> {
+  claim identical(@wall, old @wall) and identical(@waiting(), (old self).waiting())
+
+  edit journal = @journal else return []
+  replace(edit journal, [])
 }
 
 // Takes in a datagram that arrived at `now`, and runs whatever of it is due.
@@ -254,6 +265,13 @@ fn Receiver.admit<Sender: Copy + Owned>(
       joined_by_all((old self).waiting(), admitted(arrived[.._done], has_room, now)),
     )
 
+    if has_room
+        and job.due > now
+        and edit @journal is some(journal)
+        and job.to_saved() is some(cue) {
+      journal.push(:joined(cue))
+    }
+
     if has_room or job.due <= now { @add(job) }
   }
 
@@ -277,6 +295,14 @@ fn Receiver.add<Sender: Copy + Owned>(edit self, take job: Job<Sender>) {
 }
 
 fn Job.load(self) -> Int { @commands.sum(command => command.load()) }
+
+// Returns none if the job only reads back.
+fn Job.to_saved(self) -> SavedCue? {
+  moves = @commands.filter_map(command => command.to_move())
+  if moves.is_empty() { none } else { SavedCue { due: @due, moves } }
+}
+
+fn Job.sets_anything(self) -> Bool { @commands.any(command => command.action is :change(_)) }
 
 // Other addresses get no warning. They belong to other devices, or are replies to our own errors.
 fn is_meant_for_us(message: Message) -> Bool { message.address.starts_with("/projector") }
@@ -317,6 +343,7 @@ pub fn Receiver.run_due<Sender: Copy + Owned>(edit self, now: Moment) -> List<Re
     proof job_has_its_load(job, @wall.names())
     @load -= job.load()
     report = job.run(edit @wall)
+    if edit @journal is some(journal) and job.sets_anything() { journal.push(:ran(job.due)) }
     if not report.is_empty() { replies.push(Reply { to: job.sender, messages: report }) }
     spec count += 1
   }

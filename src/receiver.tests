@@ -233,3 +233,19 @@ test "saved cues count against the room" {
   expect send(edit receiver, later).is_empty()
   expect send(edit receiver, later) == ["ann: {Warning.no_room.explain()}"]
 }
+
+test "only what sets something, and isn't dropped, has to be saved" {
+  var receiver = resumed_with(List.filled(99_998, saved_move(noon + 1h, 0b11, 1.0)))
+  _ = send(edit receiver, bundle([
+    ask("*"),
+    move("lfet", 1.0),
+    bundle_at(noon + 1s, [ask("left")]),
+  ]))
+  _ = send(edit receiver, bundle_at(noon + 1s, [move("left", 1.0), ask("left")]))
+  _ = send(edit receiver, bundle([move("left", 1.0), message("x")]))
+  expect lines(receiver.run_due(noon + 1s)) == ["ann: 7 0"] and receiver.take_journal().is_empty()
+
+  _ = send(edit receiver, bundle_at(noon + 2s, [ask("left"), move("right", 2.0)]))
+  _ = receiver.run_due(noon + 3s)
+  expect receiver.take_journal() == [:joined(saved_move(noon + 2s, 0b10, 2.0)), :ran(noon + 2s)]
+}

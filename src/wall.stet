@@ -222,6 +222,17 @@ pub fn Wall.command_for(self, move: Move) -> Command {
   }
 }
 
+// Returns none for a read-back, which isn't saved.
+pub fn Command.to_move(self) -> Move? {
+  :change(changes) = @action else return none
+  var targets = roster.nobody
+  for at, is_target in @targets {
+    if is_target { targets = targets.plus(roster.only(at)) }
+  }
+
+  Move { targets, changes }
+}
+
 spec fn after_changes(grid: Grid, changes: [Change]) -> Grid {
   last = changes.last() else return grid
   after_changes(grid, changes[..changes.size - 1]).changed(last)
