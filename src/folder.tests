@@ -1,0 +1,76 @@
+import system { FakeDisk }
+import ./grid { Grid }
+import ./roster { Group }
+import ./saved { SavedCue }
+import ./wall { Move, Projector }
+
+with Fs, Disk, FileInfo, FileControl = FakeDisk.new()
+
+fn left_only() -> Wall { Wall(["left"]) }
+
+// Saves a moved grid and a waiting cue.
+fn save_a_show() -> Saved {
+  moves: List<Move> = [Move { targets: Group { bits: 1 }, changes: [:visible(false)] }]
+  show = Saved {
+    projectors: [Projector { name: "left", grid: Grid { x: 5.0 } }],
+    left_out: [],
+    cues: [SavedCue { due: Moment.epoch(), moves }],
+  }
+
+  io.make_folders("data")
+  save("data", show)
+  show
+}
+
+test "a new folder starts with the usual values, and only one server can have it" {
+  _lock = lock("shows/data")
+  expect start("shows/data", left_only(), false).projectors == left_only().projectors
+  expect lock("shows/data") fails Refusal.in_use
+}
+
+test "cues that a start drops are gone for good" {
+  show = save_a_show()
+  expect start("data", left_only(), false) == show
+  _ = if each(true, false) {
+    start("data", left_only(), true)
+  } else {
+    start("data", Wall(["right"]), false)
+  }
+
+  Disk.restart(each(0..10))
+  found = start("data", left_only(), false)
+  expect found.projectors == show.projectors and found.cues.is_empty()
+  expect io.list_names("data") == ["wall"]
+}
+
+test "a damaged or unreadable file stops a start, and is left alone" {
+  _ = save_a_show()
+  damaged = List.filled(each(0, 100), u8('x'))
+  Fs.files["data/wall"] = damaged
+  expect start("data", left_only(), each(true, false)) fails Refusal.damaged("data/wall")
+
+  Fs.denied = ["data/wall"]
+  expect start("data", left_only(), false) fails io.Error { reason: :denied, .. }
+  expect Fs.files["data/wall"] == damaged and io.list_names("data") == ["wall"]
+}
+
+test "a start that fails at any step leaves what's saved as it was" {
+  show = save_a_show()
+  Fs.failing_changes = [each(0..20)]
+  _ = start("data", left_only(), true) catch _ {
+    expect Fs.files["data/wall"] == show.encode() and io.list_names("data") == ["wall"]
+    return
+  }
+
+  expect saved.decode(Fs.files["data/wall"]) == Saved { ..show, cues: [] }
+}
+
+test "a power cut during a start isn't damage" {
+  show = save_a_show()
+  Disk.power_loss_after = each(0..16)
+  _ = start("data", left_only(), true) catch _ { show }
+  Disk.restart(each(0..10))
+  found = start("data", left_only(), false)
+  expect found == show or found == Saved { ..show, cues: [] }
+  expect io.list_names("data") == ["wall"]
+}
