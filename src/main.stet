@@ -1,15 +1,18 @@
-// mural --listen HOST:PORT NAME...
+// mural --listen HOST:PORT [--data DIR [--drop-cues]] NAME...
 //
 // Keeps a tracing grid for each named projector, and takes cues in Open Sound Control 1.0 over UDP.
 import cli
+import cores
 import io
 import net
 import serving
 import sockets { Datagrams }
 import tasks
+import ./folder
 import ./osc
 import ./outbox { Outbox }
 import ./receiver { Receiver, Reply }
+import ./saver { Ledger, Saving }
 import ./wall { Wall }
 
 const max_datagram_size = 65_536  // UDP carries nothing larger.
@@ -19,23 +22,32 @@ const receive_buffer_size = 4 << 20
 // This is 1,024 of the largest replies, or five times the read-backs that can come due together.
 const max_unsent_messages = 1024 * 512
 
-shared port Unsent = Outbox<net.Peer> { post, take_oldest }
+// A cue from before the start has no sender, and reads nothing back.
+type Sender = net.Peer?
+
+shared port Unsent = Outbox<Sender> { post, take_oldest }
 const reply_posted = tasks.Notify.new()
 
 // Positions mural tracing grids, by cues in Open Sound Control 1.0.
 data Options {
   listen: net.Address,     // where cues arrive, over UDP
+  data: cli.File?,         // the folder that keeps the grids and the waiting cues
+  drop_cues: Bool,         // discard the saved cues, and keep the grids
   projectors: List<Text>,  // the projectors' names
-}
+} where data is not none or not drop_cues, "--drop-cues needs --data"
 
-Options is cli.Cli { projectors as "NAME" }
+Options is cli.Cli { data as "--data DIR", projectors as "NAME" }
 
 // Returns when it's canceled, or if the socket fails. Replies go out from a task of their own,
 // since a send waits when the network is slow, and no cue may wait for that.
-fn serve(socket: net.Socket, wall: Wall, outbox_room: Size = max_unsent_messages) {
-  with Unsent = Outbox<net.Peer>(outbox_room) {
+fn serve(
+  socket: net.Socket,
+  edit receiver: Receiver<Sender>,
+  outbox_room: Size = max_unsent_messages,
+) {
+  with Unsent = Outbox<Sender>(outbox_room) {
     tasks.cancel_when(
-      () => take_cues(socket, wall),
+      () => take_cues(socket, edit receiver),
       () => while reply_posted.wait_for_item(() => Unsent.take_oldest()) is :ok(reply) {
         send_reply(socket, reply)
       },
@@ -43,7 +55,7 @@ fn serve(socket: net.Socket, wall: Wall, outbox_room: Size = max_unsent_messages
   }
 }
 
-fn take_cues(socket: net.Socket, wall: Wall) {
+fn take_cues(socket: net.Socket, edit receiver: Receiver<Sender>) {
   // Each wait is as long as `time_to_wait` has just said.
   claim before next_datagram(_, _, wait) { last time_to_wait returned wait }
 
@@ -56,7 +68,7 @@ fn take_cues(socket: net.Socket, wall: Wall) {
   claim before Receiver.receive { has_read_clock_since_waiting() }
   claim before Receiver.run_due { has_read_clock_since_waiting() }
 
-  var receiver = Receiver<net.Peer>(wall), bytes = List<u8>()
+  var bytes = List<u8>()
   while tasks.yield_now() {
     bytes.clear()
     wait = time_to_wait(receiver, Clock.now())
@@ -66,10 +78,18 @@ fn take_cues(socket: net.Socket, wall: Wall) {
       :closed | :malformed => return
     }
 
+    note_changes(edit receiver)
     for reply in take replies {
       Unsent.post(reply)
       reply_posted.wake_all()
     }
+  }
+}
+
+fn note_changes(edit receiver: Receiver<Sender>) {
+  events = receiver.take_journal()
+  if not events.is_empty() {
+    Saving.note(events, receiver.wall.projectors.map(it => it.grid))
   }
 }
 
@@ -82,13 +102,14 @@ fn next_datagram(socket: net.Socket, edit bytes: List<u8>, wait: Duration) -> Ud
 }
 
 // As with any datagram, a reply may be lost, and then the painter asks again.
-fn send_reply(socket: net.Socket, reply: Reply<net.Peer>) {
-  _ = Udp.reply(socket, reply.to, osc.encode(osc.pack(reply.messages)))
+fn send_reply(socket: net.Socket, reply: Reply<Sender>) {
+  to = reply.to else panic("a saved cue read something back")
+  _ = Udp.reply(socket, to, osc.encode(osc.pack(reply.messages)))
   _ = tasks.yield_now()
 }
 
 // Time tags follow the wall clock, which may be set forward during a wait.
-fn time_to_wait(receiver: Receiver<net.Peer>, now: Moment) -> Duration {
+fn time_to_wait(receiver: Receiver<Sender>, now: Moment) -> Duration {
   // The loop sleeps through no cue's time, nor for over 100 ms while a cue waits.
   claim every cue in receiver.waiting() { result <= 100ms and result <= max(cue.due - now, 0s) }
 
@@ -101,10 +122,12 @@ fn time_to_wait(receiver: Receiver<net.Peer>, now: Moment) -> Duration {
 
 // The exit code is 2 for a bad option, and 1 for any other failure.
 fn main() -> u8 {
-  Options { listen, projectors } = cli.read<Options>("mural") catch e { return cli.report(e) }
-  wall = Wall(projectors) catch e { return io.report(2, "mural: {e.reason}") }
+  options = cli.read<Options>("mural") catch e { return cli.report(e) }
+  wall = Wall(options.projectors) catch e { return io.report(2, "mural: {e.reason}") }
 
+  // The port comes before the folder, so that a start whose port is taken changes nothing.
   _serving = serving.begin()
+  listen = options.listen
   socket = net.listen_udp(listen.host, listen.port) catch e { return io.report(1, "mural: {e}") }
 
   // The system's usual buffer would drop part of a burst of a few hundred cues.
@@ -112,10 +135,40 @@ fn main() -> u8 {
     Log.line("mural: couldn't enlarge the receive buffer")
   }
 
+  with Saving = Ledger() {
+    data = options.data?.path() else return serve_until_stopped(socket, listen, Receiver(wall))
+    _lock = folder.lock(data) catch e { return io.report(1, "mural: {e}") }
+    start = folder.start(data, wall, options.drop_cues) catch e {
+      return io.report(1, "mural: {e}")
+    }
+
+    // Core 0 is this one, which runs the cues.
+    (_, code) = tasks.all(
+      () => cores.each(2, core => if core == 1 { saver.keep_saving(data, start) }),
+      () => {
+        code = serve_until_stopped(socket, listen, Receiver.resume(wall, start, no_sender: none))
+        Saving.close()
+        code
+      },
+    )
+    if Saving.status().is_behind {
+      io.report(1, "mural: the last changes weren't saved")
+    } else {
+      code
+    }
+  }
+}
+
+// Returns the exit code.
+fn serve_until_stopped(
+  socket: net.Socket,
+  listen: net.Address,
+  take receiver: Receiver<Sender>,
+) -> u8 {
   Console.line("listening on {listen}")
   was_told_to_stop = tasks.cancel_when(
     () => {
-      serve(socket, wall)
+      serve(socket, edit receiver)
       tasks.is_canceled()
     },
     () => { _ = Signal.wait_for_term() },

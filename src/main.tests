@@ -1,7 +1,8 @@
 // These tests run the real main on a simulated network and clock.
 import tasks
 import server/scenarios {
-  checkpoint, move_clock, run_command, send_sigterm, udp_connect_to, wait, write_bytes,
+  DiskFault, becomes_true, checkpoint, kill, move_clock, power_loss, read_file, read_file_bytes,
+  run_command, send_sigterm, set_disk_fault, start, udp_connect_to, wait, write_bytes, write_file,
 }
 import ./osc { Packet }
 import ./packets { ask, bundle, bundle_at, message, move }
@@ -159,10 +160,11 @@ test "a reply that's slow to send holds up no cue" {
 }
 
 fn serve_with_small_outbox() -> u8 {
-  with Udp = SlowReplies {} {
+  with Udp = SlowReplies {}, Saving = Ledger() {
     (socket, wall) = (net.listen_udp("127.0.0.1", 8090), Wall(["left"])) catch _ { return 1 }
+    var receiver = Receiver<Sender>(wall)
     tasks.cancel_when(
-      () => serve(socket, wall, outbox_room: 1024),
+      () => serve(socket, edit receiver, outbox_room: 1024),
       () => { _ = Signal.wait_for_term() },
     )
   }
@@ -227,5 +229,172 @@ test "the server says so if its socket fails" {
   scenarios.run(main_with_broken_socket, autostart: false, () => {
     ended = run_command("--listen 127.0.0.1:8090 left")
     expect ended.exit_code == 1 and ended.stderr == "mural: the socket failed\n"
+  })
+}
+
+fn keeping(words: Str) -> List<Text> {
+  "--listen 127.0.0.1:8090 --data wall-data {words}".words().map(word => copy word)
+}
+
+fn with_data(scenario: fn()) {
+  scenarios.run(main, autostart: false, () => {
+    start(keeping("left right"))
+    for painter in ["ann", "bob"] { udp_connect_to(painter, 8090) }
+    scenario()
+  })
+}
+
+// `path` is NAME/SETTING.
+fn set(path: Str, value: F32) -> Packet { message("/projector/{path}", [:float(value)]) }
+fn get(path: Str) -> Packet { message("/projector/{path}") }
+
+fn tell(packet: Packet) { expect send("ann", packet) is none }
+
+// Returns the values in a reply, as in "2 0 1".
+fn values_in(reply: Packet) -> Text {
+  match reply {
+    :bundle(inner) => inner.elements.map(element => values_in(element)).join(" ")
+    :message(only) => only.arguments
+      .map(argument => match argument {
+        :int(number) => "{number}"
+        :float(number) => "{number}"
+        :string(text) => text
+      })
+      .join(" ")
+  }
+}
+
+fn read(path: Str) -> Text {
+  values_in(osc.decode(write_bytes("ann", osc.encode(get(path)), 1s).bytes()))
+}
+
+fn wait_until(time: Moment) { wait(time - Clock.now()) }
+
+fn crash() {
+  if each(true, false) { kill() } else { power_loss() }
+}
+
+test "without --data, nothing outlasts a stop" {
+  with_server(() => {
+    tell(set("left/scale", 2.0))
+    start([])
+    expect read("left/scale") == "1"
+  })
+}
+
+test "a stop saves what has just come in" {
+  with_data(() => {
+    for scale in 2..=4 { tell(set("left/scale", F32(scale))) }
+    since = checkpoint()
+    send_sigterm()
+    expect since.exit_codes() == [0]
+    power_loss()
+    start([])
+    expect read("left/scale") == "4"
+  })
+}
+
+test "case 2: a change is saved within a second, though nothing is read back" {
+  with_data(() => {
+    tell(set("left/scale", 2.0))
+    tell(message("/projector/right/visible", [:string("off")]))
+    wait(each(900ms, 1.5s))
+    crash()
+    start([])
+    expect read("right/visible") == "0"
+  })
+}
+
+test "case 4: grids and cues go by name when the wall changes" {
+  with_data(() => {
+    t = Clock.now()
+    tell(set("*/scale", 2.0))
+    tell(bundle_at(t + 3s, [set("*/rotation", 45.0)]))
+    _ = read("left/scale")
+    start(keeping("middle left"))
+    expect read("*/scale") == "1 2"
+    expect read("right/scale") == "nothing matches /projector/right/scale"
+    start(keeping("left middle right"))
+    expect read("*/rotation") == "0 0 0"
+    wait_until(t + 3s)
+    expect read("*/scale") == "2 1 2" and read("*/rotation") == "45 0 0"
+  })
+}
+
+test "case 5: a waiting read-back isn't kept, but the rest of its bundle is" {
+  with_data(() => {
+    tell(bundle_at(Clock.now() + 2s, [set("left/scale", 4.0), get("left/scale")]))
+    expect read("left/scale") == "1"
+    start([])
+    expect listen("ann", 3s) is none and read("left/scale") == "4"
+  })
+}
+
+test "case 6: --drop-cues discards even overdue cues for good, and keeps the grids" {
+  with_data(() => {
+    t = Clock.now()
+    tell(set("left/scale", 2.0))
+    tell(bundle_at(t + 1s, [set("left/scale", 5.0)]))
+    tell(bundle_at(t + 4s, [set("left/scale", 6.0)]))
+    _ = read("left/scale")
+    send_sigterm()
+    wait_until(t + 2s)
+    since = checkpoint()
+    start(keeping("--drop-cues left right"))
+    expect becomes_true(1s, () => since.output().contains("listening"))
+    crash()
+    start(keeping("left right"))
+    expect read("left/scale") == "2"
+    wait_until(t + 4s)
+    expect read("left/scale") == "2"
+  })
+}
+
+test "--drop-cues is a bad option without --data" {
+  scenarios.run(main, autostart: false, () => {
+    ended = run_command("--listen 127.0.0.1:8090 --drop-cues left")
+    expect ended.exit_code == 2 and ended.stderr.contains("--drop-cues needs --data")
+  })
+}
+
+test "case 7: a folder that's in use or damaged stops a start" {
+  with_data(() => {
+    tell(set("left/scale", 2.0))
+    expect read("left/scale") == "2"
+    second = "--listen 127.0.0.1:8091 --data wall-data left right"
+    in_use = run_command(second)
+    expect in_use.exit_code == 1
+      and in_use.stderr == "mural: another server is using the data folder\n"
+    expect read("left/scale") == "2"
+
+    send_sigterm()
+    write_file("wall-data/wall", "x".repeat(100))
+    damaged = run_command(second)
+    expect damaged.exit_code == 1 and damaged.stderr == "mural: \"wall-data/wall\" is damaged\n"
+    expect read_file("wall-data/wall") == "x".repeat(100)
+  })
+}
+
+test "a start whose port is taken, or whose disk fails, leaves what's saved as it was" {
+  with_data(() => {
+    tell(bundle_at(Clock.now() + 1h, [set("right/scale", 2.0)]))
+    start(["--listen", "127.0.0.1:8090", "left"])
+    before = read_file_bytes("wall-data/wall")
+    fault = each(DiskFault.ok, :full, :error, :error_after(1), :error_after(2), :error_after(3))
+    set_disk_fault(fault, optional: true)
+    number = if fault is :ok { 8090 } else { 8091 }
+    ended = run_command("--listen 127.0.0.1:{number} --data wall-data --drop-cues left")
+    expect ended.exit_code == 1 and ended.stderr.starts_with("mural: ")
+    expect before is not none and read_file_bytes("wall-data/wall") == before
+  })
+}
+
+test "a stop that can't save exits with 1" {
+  with_data(() => {
+    set_disk_fault(each(DiskFault.full, :error))
+    tell(set("left/scale", 2.0))
+    since = checkpoint()
+    send_sigterm()
+    expect since.exit_codes() == [1] and since.was_logged("the last changes weren't saved")
   })
 }
