@@ -26,7 +26,7 @@ const max_unsent_messages = 1024 * 512
 type Sender = net.Peer?
 
 shared port Unsent = Outbox<Sender> { post, take_oldest }
-const reply_posted = tasks.Notify.new()
+const reply_may_be_ready = tasks.Notify.new()
 
 // Positions mural tracing grids, by cues in Open Sound Control 1.0.
 data Options {
@@ -48,7 +48,7 @@ fn serve(
   with Unsent = Outbox<Sender>(outbox_room) {
     tasks.cancel_when(
       () => take_cues(socket, edit receiver),
-      () => while reply_posted.wait_for_item(() => Unsent.take_oldest()) is :ok(reply) {
+      () => while reply_may_be_ready.wait_for_item(next_reply) is :ok(reply) {
         send_reply(socket, reply)
       },
     )
@@ -79,10 +79,7 @@ fn take_cues(socket: net.Socket, edit receiver: Receiver<Sender>) {
     }
 
     note_changes(edit receiver)
-    for reply in take replies {
-      Unsent.post(reply)
-      reply_posted.wake_all()
-    }
+    for reply in take replies { post(reply) }
   }
 }
 
@@ -92,6 +89,15 @@ fn note_changes(edit receiver: Receiver<Sender>) {
     Saving.note(events, receiver.wall.projectors.map(it => it.grid))
   }
 }
+
+// A read-back vouches for all that came before it, so it waits for the disk. An error doesn't.
+fn post(take reply: Reply<Sender>) {
+  revision = if reply.is_read_back() { Saving.await_latest() } else { 0 }
+  Unsent.post(reply, revision)
+  reply_may_be_ready.wake_all()
+}
+
+fn next_reply() -> Reply<Sender>? { Unsent.take_oldest(Saving.status().progress) }
 
 spec fn has_read_clock_since_waiting() -> Bool {
   after next_datagram returned _ { Clock.now called }
@@ -144,7 +150,9 @@ fn main() -> u8 {
 
     // Core 0 is this one, which runs the cues.
     (_, code) = tasks.all(
-      () => cores.each(2, core => if core == 1 { saver.keep_saving(data, start) }),
+      () => cores.each(2, core => if core == 1 {
+        saver.keep_saving(data, start, reply_may_be_ready)
+      }),
       () => {
         code = serve_until_stopped(socket, listen, Receiver.resume(wall, start, no_sender: none))
         Saving.close()

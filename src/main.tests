@@ -1,8 +1,9 @@
 // These tests run the real main on a simulated network and clock.
 import tasks
 import server/scenarios {
-  DiskFault, becomes_true, checkpoint, kill, move_clock, power_loss, read_file, read_file_bytes,
-  run_command, send_sigterm, set_disk_fault, start, udp_connect_to, wait, write_bytes, write_file,
+  DiskFault, becomes_true, checkpoint, close, kill, move_clock, power_loss, read_file,
+  read_file_bytes, run_command, send_sigterm, set_disk_fault, start, udp_connect_to, wait,
+  write_bytes, write_file,
 }
 import ./osc { Packet }
 import ./packets { ask, bundle, bundle_at, message, move }
@@ -268,7 +269,10 @@ fn read(path: Str) -> Text {
   values_in(osc.decode(write_bytes("ann", osc.encode(get(path)), 1s).bytes()))
 }
 
-fn wait_until(time: Moment) { wait(time - Clock.now()) }
+// A scene's wait can end a millisecond short.
+fn wait_until(time: Moment) {
+  while Clock.now() < time { wait(max(time - Clock.now(), 1ms)) }
+}
 
 fn crash() {
   if each(true, false) { kill() } else { power_loss() }
@@ -396,5 +400,123 @@ test "a stop that can't save exits with 1" {
     since = checkpoint()
     send_sigterm()
     expect since.exit_codes() == [1] and since.was_logged("the last changes weren't saved")
+  })
+}
+
+test "case 1: what has been read back survives a crash" {
+  with_data(() => {
+    tell(move("left", 120.5, -40.0))
+    tell(set("*/scale", 2.5))
+    expect send("ann", ask("left")) == move("left", 120.5, -40.0)
+    crash()
+    start([])
+    expect read("*/*") == "120.5 -40 2.5 0 1 0 0 2.5 0 1"
+  })
+}
+
+test "case 3: waiting cues keep their times and their order, and run once" {
+  with_data(() => {
+    t = Clock.now()
+    tell(bundle_at(t + 2s, [set("left/rotation", 10.0)]))
+    tell(bundle_at(t + 1s, [set("left/rotation", 20.0), set("left/scale", 3.0)]))
+    tell(bundle_at(t + 2s, [set("left/rotation", 30.0)]))
+    tell(bundle_at(t + 5s, [set("left/visible", 0.0)]))
+    _ = read("right/scale")
+    crash()
+    wait_until(t + 3s)
+    start([])
+    expect read("left/*") == "0 0 3 30 1"
+    wait_until(t + 4.8s)
+    expect read("left/visible") == "1"
+    wait_until(t + 5s)
+    expect read("left/visible") == "0"
+
+    tell(set("left/rotation", 7.0))
+    expect read("left/rotation") == "7"
+    crash()
+    start([])
+    expect read("left/rotation") == "7"
+  })
+}
+
+test "case 8: while saving fails, cues run and read-backs say so" {
+  with_data(() => {
+    expect read("left/scale") == "1"
+    since = checkpoint()
+    set_disk_fault(each(DiskFault.full, :error))
+    tell(set("left/scale", 3.0))
+    not_saved = message("/error", [:string("not saved")])
+    expect send("ann", get("left/scale")) == bundle([not_saved, set("left/scale", 3.0)])
+    tell(bundle_at(Clock.now() + 1s, [set("right/scale", 4.0), get("*/scale")]))
+    expect listen("ann", 2s) == bundle([not_saved, set("left/scale", 3.0), set("right/scale", 4.0)])
+    expect read("lfet/scale") == "nothing matches /projector/lfet/scale"
+    expect since.log_lines().size == 1 and since.was_logged("can't save")
+
+    set_disk_fault(:ok)
+    wait(1s)
+    expect send("ann", get("left/scale")) == set("left/scale", 3.0)
+    expect since.was_logged("saving works again")
+    crash()
+    start([])
+    expect read("*/scale") == "3 4"
+  })
+}
+
+test "a slow or stuck disk holds up read-backs and a stop, but no cue and no error" {
+  with_data(() => {
+    expect read("left/scale") == "1"
+    set_disk_fault(each(DiskFault.slow(5s), :stalled("wall-data")))
+    t = Clock.now()
+    tell(set("left/scale", 2.0))
+    tell(bundle_at(t + 2s, [get("left/scale")]))
+    tell(bundle_at(t + 1s, [get("left/scale")]))
+
+    // If the loop were held up, both cues would run before this move, or both after it.
+    wait_until(t + 1.5s)
+    tell(set("left/scale", 3.0))
+    expect send("bob", get("x/y")) == message("/error", [:string("nothing matches /projector/x/y")])
+    expect listen("ann", 2s) is none
+
+    set_disk_fault(:ok)
+    expect listen("ann", 20s) == set("left/scale", 2.0)
+    expect listen("ann", 20s) == set("left/scale", 3.0)
+
+    set_disk_fault(:slow(2s))
+    for scale in [4.0, 5.0] { tell(set("left/scale", F32(scale))) }
+    send_sigterm()
+    set_disk_fault(:ok)
+    power_loss()
+    start([])
+    expect read("left/scale") == "5"
+  })
+}
+
+// Each painter sends a packet that sets both grids now, and turns both later. Returns whether it
+// was answered without an error.
+fn paint(painter: Str, setting: Str, later: Moment) -> Bool {
+  cue = bundle_at(later, [set("left/{setting}", 3.0), set("right/{setting}", 3.0)])
+  packet =
+    bundle([set("left/{setting}", 2.0), cue, set("right/{setting}", 2.0), get("left/{setting}")])
+  write_bytes(painter, osc.encode(packet), 1s).bytes() == osc.encode(set("left/{setting}", 2.0))
+}
+
+test "whatever fails, no packet comes back in part, and none that was answered is lost" {
+  with_data(() => {
+    expect read("left/scale") == "1"
+    later = Clock.now() + 1h
+    painters = [("ann", "scale", "1 1"), ("bob", "rotation", "0 0")]
+    were_answered =
+      simulate(() => tasks.map(painters, ((painter, setting, _)) => paint(painter, setting, later)))
+
+    power_loss()
+    start([])
+    close("ann")  // A late reply isn't taken for a new one.
+    udp_connect_to("ann", 8090)
+    found = painters.map(((_, setting, _)) => read("*/{setting}"))
+    move_clock(2h)
+    for i, (_, setting, usual) in painters {
+      expect found[i] == "2 2" or (found[i] == usual and not were_answered[i])
+      expect read("*/{setting}") == if found[i] == usual { usual } else { "3 3" }
+    }
   })
 }

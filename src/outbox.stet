@@ -1,28 +1,66 @@
-// Replies that wait to be sent, oldest first.
+// Replies that wait to be sent, oldest first. One that waits for the disk lets the others pass.
+import ./osc { Message }
 import ./receiver { Reply }
+import ./saver { Progress }
+
+// The reply vouches for this revision. One that vouches for nothing has the revision 0.
+data Entry<Sender> { reply: Reply<Sender>, revision: Int }
 
 // The room is counted in messages, since those take the memory.
-pub type Outbox<Sender> { replies: Deque<Reply<Sender>>, room_left: Size, room: ProofOnly<Size> }
+pub type Outbox<Sender> {
+  entries: Deque<Entry<Sender>>,
+  held: Deque<Entry<Sender>>,  // older than those, and set aside until they're saved
+  room_left: Size,
+  room: ProofOnly<Size>,
+}
   // A reply that leaves gives back all of its room.
-  claim @room_left + @replies.items().sum(reply => reply.messages.size) == @room
+  claim @room_left
+      + @entries.items().sum(entry => entry.reply.messages.size)
+      + @held.items().sum(entry => entry.reply.messages.size)
+    == @room
 
 pub fn Outbox.new<Sender>(room: Size) -> Outbox<Sender> {
-  Outbox { replies: Deque(), room_left: room, room: proof_only(room) }
+  Outbox { entries: Deque(), held: Deque(), room_left: room, room: proof_only(room) }
 }
 
 // Drops the reply if there's no room for it.
-pub fn Outbox.post(edit self, take reply: Reply<Sender>) {
+pub fn Outbox.post(edit self, take reply: Reply<Sender>, revision: Int) {
   claim never panics
 
   if reply.messages.size > @room_left { return }
   @room_left -= reply.messages.size
-  @replies.push_back(reply)
+  @entries.push_back(Entry { reply, revision })
 }
 
-pub fn Outbox.take_oldest(edit self) -> Reply<Sender>? {
+// Returns the oldest reply that doesn't have to wait for the disk.
+pub fn Outbox.take_oldest(edit self, progress: Progress) -> Reply<Sender>? {
   claim never panics
 
-  reply = try @replies.pop_front()
-  @room_left += reply.messages.size
-  reply
+  Entry { reply, revision } = try @take_ready(progress)
+  if revision <= progress.saved { return reply }
+  warning = Message { address: "/error", arguments: [:string("not saved")] }
+  Reply { ..reply, messages: [warning] + reply.messages }
+}
+
+fn Outbox.take_ready(edit self, progress: Progress) -> Entry<Sender>? {
+  if @held.first() is some(first) and first.is_ready(progress) {
+    entry = try @held.pop_front()
+    @room_left += entry.reply.messages.size
+    return entry
+  }
+
+  while @entries.pop_front() is some(entry) {
+    if entry.is_ready(progress) {
+      @room_left += entry.reply.messages.size
+      return entry
+    }
+
+    @held.push_back(entry)
+  }
+
+  none
+}
+
+fn Entry.is_ready(self, progress: Progress) -> Bool {
+  @revision <= progress.saved or progress.is_failing
 }

@@ -29,6 +29,8 @@ data Job<Sender> { due: Moment, commands: List<Command>, sender: Sender }
 
 pub data Reply<Sender> { to: Sender, messages: List<Message> }
 
+pub fn Reply.is_read_back(self) -> Bool { not (@messages is [only] and only.address == "/error") }
+
 pub type Receiver<Sender> {
   pub readonly wall: Wall,
   jobs: Schedule<Job<Sender>>,

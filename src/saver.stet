@@ -19,11 +19,12 @@ pub data Progress { saved: Int = 0, is_failing: Bool = false }
 pub type Ledger {
   backlog: Backlog = Backlog(),
   latest: Int = 0,
+  awaited: Int = 0,  // by a read-back
   progress: Progress = Progress {},
   is_closed: Bool = false,
 }
 
-pub locked port Saving = Ledger { note, close, take_backlog, record, status }
+pub locked port Saving = Ledger { note, await_latest, close, take_backlog, record, status }
 
 pub fn Ledger.new() -> Ledger { Ledger {} }
 
@@ -31,6 +32,13 @@ pub fn Ledger.note(edit self, take events: List<Event>, take grids: List<Grid>) 
   @backlog.note(events, grids)
   @latest += 1
   fell_behind.wake_all()
+}
+
+// Returns the latest revision, and has it saved as soon as can be.
+pub fn Ledger.await_latest(edit self) -> Int {
+  if @awaited < @latest { hurried.wake_all() }
+  @awaited = @latest
+  @latest
 }
 
 // Says that nothing more will be noted.
@@ -47,15 +55,20 @@ pub fn Ledger.take_backlog(edit self) -> (Backlog, Int) {
 
 pub fn Ledger.record(edit self, progress: Progress) { @progress = progress }
 
-pub data Status { is_behind: Bool, is_closed: Bool }
+pub data Status { progress: Progress, is_behind: Bool, is_awaited: Bool, is_closed: Bool }
 
 pub fn Ledger.status(self) -> Status {
-  Status { is_behind: @progress.saved < @latest, is_closed: @is_closed }
+  Status {
+    progress: @progress,
+    is_behind: @progress.saved < @latest,
+    is_awaited: @progress.saved < @awaited and not @progress.is_failing,
+    is_closed: @is_closed,
+  }
 }
 
 // Returns once the ledger is closed, and it has tried to save all that was noted. `start` is what
-// the folder holds now.
-pub fn keep_saving(data: Path, start: Saved) {
+// the folder holds now, and `tried` is woken after each try.
+pub fn keep_saving(data: Path, start: Saved, tried: tasks.Notify) {
   var state = copy start, progress = Progress {}
   while fell_behind.wait_until(
     forever,
@@ -65,10 +78,11 @@ pub fn keep_saving(data: Path, start: Saved) {
     if status.is_behind {
       progress = try_to_save(data, edit state, progress)
       Saving.record(progress)
+      tried.wake_all()
     }
 
     if status.is_closed { return }
-    _ = hurried.wait_until(pause, () => Saving.status().is_closed)
+    _ = hurried.wait_until(pause, () => Saving.status().is_awaited or Saving.status().is_closed)
   }
 }
 
