@@ -1,11 +1,15 @@
 #!/usr/bin/env python3
 """Drives the built server over real sockets, with OSC that's encoded without any of its code."""
+import contextlib
 import os
 import random
+import resource
+import select
 import signal
 import socket
 import struct
 import subprocess
+import tempfile
 import time
 
 PORT = int(os.environ["PORT"])
@@ -227,15 +231,115 @@ def command_for(names):
     return [os.environ["PROGRAM"], "--listen", f"127.0.0.1:{PORT}", *names]
 
 
-def run(names, check, stop=signal.SIGTERM):
-    with subprocess.Popen(command_for(names), stdout=subprocess.PIPE) as server, connect() as painter:
+@contextlib.contextmanager
+def started(words):
+    """Gives a server and a painter, and kills the server afterward."""
+    with subprocess.Popen(command_for(words), stdout=subprocess.PIPE) as server, connect() as painter:
         try:
             assert server.stdout.readline().startswith(b"listening on")
-            check(painter)
-            server.send_signal(stop)
-            assert server.wait(20) == 0
+            yield server, painter
         finally:
             server.kill()
+
+
+def run(words, check, stop=signal.SIGTERM):
+    with started(words) as (server, painter):
+        check(painter)
+        server.send_signal(stop)
+        assert server.wait(20) == 0
+
+
+def folder_size(folder):
+    return sum(entry.stat().st_size for entry in os.scandir(folder))
+
+
+def check_kills(folder):
+    """Each kill comes in a stream of bundles, which set both grids to the next number."""
+    rng = random.Random(1)
+    words = ["--data", folder, "left", "right"]
+    left, right = "/projector/left/scale", "/projector/right/scale"
+    answered = sent = 1
+    for _ in range(40):
+        with started(words) as (_, painter):
+            reply = ask(painter, message("/projector/*/scale"))
+            found = struct.unpack(">f", reply[-4:])[0]
+            assert reply == bundle([message(left, found), message(right, found)]), reply
+            assert answered <= found <= sent
+            for _ in range(rng.randint(1, 100)):
+                sent += 1
+                painter.send(bundle([message(left, sent), message(right, sent)]))
+                if rng.random() < 0.05:
+                    assert ask(painter, message(left)) == message(left, float(sent))
+                    answered = sent
+            painter.send(message(left))
+            time.sleep(rng.random() * 0.002)
+
+
+def check_refused_writes(folder):
+    words = ["--data", folder, "left"]
+    scale = "/projector/left/scale"
+    usual = resource.getrlimit(resource.RLIMIT_FSIZE)
+    with started(words) as (server, painter):
+        resource.prlimit(server.pid, resource.RLIMIT_FSIZE, (0, usual[1]))
+        painter.send(message(scale, 3))
+        not_saved = bundle([message("/error", "not saved"), message(scale, 3.0)])
+        assert ask(painter, message(scale)) == not_saved
+        resource.prlimit(server.pid, resource.RLIMIT_FSIZE, usual)
+        time.sleep(2)
+        assert ask(painter, message(scale)) == message(scale, 3.0)
+
+    with started(words) as (server, painter):
+        assert ask(painter, message(scale)) == message(scale, 3.0)
+        resource.prlimit(server.pid, resource.RLIMIT_FSIZE, (0, usual[1]))
+        painter.send(message(scale, 4))
+        ask(painter, message(scale))
+        server.terminate()
+        assert server.wait(20) == 1
+
+
+def check_largest_show(folder):
+    """100,000 cues wait, and each sets three settings of 64 projectors."""
+    words = ["--data", folder, *LONGEST_NAMES]
+    rotation = f"/projector/{LONGEST_NAMES[0]}/rotation"
+    thousand = bundle([bundle([message("/*/*/[srv]*", 1)])] * 1000, at=time.time() + 3600)
+    with started(words) as (_, painter):
+        for _ in range(100):
+            painter.send(thousand)
+            assert ask(painter, message(rotation)) == message(rotation, 0.0)
+
+        def longest_delay():
+            """Errors don't wait for the disk, so they show how long the loop is held up."""
+            reader, delays = connect(), []
+            reader.send(bundle([message(rotation, 5), message(rotation)]))
+            start = time.monotonic()
+            while not select.select([reader], [], [], 0.001)[0] or not delays:
+                asked = time.monotonic()
+                assert b"nothing matches" in ask(painter, message("/projector/none"))
+                delays.append(time.monotonic() - asked)
+            print(f"a save of {folder_size(folder)} bytes: {(time.monotonic() - start) * 1000:.0f} ms, "
+                  f"and meanwhile packets took up to {max(delays) * 1000:.1f} ms")
+            return max(delays)
+
+        assert is_ever_prompt(longest_delay), "a save held up the cues"
+        assert ask(painter, bundle([message(rotation, 6), message(rotation)])) == message(rotation, 6.0)
+
+    start = time.monotonic()
+    with started(["--data", folder, *reversed(LONGEST_NAMES)]) as (_, painter):
+        assert ask(painter, message(rotation)) == message(rotation, 6.0)
+        print(f"a start with a full schedule: {(time.monotonic() - start) * 1000:.0f} ms")
+        one_more = bundle([message(rotation, 1)], at=time.time() + 3600)
+        assert b"too many cues are waiting" in ask(painter, one_more)
+
+
+def check_folder_size(folder):
+    scale = "/projector/left/scale"
+    with started(["--data", folder, "left"]) as (_, painter):
+        size = folder_size(folder)
+        for turn in range(2, 22):
+            cues = [bundle([message(scale, turn)])] * 1000 + [bundle([message(scale)])]
+            reply = ask(painter, bundle(cues, at=time.time() + 0.02))
+            assert reply == message(scale, float(turn))
+        assert folder_size(folder) == size
 
 
 for check in [check_reading_back, check_timing, check_full_schedule, check_many_painters]:
@@ -245,3 +349,10 @@ for check in [check_delays, check_cue_behind_long_pattern, check_largest_packets
 for check in [check_full_schedule_of_read_backs, check_damaged_packets]:
     run(["left", "right"], check)
 run(["left"], check_failing_to_start, stop=signal.SIGINT)
+
+with tempfile.TemporaryDirectory(dir=".") as top:
+    for check in [check_timing, check_many_painters, check_full_schedule_of_read_backs]:
+        run(["--data", f"{top}/{check.__name__}", "left", "right"], check, stop=signal.SIGINT)
+    run(["--data", f"{top}/packets", *LONGEST_NAMES], check_largest_packets)
+    for check in [check_kills, check_refused_writes, check_largest_show, check_folder_size]:
+        check(f"{top}/{check.__name__}")
