@@ -68,6 +68,16 @@ fn take_cues(socket: net.Socket, edit receiver: Receiver<Sender>) {
   claim before Receiver.receive { has_read_clock_since_waiting() }
   claim before Receiver.run_due { has_read_clock_since_waiting() }
 
+  // No cue waits for the disk, and no reply is posted until the saver has heard what led to it.
+  claim never uses files
+  claim before post {
+    after Receiver.receive returned _ { note_changes called }
+  }
+
+  claim before post {
+    after Receiver.run_due returned _ { note_changes called }
+  }
+
   var bytes = List<u8>()
   while tasks.yield_now() {
     bytes.clear()
@@ -92,6 +102,10 @@ fn note_changes(edit receiver: Receiver<Sender>) {
 
 // A read-back vouches for all that came before it, so it waits for the disk. An error doesn't.
 fn post(take reply: Reply<Sender>) {
+  claim before Unsent.post(posted, revision) {
+    not posted.is_read_back() or last Saving.await_latest returned revision
+  }
+
   revision = if reply.is_read_back() { Saving.await_latest() } else { 0 }
   Unsent.post(reply, revision)
   reply_may_be_ready.wake_all()

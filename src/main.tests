@@ -471,7 +471,7 @@ test "a slow or stuck disk holds up read-backs and a stop, but no cue and no err
     tell(bundle_at(t + 2s, [get("left/scale")]))
     tell(bundle_at(t + 1s, [get("left/scale")]))
 
-    // If the loop were held up, both cues would run before this move, or both after it.
+    // If the loop were held up, both cues would be due by the time that it read this move.
     wait_until(t + 1.5s)
     tell(set("left/scale", 3.0))
     expect send("bob", get("x/y")) == message("/error", [:string("nothing matches /projector/x/y")])

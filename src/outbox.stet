@@ -36,6 +36,19 @@ pub fn Outbox.post(edit self, take reply: Reply<Sender>, revision: Int) {
 pub fn Outbox.take_oldest(edit self, progress: Progress) -> Reply<Sender>? {
   claim never panics
 
+  // A reply leaves without the warning only if its revision is saved.
+  claim if result is some(sent) {
+    any entry in (old @held).items() + (old @entries).items() {
+      if entry.revision <= progress.saved {
+        identical(sent, entry.reply)
+      } else {
+        progress.is_failing
+          and sent.messages.first()?.address == "/error"
+          and identical(sent.messages[1..], entry.reply.messages)
+      }
+    }
+  }
+
   Entry { reply, revision } = try @take_ready(progress)
   if revision <= progress.saved { return reply }
   warning = Message { address: "/error", arguments: [:string("not saved")] }
@@ -43,6 +56,11 @@ pub fn Outbox.take_oldest(edit self, progress: Progress) -> Reply<Sender>? {
 }
 
 fn Outbox.take_ready(edit self, progress: Progress) -> Entry<Sender>? {
+  claim if result is some(entry) {
+    entry.is_ready(progress)
+      and any it in (old @held).items() + (old @entries).items() { identical(it, entry) }
+  }
+
   if @held.first() is some(first) and first.is_ready(progress) {
     entry = try @held.pop_front()
     @room_left += entry.reply.messages.size

@@ -91,13 +91,16 @@ pub fn Receiver.resume<Sender: Copy + Owned>(
   no_sender: Sender,
 ) -> Receiver<Sender> {
   proved require saved.names() == wall.names()
-  spec requests = saved.cues.map(cue => cue.request(saved.names(), saved.names(), no_sender))
+  spec requests = show.requests_kept(saved.cues_by_name(), no_sender)
   claim identical(result.wall.projectors, saved.projectors)
   claim identical(result.waiting(), joined_by_all([], requests))
 
   wall.set_grids(saved.projectors)
   var receiver = Receiver<Sender>(wall)
-  for cue in saved.cues {
+  for _done, cue in saved.cues {
+    invariant identical(receiver.wall.projectors, saved.projectors)
+    invariant identical(receiver.waiting(), joined_by_all([], requests[.._done]))
+
     commands = cue.moves.map(move => receiver.wall.command_for(move))
     receiver.add(Job { due: cue.due, commands, sender: no_sender })
   }
@@ -262,6 +265,9 @@ fn Receiver.admit<Sender: Copy + Owned>(
   proof load_of_later_jobs(jobs, @wall.names(), now)
   has_room = later_load <= max_waiting_load - @load
   for _done, job in take jobs {
+    invariant identical(@wall, old @wall)
+    invariant @jobs.count_due(now)
+      == (old @jobs).count_due(now) + (old jobs)[.._done].count(it => it.due <= now)
     invariant identical(
       @waiting(),
       joined_by_all((old self).waiting(), admitted(arrived[.._done], has_room, now)),
@@ -282,6 +288,11 @@ fn Receiver.admit<Sender: Copy + Owned>(
 
 fn Receiver.add<Sender: Copy + Owned>(edit self, take job: Job<Sender>) {
   proved require job.is_for(@wall.names())
+  claim identical(@wall, old @wall)
+  claim every now: Moment {
+    @jobs.count_due(now) == (old @jobs).count_due(now) + if (old job).due <= now { 1 } else { 0 }
+  }
+
   claim identical(
     @waiting(),
     schedule.joined_by((old self).waiting(), Timed {

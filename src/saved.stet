@@ -2,9 +2,8 @@
 import bytes { Bytes }
 import crc
 import ./roster { Name, nobody }
-import ./meaning { Step }
+import ./meaning { Kept }
 import ./schedule { Timed }
-import ./show { Request }
 import ./wall { Move, Projector, Wall, max_projectors }
 
 pub data SavedCue { due: Moment, moves: List<Move> }
@@ -21,15 +20,23 @@ pub const nothing_saved = Saved { projectors: [], left_out: [], cues: [] }
 
 pub spec fn Saved.names(self) -> [Name] { @projectors.map(projector => projector.name) }
 
-// The cue by name, if it was saved on a wall with the names `was`, and the wall now has `names`.
-pub spec fn SavedCue.request<Sender>(
-  self,
-  was: [Name],
-  names: [Name],
-  sender: Sender,
-) -> Timed<Request<Sender>> {
-  steps = @moves.map(move => Step.kept(move.by_name(was, names)))
-  Timed { due: @due, item: Request { steps, sender } }
+// The cues by name, as they are on the wall that they were saved on.
+pub spec fn Saved.cues_by_name(self) -> [Timed<List<Kept>>] { by_name(@cues, @names()) }
+
+spec fn by_name(cues: [SavedCue], names: [Name]) -> [Timed<List<Kept>>] {
+  cues.map(cue => Timed { due: cue.due, item: cue.moves.map(move => move.by_name(names, names)) })
+}
+
+// What's left of them on a wall with these names. Moves and cues that reach nobody are gone.
+spec fn left_on(cues: [SavedCue], was: [Name], names: [Name]) -> [Timed<List<Kept>>] {
+  cues.flat_map(cue => {
+    moves = moves_left_on(cue.moves, was, names)
+    if moves.is_empty() { [] } else { [Timed { due: cue.due, item: moves }] }
+  })
+}
+
+spec fn moves_left_on(moves: [Move], was: [Name], names: [Name]) -> [Kept] {
+  moves.map(move => move.by_name(was, names)).filter(kept => not kept.names.is_empty())
 }
 
 // The bytes end with a checksum, so that damage isn't taken for other values.
@@ -48,15 +55,49 @@ pub fn decode(contents: [u8]) -> Saved? {
 
 // Returns what's kept once the wall is this one. A newcomer has the grid that it has on `wall`.
 pub fn Saved.fitted_to(self, wall: Wall) -> Saved {
+  claim result.names() == wall.names()
+  claim identical(result.cues_by_name(), left_on(@cues, @names(), wall.names()))
+
+  // Each projector gets a grid that was saved under its name, if there is one.
+  spec before = @projectors + @left_out
+  claim every at, projector in result.projectors {
+    if before.any(it => it.name == projector.name) {
+      any it in before { identical(it, projector) }
+    } else {
+      identical(projector, wall.projectors[at])
+    }
+  }
+
+  // The other grids stay saved.
+  claim identical(result.left_out, before.filter(it => not wall.names().has(it.name)))
+
   known = @projectors + @left_out
   projectors =
     wall.projectors.map(named => known.first_where(it => it.name == named.name) else named)
   left_out = known.filter(it => not wall.projectors.any(named => named.name == it.name))
 
-  old_places = wall.projectors.map(named => @projectors.find_where(it => it.name == named.name))
+  old_names = @projectors.map(projector => projector.name)
+  old_places = wall.projectors.map(named => old_names.find(named.name))
   var cues = List<SavedCue>()
-  for cue in @cues {
-    moves = cue.moves.filter_map(move => rearranged(move, old_places))
+  for _done, cue in @cues {
+    invariant identical(
+      by_name(cues, wall.names()),
+      left_on(@cues[.._done], @names(), wall.names()),
+    )
+
+    var moves = List<Move>()
+    for _at, move in cue.moves {
+      invariant identical(
+        moves.map(it => it.by_name(wall.names(), wall.names())),
+        moves_left_on(cue.moves[.._at], @names(), wall.names()),
+      )
+
+      if rearranged(move, old_places) is some(moved) {
+        proof same_by_name(move, @names(), moved, wall.names())
+        moves.push(moved)
+      }
+    }
+
     if not moves.is_empty() { cues.push(SavedCue { due: cue.due, moves }) }
   }
 
@@ -66,13 +107,28 @@ pub fn Saved.fitted_to(self, wall: Wall) -> Saved {
 // `old_places` says where each projector was on the last wall. Returns none if no target is left.
 fn rearranged(move: Move, old_places: [Int?]) -> Move? {
   require old_places.size <= max_projectors
-
-  var targets = nobody
-  for place, old_place in old_places {
-    if old_place is some(was) and move.targets.has(was) {
-      targets = targets.plus(roster.only(place))
+  claim (result is none) == every old_place in old_places { not is_target(move, old_place) }
+  claim if result is some(moved) {
+    identical(moved.changes, move.changes) and every place, old_place in old_places {
+      moved.targets.has(place) == is_target(move, old_place)
     }
   }
 
-  if targets == nobody { none } else { Move { targets, changes: move.changes } }
+  if not old_places.any(old_place => is_target(move, old_place)) { return none }
+  var targets = nobody
+  for place, old_place in old_places {
+    if is_target(move, old_place) { targets = targets.plus(roster.only(place)) }
+  }
+
+  Move { targets, changes: move.changes }
+}
+
+fn is_target(move: Move, place: Int?) -> Bool { place is some(at) and move.targets.has(at) }
+
+proof fn same_by_name(move: Move, was: [Name], moved: Move, names: [Name]) {
+  require identical(moved.changes, move.changes), names.size <= max_projectors
+  require every place, name in names { moved.targets.has(place) == move.matched(was, name) }
+  claim identical(moved.by_name(names, names), move.by_name(was, names))
+
+  prove every name in names { moved.matched(names, name) == move.matched(was, name) }
 }

@@ -1,5 +1,6 @@
 // Keeps the data folder up to date, from a core of its own. It shares only a Ledger with the loop
 // that runs cues, and never holds that while it encodes or writes.
+import io
 import tasks
 import ./backlog { Backlog, Event }
 import ./folder
@@ -87,6 +88,16 @@ pub fn keep_saving(data: Path, start: Saved, tried: tasks.Notify) {
 }
 
 fn try_to_save(data: Path, edit state: Saved, before: Progress) -> Progress {
+  // A revision only counts as saved once a save that began after it was taken has succeeded.
+  claim before folder.save { Backlog.apply_to called }
+  claim before Saving.take_backlog { folder.save never called }
+  claim result.is_failing == not (io.save returned _)
+  claim if result.is_failing {
+    result.saved == before.saved
+  } else {
+    any Saving.take_backlog returned taken { taken.1 == result.saved }
+  }
+
   (backlog, revision) = Saving.take_backlog()
   backlog.apply_to(edit state)
   folder.save(data, state) catch e {

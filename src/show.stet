@@ -2,7 +2,8 @@
 // built.
 import ./cues { cues_of }
 import ./meaning {
-  Address, Cell, Reading, Step, after_step, count_asked, count_read, is_valid, reaches_any, read_in,
+  Address, Cell, Kept, Reading, Step, after_step, count_asked, count_read, is_valid, reaches_any,
+  read_in,
 }
 import ./osc { Message, Packet }
 import ./schedule { Timed, due_after, due_by, joined_by }
@@ -41,6 +42,17 @@ pub spec fn requests_for<Sender>(
     } else {
       [Timed { due: cue.due, item: Request { steps: as_sent(messages), sender } }]
     }
+  })
+}
+
+// The cues that a restart kept.
+pub spec fn requests_kept<Sender>(
+  cues: [Timed<List<Kept>>],
+  sender: Sender,
+) -> [Timed<Request<Sender>>] {
+  cues.map(cue => Timed {
+    due: cue.due,
+    item: Request { steps: cue.item.map(kept => Step.kept(kept)), sender },
   })
 }
 

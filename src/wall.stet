@@ -206,7 +206,7 @@ pub spec fn Move.by_name(self, was: [Name], names: [Name]) -> Kept {
 }
 
 pub spec fn Move.matched(self, was: [Name], name: Name) -> Bool {
-  any place, other in was { other == name and @targets.has(place) }
+  was.find(name) is some(place) and place < max_projectors and @targets.has(place)
 }
 
 pub fn Wall.command_for(self, move: Move) -> Command {
@@ -222,8 +222,43 @@ pub fn Wall.command_for(self, move: Move) -> Command {
   }
 }
 
+pub spec fn Move.stands_for(self, command: Command) -> Bool {
+  command.action is :change(changes)
+    and identical(@changes, changes)
+    and every at in 0..max_projectors { @targets.has(at) == command.targets[at] }
+}
+
+// Whatever the wall becomes, a saved move sets just the settings that its message set on the wall
+// that it was sent to, as far as those are still there.
+pub proof fn a_saved_move_reaches_only_what_it_matched(
+  command: Command,
+  move: Move,
+  was: [Name],
+  names: [Name],
+  address: Address,
+) {
+  require command.is_for(was), move.stands_for(command)
+  claim Step.kept(move.by_name(was, names)).sets(address)
+    == (command.step.sets(address) and was.has(address.name) and names.has(address.name))
+
+  prove move.by_name(was, names).names.has(address.name)
+    == (names.has(address.name) and move.matched(was, address.name))
+
+  if was.find(address.name) is some(place) and command.step is :sent(message) {
+    prove command.follows(message, was) and was[place] == address.name
+    prove settings_for(message, address.name).has(address.setting)
+      == meaning.matches(message, address)
+    prove command.action.settings().has(address.setting)
+      == move.changes.any(change => change.setting() == address.setting)
+  }
+}
+
 // Returns none for a read-back, which isn't saved.
 pub fn Command.to_move(self) -> Move? {
+  claim never panics
+  claim (result is none) == (@action is :report(_))
+  claim if result is some(move) { move.stands_for(self) }
+
   :change(changes) = @action else return none
   var targets = roster.nobody
   for at, is_target in @targets {
