@@ -14,8 +14,7 @@ Point any OSC sender at that port. From bash, this doubles every grid and reads 
     dd bs=65536 count=1 status=none <&3 | od -c
 
 OSC has no sign-in, so anyone who can reach the port can move the grids, or aim large replies at a
-forged address. Listen only on a network that you trust. Nothing is saved: a restart resets the
-grids and forgets the cues that were waiting.
+forged address. Listen only on a network that you trust.
 
 ## Addresses
 
@@ -43,6 +42,41 @@ arguments that don't suit a setting that it matches, none of the packet runs.
 **Limits:** 64 projectors, names of 32 characters, bundles 64 deep, 512 settings read back by one
 packet, and 100,000 waiting messages. When that room is full, a packet's bundles for later are
 dropped with an error, and whatever is due still runs.
+
+## Keeping the wall
+
+    tmp/main --listen 127.0.0.1:9000 --data wall-data left middle right
+
+With `--data`, the server keeps the grids and the waiting cues in that folder, which it creates if
+need be, and goes on from them at its next start. Without it, nothing is saved.
+
+**What survives.** After SIGTERM or SIGINT, every packet that the server had read. After a kill or a
+power cut, the grids and cues as they stood at one moment between packets, which on a healthy disk
+is at most a second old. **Read anything back to be sure:** the reply waits until all that came
+before it is saved. Cues and errors never wait for the disk.
+
+**Waiting cues** keep their times, their order and their room, but not their read-backs. Those that
+came due while the server was down run at the start, before any packet. `--drop-cues` discards them
+all for good, and keeps the grids.
+
+**If the wall changes,** grids go by name, and a new name starts with the usual values. A projector
+that's left out keeps its grid for when it's named again, but loses its share of the cues for good.
+A saved cue moves only projectors that it matched when it arrived.
+
+**A start fails** with exit code 1 if the saved data is damaged, the folder can't be read or written,
+another server is using it, or the port is taken. What's saved is then left as it was.
+
+**If saving fails later,** the server says so on standard error, runs cues as usual, and tries again
+five times a second. Until that works, a read-back's reply is a bundle of `/error "not saved"` and
+then the values, and promises nothing. A stop that leaves something unsaved exits with 1.
+
+**The folder** has one file, `wall`, which each save replaces whole. A full room of cues takes about
+5 MB. A crash may leave a hidden file or `wall.spare` beside it, which the next start removes. A
+64-bit checksum finds damage to the file's contents, but there are limits:
+- If `wall` has been deleted, the folder is taken for a new one.
+- If it has been replaced by an older copy, or another wall's, that's taken as it is.
+- A disk has to honor syncs and keep renames whole. On one with no journal, such as FAT or exFAT, a
+  power cut during a save can lose the file.
 
 ## What's proved, and what's tested
 
@@ -75,18 +109,35 @@ Proved for every datagram, at any time, whatever is waiting:
 - **Staying up.** Handling a datagram always ends, and can't panic, given enough memory and the
   stack for 64 nested bundles. The 64-bit counts of cues and their load are checked at run time.
 
-The proofs stop at the socket. They believe the system's clock and timer, and say nothing of how
+Proved about saving:
+- **A changed wall.** A projector gets a grid that was saved under its name, if there is one, and the
+  other grids stay saved. A saved message sets just the settings that it set when it arrived, on
+  those of its projectors that are still there.
+- **Going on.** The server starts with the grids and cues that it's given from the folder, with their
+  times and order. The rules above then hold for those cues too, and they take the same room.
+- **Read-backs.** A read-back's reply waits for the latest change that the saver has been told of. It
+  leaves without "not saved" only once that counts as saved, which takes a save that began after
+  the change was collected, and succeeded.
+- **No waiting.** The loop that runs cues makes no call on a file.
+
+The proofs stop at the socket and the disk. They believe the system's clock and timer, and say nothing of how
 long the work takes. These are only tested:
 - that the loop waits as long as it asked to, runs the cues that are then due, and passes each
   datagram to the receiver
 - that checking one packet, whatever its patterns, delays other cues by under 30 ms
 - that every read-back is answered on a healthy network, even 100,000 that come due together, and
   that a slow or full outbox holds up no cue
+- that the saver is told of every change, that its copy matches the grids and the waiting cues, and
+  that the file reads back as it was written, or else is found to be damaged
+- what survives a kill, a power cut or a stop, the one second, `--drop-cues`, and failed starts
+- that a slow or stuck disk holds up no cue, and nor does saving 100,000 of them
 - encoding and sending replies, which has a check at run time on their size, and that the largest
   fits in a datagram
 - when an `/error` is sent and what it says, the limit on nesting, the rules for names, and the exit
   codes
 
 src/model.tests plays random shows against a slow model that shares no code with the rules or the
-receiver. test/run.py tries the built server with real timing, the largest and deepest packets, 5,000
-damaged ones, and 50 painters at once.
+receiver, also through saves, crashes and changed walls. src/main.tests kills the server, cuts its
+power and fails its disk as it saves. test/run.py tries the built server with real timing, the
+largest and deepest packets, 5,000 damaged ones, 50 painters at once, 40 kills, and the largest show
+that can be saved.
