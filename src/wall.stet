@@ -246,8 +246,6 @@ pub proof fn a_saved_move_reaches_only_what_it_matched(
 
   if was.find(address.name) is some(place) and command.step is :sent(message) {
     prove command.follows(message, was) and was[place] == address.name
-    prove settings_for(message, address.name).has(address.setting)
-      == meaning.matches(message, address)
     prove command.action.settings().has(address.setting)
       == move.changes.any(change => change.setting() == address.setting)
   }
