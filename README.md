@@ -113,7 +113,7 @@ Proved about saving:
 - **A changed wall.** A projector gets a grid that was saved under its name, if there is one, and the
   other grids stay saved. A saved message sets just the settings that it set when it arrived, on
   those of its projectors that are still there.
-- **Going on.** The server starts with the grids and cues that it's given from the folder, with their
+- **Going on.** The receiver starts with exactly the grids and cues that it's handed, with their
   times and order. The rules above then hold for those cues too, and they take the same room.
 - **Read-backs.** A read-back's reply waits for the latest change that the saver has been told of. It
   leaves without "not saved" only once that counts as saved, which takes a save that began after
@@ -129,7 +129,8 @@ long the work takes. These are only tested:
   that a slow or full outbox holds up no cue
 - that the saver is told of every change, that its copy matches the grids and the waiting cues, and
   that the file reads back as it was written, or else is found to be damaged
-- what survives a kill, a power cut or a stop, the one second, `--drop-cues`, and failed starts
+- what survives a kill, a power cut or a stop, the one second, `--drop-cues`, and how a start
+  reads the folder or fails
 - that a slow or stuck disk holds up no cue, and nor does saving 100,000 of them
 - encoding and sending replies, which has a check at run time on their size, and that the largest
   fits in a datagram
