@@ -1,14 +1,10 @@
 # Notes
 
 ## Open questions
-- **Should a painter be able to cancel a waiting cue?** One that's sent with the wrong time stays
-  until it runs, or until a start with `--drop-cues` or without `--data`. Such cues also fill the
-  room that all painters share: on a wall of 64 projectors, 196 packets of 48 bytes do it, and then
-  all cues for later are refused. An address that cancels, a limit on how far ahead a cue may be, or
-  a share for each sender would each help.
-- **How long should the server wait for a disk that hangs?** The ticket gives no limit, so a save
-  that never returns hasn't failed. Cues go on, but read-backs and a stop wait for it. With a limit,
-  read-backs would say "not saved" and the stop would exit with 1, even on a disk that's only slow.
+- **Should `/canceled` wait for the disk?** The ticket doesn't say. With `--data` it's treated as a
+  read-back, so that a crash can't bring back a cue that a painter was told is off. The price is that
+  it doesn't come while the disk hangs, and comes in a bundle after `/error "not saved"` while saving
+  fails. The cancel itself takes effect at once either way.
 
 ## Rules that must always hold
 1. A pattern moves exactly the grids that it matches, and no others.
@@ -22,6 +18,8 @@
 8. Saving, however slow, and however many cues wait, never holds up a cue that's due.
 9. Across restarts, a saved cue moves only grids that it matched, never early, and never again once
    its run has been saved.
+10. A cancel calls off all the waiting changes of the projectors that it names, and nothing else.
+11. A cancel never moves a grid.
 
 ## Other rules
 - A message that matches nothing is skipped, and the rest of its packet runs. The sender gets one
@@ -46,6 +44,12 @@
 - A read-back in a timed bundle is answered when it runs. Each bundle gets a reply of its own, with
   projectors in the order of the command line, and settings in the order of README.md's table.
 - A waiting read-back takes the room of one message for each setting that it reads.
+- A cancel that names no projector is just a message that matches nothing, even if it has arguments
+  or is in a bundle for later.
+- A waiting message for several projectors goes on for those that a cancel doesn't name, and keeps
+  its room. Each packet that takes a projector from it counts it once.
+- A cancel stands even if its packet's own cues for later are then dropped for lack of room. A
+  packet's `/error` comes before its `/canceled`.
 - Unsent replies, including those that wait for the disk, may hold 524,288 messages in all. One that
   doesn't fit is dropped whole, without an error, so that no cue waits for it.
 - SIGTERM and SIGINT stop the server with exit code 0. A bad option gives 2, and any other failure 1.
@@ -59,6 +63,7 @@ With `--data`:
   doesn't wait, so it may overtake one.
 - While saving fails, read-backs are answered at once, after `/error "not saved"`. Standard error
   gets one line when that begins and one when it ends.
+- Those three rules treat `/canceled` as a read-back.
 - A stop exits with 1 only if something is unsaved and one more try fails.
 - Saved cues keep their times and order, and overdue ones run before any packet. Their read-backs
   aren't kept. Those give back their room, as does a message whose projectors are all left out.
