@@ -14,6 +14,40 @@ pub const everybody = Group { bits: 0xffff_ffff_ffff_ffff }
 
 pub fn Group.has(self, place: Int) -> Bool { 0 <= place < max_names and (@bits >> place) & 1 == 1 }
 
+pub fn Group.is_empty(self) -> Bool {
+  claim result == every place in 0..max_names { not @has(place) }
+
+  @bits == 0
+}
+
+pub fn Group.count(self) -> Int {
+  claim result == @count_below(max_names)
+
+  var count = 0
+  for place in 0..max_names {
+    if @has(place) { count += 1 }
+  }
+
+  count
+}
+
+pub spec fn Group.count_below(self, end: Int) -> Int {
+  claim 0 <= result <= max(end, 0)
+
+  if end <= 0 {
+    0
+  } else {
+    @count_below(end - 1) + if end <= max_names and @has(end - 1) { 1 } else { 0 }
+  }
+}
+
+pub fn Group.among_first(self, count: Int) -> Group {
+  proved require 0 <= count <= max_names
+  claim every place in 0..max_names { result.has(place) == (@has(place) and place < count) }
+
+  if count == max_names { self } else { Group { bits: @bits & ((1 << count) - 1) } }
+}
+
 pub fn only(place: Int) -> Group {
   proved require 0 <= place < max_names
   claim every other in 0..max_names { result.has(other) == (other == place) }

@@ -88,7 +88,7 @@ pub type Action = change(List<Change>) | report(List<Setting>)
 
 // A message that has been matched and checked, so that running it is quick and can't fail.
 pub data Command {
-  targets: [Bool; max_projectors],  // by each projector's place on the wall
+  targets: Group,  // by each projector's place on the wall
   action: Action,
   step: ProofOnly<Step>,
 }
@@ -107,7 +107,7 @@ spec fn Command.resumes(self, kept: Kept, names: [Name]) -> Bool {
   names.size <= max_projectors
     and @action is :change(changes)
     and identical(changes, kept.changes)
-    and every at, name in names { @targets[at] == kept.names.has(name) }
+    and every at, name in names { @targets.has(at) == kept.names.has(name) }
 }
 
 spec fn Command.follows(self, message: Message, names: [Name]) -> Bool {
@@ -115,9 +115,9 @@ spec fn Command.follows(self, message: Message, names: [Name]) -> Bool {
 
   names.size <= max_projectors
     and @action.is_for(message)
-    and (every at in names.size..max_projectors { not @targets[at] })
+    and (every at in names.size..max_projectors { not @targets.has(at) })
     and every at, name in names {
-      settings_for(message, name) == if @targets[at] { @action.settings() } else { [] }
+      settings_for(message, name) == if @targets.has(at) { @action.settings() } else { [] }
     }
 }
 
@@ -132,7 +132,7 @@ pub proof fn readings_are_those_asked(command: Command, names: [Name]) {
 pub fn Command.readings(self) -> Int {
   match @action {
     :change(_) => 0
-    :report(settings) => @targets.count(is_target => is_target) * settings.size
+    :report(settings) => @targets.count() * settings.size
   }
 }
 
@@ -162,7 +162,7 @@ pub fn Wall.command(self, message: Message) -> Command? fails BadPattern | BadAr
 
   claim if succeeds and result is some(command) {
     pattern.parse(message.address) is [_, name, _] and every at, projector in @projectors {
-      command.targets[at] == name.describes(projector.name.bytes)
+      command.targets.has(at) == name.describes(projector.name.bytes)
     }
   }
 
@@ -170,23 +170,21 @@ pub fn Wall.command(self, message: Message) -> Command? fails BadPattern | BadAr
   [root, name, last] = pattern.parse(message.address) else return none
   if not root.select(@roots).has(0) { return none }
 
-  var targets = [false; max_projectors]
-  named = name.select(@projector_names)
-  for at in 0..@projectors.size { targets[at] = named.has(at) }
+  targets = name.select(@projector_names).among_first(@projectors.size)
   chosen = last.select(@setting_names)
   settings = Setting.all.filter(setting => chosen.has(Int(setting)))
   spec texts = pattern.parts_of(message.address.bytes)
   prove every at, projector in @projectors {
-    targets[at] == pattern.text_matches(texts[1], projector.name.bytes)
+    targets.has(at) == pattern.text_matches(texts[1], projector.name.bytes)
   }
 
   prove settings
     == Setting.all.filter(setting => pattern.text_matches(texts[2], setting.name.bytes))
   prove every at, projector in @projectors {
-    settings_for(message, projector.name) == if targets[at] { settings } else { [] }
+    settings_for(message, projector.name) == if targets.has(at) { settings } else { [] }
   }
 
-  if settings.is_empty() or not targets.has(true) { return none }
+  if settings.is_empty() or targets.is_empty() { return none }
   if message.arguments.is_empty() {
     return Command { targets, action: :report(settings), step: proof_only(Step.sent(message)) }
   }
@@ -213,10 +211,8 @@ pub fn Wall.command_for(self, move: Move) -> Command {
   claim identical(result.step, Step.kept(move.by_name(@names(), @names())))
   claim result.is_for(@names())
 
-  var targets = [false; max_projectors]
-  for at in 0..@projectors.size { targets[at] = move.targets.has(at) }
   Command {
-    targets,
+    targets: move.targets.among_first(@projectors.size),
     action: :change(move.changes),
     step: proof_only(Step.kept(move.by_name(@names(), @names()))),
   }
@@ -225,7 +221,7 @@ pub fn Wall.command_for(self, move: Move) -> Command {
 pub spec fn Move.stands_for(self, command: Command) -> Bool {
   command.action is :change(changes)
     and identical(@changes, changes)
-    and every at in 0..max_projectors { @targets.has(at) == command.targets[at] }
+    and every at in 0..max_projectors { @targets.has(at) == command.targets.has(at) }
 }
 
 // Whatever the wall becomes, a saved move sets just the settings that its message set on the wall
@@ -258,12 +254,7 @@ pub fn Command.to_move(self) -> Move? {
   claim if result is some(move) { move.stands_for(self) }
 
   :change(changes) = @action else return none
-  var targets = roster.nobody
-  for at, is_target in @targets {
-    if is_target { targets = targets.plus(roster.only(at)) }
-  }
-
-  Move { targets, changes }
+  Move { targets: @targets, changes }
 }
 
 spec fn after_changes(grid: Grid, changes: [Change]) -> Grid {
@@ -295,7 +286,7 @@ pub fn Wall.run(edit self, command: Command, edit report: List<Message>) {
   claim @names() == (old self).names()
   claim @projectors.size == (old @projectors).size
   claim every at, before in old @projectors {
-    if command.targets[at] and command.action is :change(changes) {
+    if command.targets.has(at) and command.action is :change(changes) {
       @projectors[at].name == before.name
         and identical(@projectors[at].grid, after_changes(before.grid, changes))
     } else {
@@ -315,7 +306,7 @@ pub fn Wall.run(edit self, command: Command, edit report: List<Message>) {
       )
     }
 
-    if command.targets[at] { projector.run(command.action, edit report) }
+    if command.targets.has(at) { projector.run(command.action, edit report) }
   }
 }
 

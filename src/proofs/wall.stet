@@ -59,7 +59,7 @@ proof fn changes_give_their_values(
 }
 
 spec fn after_command(projector: Projector, at: Int, command: Command) -> Projector {
-  if 0 <= at < max_projectors and command.targets[at] and command.action is :change(changes) {
+  if 0 <= at < max_projectors and command.targets.has(at) and command.action is :change(changes) {
     Projector { ..projector, grid: after_changes(projector.grid, changes) }
   } else {
     projector
@@ -74,7 +74,7 @@ proof fn projector_follows_message(
 ) {
   require 0 <= at < max_projectors, command.action.is_for(message)
   require settings_for(message, projector.name)
-    == if command.targets[at] { command.action.settings() } else { [] }
+    == if command.targets.has(at) { command.action.settings() } else { [] }
   claim identical(
     after_command(projector, at, command).cells(),
     after_message(projector.cells(), message),
@@ -150,7 +150,7 @@ proof fn changes_give_the_last_value(projector: Projector, changes: [Change], se
 }
 
 proof fn projector_follows_kept(projector: Projector, at: Int, command: Command, kept: Kept) {
-  require 0 <= at < max_projectors, command.targets[at] == kept.names.has(projector.name)
+  require 0 <= at < max_projectors, command.targets.has(at) == kept.names.has(projector.name)
   require command.action is :change(changes) and identical(changes, kept.changes)
   claim identical(
     after_command(projector, at, command).cells(),
@@ -213,7 +213,7 @@ spec fn Projector.readings(self, settings: [Setting]) -> [Reading] {
 }
 
 spec fn settings_read(command: Command, at: Int) -> [Setting] {
-  if 0 <= at < max_projectors and command.targets[at] and command.action is :report(settings) {
+  if 0 <= at < max_projectors and command.targets.has(at) and command.action is :report(settings) {
     settings
   } else {
     []
@@ -296,7 +296,7 @@ proof fn asked_of_first_names(command: Command, message: Message, names: [Name],
   require command.follows(message, names), 0 <= count <= names.size <= max_projectors
   claim meaning.count_asked(message, addresses_of(names[..count]))
     == if command.action is :report(settings) {
-      command.targets[..count].count(is_target => is_target) * settings.size
+      command.targets.count_below(count) * settings.size
     } else {
       0
     }
