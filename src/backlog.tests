@@ -1,4 +1,5 @@
 import ./saved { nothing_saved }
+import ./wall { Move }
 
 fn at(second: Int) -> Moment { Moment.from_seconds(second) }
 fn cue(second: Int) -> SavedCue { SavedCue { due: at(second), moves: [] } }
@@ -14,5 +15,27 @@ test "a cue that joins after the clock is set back isn't taken to have run" {
 test "cues that have come and gone take no room" {
   var backlog = Backlog()
   for second in 0..10 { backlog.note([:joined(cue(second)), :ran(at(second))], []) }
+  expect backlog.joined.next_time() is none
+}
+
+// A cue with one move for each group of projectors.
+fn turns(second: Int, groups: [u64]) -> SavedCue {
+  moves = groups.map(bits => Move { targets: Group { bits }, changes: [:rotation(1.0)] })
+  SavedCue { due: at(second), moves }
+}
+
+test "a cancel reaches the cues that came before it, saved or not, and none that came after" {
+  var backlog = Backlog()
+  var saved = Saved { ..nothing_saved, cues: [turns(1, [0b001, 0b111]), turns(2, [0b011])] }
+  backlog.note([:joined(turns(3, [0b101, 0b010])), :canceled(Group { bits: 0b001 })], [])
+  backlog.note([:joined(turns(4, [0b011])), :canceled(Group { bits: 0b010 })], [])
+  backlog.note([:joined(turns(5, [0b011]))], [])
+  backlog.apply_to(edit saved)
+  expect saved.cues == [turns(1, [0b100]), turns(3, [0b100]), turns(4, [0b001]), turns(5, [0b011])]
+}
+
+test "cues that were called off take no room" {
+  var backlog = Backlog()
+  backlog.note([:joined(turns(1, [0b01, 0b11])), :canceled(Group { bits: 0b11 })], [])
   expect backlog.joined.next_time() is none
 }

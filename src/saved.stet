@@ -1,12 +1,19 @@
 // What outlasts a restart: the grids and the waiting cues, as they stood at one moment.
 import bytes { Bytes }
 import crc
-import ./roster { Name, nobody }
+import ./roster { Group, Name, nobody }
 import ./meaning { Kept }
 import ./schedule { Timed }
 import ./wall { Move, Projector, Wall, max_projectors }
 
 pub data SavedCue { due: Moment, moves: List<Move> }
+
+// Returns what's left of the cue after a cancel for these projectors.
+pub fn SavedCue.without(take self, canceled: Group) -> SavedCue? {
+  for edit move in @moves { move.targets = move.targets.minus(canceled) }
+  @moves.retain(move => not move.targets.is_empty())
+  if @moves.is_empty() { none } else { self }
+}
 
 pub data Saved {
   projectors: List<Projector>,  // the wall, in its order

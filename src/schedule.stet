@@ -105,6 +105,20 @@ pub fn Schedule.take_due(edit self, now: Moment) -> T? {
   entry.item
 }
 
+// Replaces each item with what `change` leaves of it, if anything. Times and order are kept.
+pub fn Schedule.revise(edit self, change: fn(take T) -> T?) {
+  var entries = replace(edit @entries, Heap()).into_list()
+  for at in reverse 0..entries.size {
+    if entries.swap_remove(at).revised(change) is some(entry) { entries.push(entry) }
+  }
+
+  @entries = Heap.of(entries, (a, b) => comes_before(a, b))
+}
+
+fn Entry.revised(take self, change: fn(take T) -> T?) -> Entry<T>? {
+  Entry { due: @due, number: @number, item: try change(@item) }
+}
+
 spec fn without_numbers<T>(line: [Entry<T>]) -> [Timed<T>] {
   line.map(entry => Timed { due: entry.due, item: entry.item })
 }
