@@ -100,13 +100,14 @@ fn note_changes(edit receiver: Receiver<Sender>) {
   }
 }
 
-// A read-back vouches for all that came before it, so it waits for the disk. An error doesn't.
+// A read-back or a /canceled vouches for all that came before it, so it waits for the disk. An
+// error doesn't.
 fn post(take reply: Reply<Sender>) {
   claim before Unsent.post(posted, revision) {
-    not posted.is_read_back() or last Saving.await_latest returned revision
+    posted.is_error() or last Saving.await_latest returned revision
   }
 
-  revision = if reply.is_read_back() { Saving.await_latest() } else { 0 }
+  revision = if reply.is_error() { 0 } else { Saving.await_latest() }
   Unsent.post(reply, revision)
   reply_may_be_ready.wake_all()
 }

@@ -6,7 +6,7 @@ import server/scenarios {
   write_bytes, write_file,
 }
 import ./osc { Packet }
-import ./packets { ask, bundle, bundle_at, message, move }
+import ./packets { ask, bundle, bundle_at, cancel, message, move }
 
 with scenarios
 
@@ -518,5 +518,92 @@ test "whatever fails, no packet comes back in part, and none that was answered i
       expect found[i] == "2 2" or (found[i] == usual and not were_answered[i])
       expect read("*/{setting}") == if found[i] == usual { usual } else { "3 3" }
     }
+  })
+}
+
+fn canceled(count: i32) -> Packet { message("/canceled", [:int(count)]) }
+fn error(text: Str) -> Packet { message("/error", [:string(text)]) }
+
+test "cancel case 1: a cancel calls off one projector's cues, and moves no grid" {
+  with_server(() => {
+    t = Clock.now()
+    tell(set("left/scale", 2.0))
+    tell(bundle_at(t + 1s, [set("left/scale", 5.0)]))
+    tell(bundle_at(t + 1s, [set("right/scale", 6.0)]))
+    expect send("ann", cancel("left")) == canceled(1)
+    expect send("ann", cancel("left")) == canceled(0)
+    wait_until(t + 1s)
+    expect read("*/scale") == "2 6"
+  })
+}
+
+test "cancel case 2: the rest of a bundle runs, and its read-back is answered" {
+  with_server(() => {
+    t = Clock.now()
+    tell(bundle_at(t + 1s, [
+      set("left/rotation", 10.0),
+      set("right/rotation", 20.0),
+      set("left/visible", 0.0),
+      get("*/rotation"),
+    ]))
+    expect send("ann", cancel("left")) == canceled(2)
+    expect listen("ann", t + 1s - Clock.now() - 5ms) is none
+    expect listen("ann", 10ms) == bundle([set("left/rotation", 0.0), set("right/rotation", 20.0)])
+    expect read("left/visible") == "1"
+  })
+}
+
+test "cancel case 3: one packet cancels a plan and brings its replacement" {
+  with_server(() => {
+    t = Clock.now()
+    tell(bundle_at(t + 2s, [set("left/scale", 5.0)]))
+    replacement = bundle_at(t + 1s, [set("left/scale", 3.0)])
+    expect send("ann", bundle([cancel("left"), replacement])) == canceled(1)
+    expect read("left/scale") == "1"
+    wait_until(t + 1s)
+    expect read("left/scale") == "3"
+    wait_until(t + 2s)
+    expect read("left/scale") == "3"
+  })
+}
+
+test "cancel case 4: a packet's cancels get one reply, ahead of its read-backs" {
+  with_server(() => {
+    if each(false, true) { start(keeping("left right")) }
+    t = Clock.now()
+    tell(bundle_at(t + 1s, [set("left/scale", 5.0), set("right/scale", 6.0)]))
+    expect send("bob", bundle([get("left/scale"), cancel("*"), cancel("left")])) == canceled(2)
+    expect listen("bob", 10ms) == set("left/scale", 1.0)
+    expect listen("ann", 2s) is none and listen("bob", 10ms) is none
+    expect read("*/scale") == "1 1"
+  })
+}
+
+test "cancel case 5: a cancel has to be spelled out, bare and due" {
+  with_server(() => {
+    t = Clock.now()
+    tell(bundle_at(t + 2s, [set("left/scale", 5.0)]))
+    expect read("*/*") == "0 0 1 0 1 0 0 1 0 1"
+    for path in ["left/c*", "lfet/cancel"] {
+      expect send("ann", get(path)) == error("nothing matches /projector/{path}")
+    }
+
+    expect send("ann", message("/projector/left/cancel", [:int(1)]))
+      == error("packet refused: cancel takes no arguments")
+    expect send("ann", bundle_at(t + 1s, [cancel("left"), set("right/scale", 2.0)]))
+      == error("packet refused: a cancel can't be in a bundle for later")
+    expect listen("ann", 3s) is none and read("*/scale") == "5 1"
+  })
+}
+
+test "cancel case 6: a cancel makes room for its own packet's cues" {
+  with_server(() => {
+    thousand = bundle_at(Clock.now() + 1h, List.filled(1000, set("left/rotation", 5.0)))
+    for _ in 0..100 { tell(thousand) }
+    soon = bundle_at(Clock.now() + 1s, [set("right/scale", 4.0)])
+    expect send("ann", soon)
+      == error("too many cues are waiting, so this packet's bundles for later were dropped")
+    expect send("ann", bundle([soon, cancel("left")])) == canceled(100_000)
+    expect listen("ann", 2s) is none and read("right/scale") == "4"
   })
 }

@@ -11,6 +11,8 @@ pub fn move(name: Str, x: F32, y: F32 = 0.0) -> Packet {
 
 pub fn ask(name: Str) -> Packet { message("/projector/{name}/position") }
 
+pub fn cancel(name: Str) -> Packet { message("/projector/{name}/cancel") }
+
 pub fn bundle(elements: [Packet]) -> Packet { :bundle(Bundle { elements }) }
 
 // A bundle for the given time, to the microsecond.

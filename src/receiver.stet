@@ -7,14 +7,16 @@ import ./cues { cues_of }
 import ./meaning { Step, is_valid, reaches_any }
 import ./osc { Malformed, Message, Packet }
 import ./pattern { BadPattern }
-import ./roster { Name }
+import ./roster { Group, Name, nobody }
 import ./saved { Saved, SavedCue }
 import ./schedule { Schedule, Timed, count_overflowed, due_after, due_by }
 import ./show {
   Answer, Request, after_cues, after_steps, answers_to, as_sent, is_acceptable, joined_by_all,
   left_waiting, load_of, played, read_during, requests_for, total_asked,
 }
-import ./wall { BadArguments, Command, Wall, addresses_of, readings_are_those_asked, readings_in }
+import ./wall {
+  BadArguments, Command, Wall, addresses_of, is_cancel, readings_are_those_asked, readings_in,
+}
 
 // So many read-backs fit in one datagram, whatever the names.
 const max_readings = 512
@@ -29,7 +31,7 @@ data Job<Sender> { due: Moment, commands: List<Command>, sender: Sender }
 
 pub data Reply<Sender> { to: Sender, messages: List<Message> }
 
-pub fn Reply.is_read_back(self) -> Bool { not (@messages is [only] and only.address == "/error") }
+pub fn Reply.is_error(self) -> Bool { @messages is [only] and only.address == "/error" }
 
 pub type Receiver<Sender> {
   pub readonly wall: Wall,
@@ -76,7 +78,15 @@ spec fn Receiver.arrivals(
 // Why some of a packet that was accepted won't run.
 type Warning = no_match(address: Text) | no_room
 
+// A packet that has been checked. `canceled` has the projectors that its cancels name.
+data Checked<Sender> { jobs: List<Job<Sender>>, canceled: Group, warning: Warning? }
+
 data TooManyReadings {}
+
+table BadCancel | reason: Str {
+  has_arguments | "cancel takes no arguments"
+  is_for_later  | "a cancel can't be in a bundle for later"
+}
 
 pub fn Receiver.new<Sender>(take wall: Wall) -> Receiver<Sender> {
   claim identical(result.wall, old wall) and result.waiting().is_empty()
@@ -125,7 +135,7 @@ pub fn Receiver.receive<Sender: Copy + Owned>(
   now: Moment,
 ) -> List<Reply<Sender>> {
   // No datagram stalls or stops the server. What's let off is the stack for 64 nested bundles, and
-  // the 64-bit counts of the cues and their load.
+  // the counts of the cues and their load.
   claim terminates
   claim never panics except ["deep recursion", count_overflowed, prelude.Slice.sum]
 
@@ -146,22 +156,20 @@ pub fn Receiver.receive<Sender: Copy + Owned>(
   var replies = @run_due(now)
   spec answers = answers_in(replies)
   spec has_room = @has_room_for(arrived, now)
-  problem = @accept(bytes, sender, now).map(warning => warning.explain()) catch refusal {
+  notices = @accept(bytes, sender, now) catch refusal {
     reason = match refusal {
       Malformed(malformed) => copy malformed.reason
       BadPattern(bad) => copy bad.reason
       BadArguments(bad) => "{bad.setting.name} takes {bad.setting.takes}"
+      BadCancel(bad) => copy bad.reason
       TooManyReadings(_) => "it reads back more than {max_readings} settings"
     }
 
     // To answer another protocol's errors with ours could go on forever.
-    if osc.begins_like_packet(bytes) { "packet refused: {reason}" } else { none }
+    if osc.begins_like_packet(bytes) { [error("packet refused: {reason}")] } else { [] }
   }
 
-  if problem is some(text) {
-    error = Message { address: "/error", arguments: [:string(text)] }
-    replies.push(Reply { to: sender, messages: [error] })
-  }
+  for notice in take notices { replies.push(Reply { to: sender, messages: [notice] }) }
 
   prove identical(answers_in(replies), answers)
   prove identical(@waiting(), joined_by_all(due_after(line, now), admitted(arrived, has_room, now)))
@@ -170,6 +178,8 @@ pub fn Receiver.receive<Sender: Copy + Owned>(
   replies + @run_due(now)
 }
 
+fn error(text: Str) -> Message { Message { address: "/error", arguments: [:string(text)] } }
+
 fn Warning.explain(self) -> Text {
   match self {
     :no_match(address) => "nothing matches {address.first_bytes(max_quoted_size)}"
@@ -177,20 +187,35 @@ fn Warning.explain(self) -> Text {
   }
 }
 
-// The whole packet is checked before any of it is scheduled.
+// The whole packet is checked before any of it is scheduled. Returns what its sender is told at
+// once, which is an /error, a /canceled, both or neither.
 fn Receiver.accept<Sender: Copy + Owned>(
   edit self,
   bytes: [u8],
   sender: Sender,
   now: Moment,
-) -> Warning? {
+) -> List<Message> {
   claim fails == (old self).refuses(bytes, now)
   claim if fails { identical(self, old self) }
   claim identical(@wall, old @wall)
   claim identical(@waiting(), (old self).waiting_with((old self).arrivals(bytes, sender, now), now))
 
-  (jobs, warning) = check(@wall, osc.decode(bytes), sender, now)
-  if @admit(jobs, now) { warning } else { :no_room }
+  Checked { jobs, canceled, warning } = check(@wall, osc.decode(bytes), sender, now)
+
+  // The cancels come first, so that they spare the packet's own cues, and make room for them.
+  affected: Int? = if canceled.is_empty() { none } else { @cancel(canceled) }
+  problem: Warning? = if @admit(jobs, now) { warning } else { :no_room }
+
+  var notices = List<Message>()
+  if problem is some(it) { notices.push(error(it.explain())) }
+  if affected is some(count) {
+    notices.push(Message {
+      address: "/canceled",
+      arguments: [:int(i32.of(count) else count_overflowed())],
+    })
+  }
+
+  notices
 }
 
 fn check<Sender: Copy + Owned>(
@@ -198,7 +223,7 @@ fn check<Sender: Copy + Owned>(
   packet: Packet,
   sender: Sender,
   now: Moment,
-) -> (List<Job<Sender>>, Warning?) {
+) -> Checked<Sender> {
   claim never panics except ["deep recursion"]  // which `osc.decode` keeps shallow
   spec addresses = addresses_of(wall.names())
   spec all = cues_of(packet, now)
@@ -206,11 +231,11 @@ fn check<Sender: Copy + Owned>(
 
   // Each cue becomes one job, with the same time and the same messages.
   claim if succeeds {
-    identical(requests_in(result.0), requests_for(all, sender, addresses))
-      and every job in result.0 { job.is_for(wall.names()) }
+    identical(requests_in(result.jobs), requests_for(all, sender, addresses))
+      and every job in result.jobs { job.is_for(wall.names()) }
   }
 
-  var jobs = List<Job<Sender>>(), warning: Warning? = none, readings = 0
+  var jobs = List<Job<Sender>>(), canceled = nobody, warning: Warning? = none, readings = 0
   for _done, cue in cues.split(packet, now) {
     invariant show.are_acceptable(all[.._done], addresses)
     invariant readings == all[.._done].sum(it => total_asked(it.item, addresses))
@@ -231,20 +256,47 @@ fn check<Sender: Copy + Owned>(
       invariant every command in commands { command.is_for(wall.names()) }
 
       proof asked_so_far(all, _done, _at, addresses)
-      if wall.command(message) is some(command) {
+      if is_cancel(message) {
+        named = wall.canceled_by(message)
+        if not named.is_empty() {
+          if not message.arguments.is_empty() { fail BadCancel.has_arguments }
+          if cue.due > now { fail BadCancel.is_for_later }
+          canceled = canceled.plus(named)
+          continue
+        }
+      } else if wall.command(message) is some(command) {
         proof readings_are_those_asked(command, wall.names())
         readings += command.readings()
         if readings > max_readings { fail TooManyReadings {} }
         commands.push(command)
-      } else if warning is none and is_meant_for_us(message) {
-        warning = :no_match(message.address)
+        continue
       }
+
+      if warning is none and is_meant_for_us(message) { warning = :no_match(message.address) }
     }
 
     if not commands.is_empty() { jobs.push(Job { due: cue.due, commands, sender }) }
   }
 
-  (jobs, warning)
+  Checked { jobs, canceled, warning }
+}
+
+// Calls off the waiting changes of these projectors. Returns how many messages were affected.
+fn Receiver.cancel<Sender: Copy + Owned>(edit self, group: Group) -> Int {
+  affected = @jobs.sum(job => job.commands.count(command => command.changes_any(group)))
+  if affected == 0 { return 0 }
+
+  @load -= @jobs.sum(job => job.commands.count(command => command.changes_only(group)))
+  @jobs.revise(job => job.without(group))
+  if edit @journal is some(journal) { journal.push(:canceled(group)) }
+  affected
+}
+
+// Returns what's left of the job after a cancel for these projectors.
+fn Job.without(take self, group: Group) -> Job<Sender>? {
+  @commands.retain(command => not command.changes_only(group))
+  for edit command in @commands { command.spare(group) }
+  if @commands.is_empty() { none } else { self }
 }
 
 // Jobs that are due need no room. Returns false if the others didn't all fit, and then drops them

@@ -61,7 +61,7 @@ pub fn Schedule.add(edit self, due: Moment, take item: T) {
 }
 
 // A claim that nothing panics can let off this alone, and not the whole function that counts.
-pub fn count_overflowed() -> never { panic("a 64-bit count of cues overflowed") }
+pub fn count_overflowed() -> never { panic("a count of cues overflowed") }
 
 pub fn Schedule.next_time(self) -> Moment? {
   claim result == @waiting().first()?.due
@@ -103,6 +103,10 @@ pub fn Schedule.take_due(edit self, now: Moment) -> T? {
   entry = try @entries.pop((a, b) => comes_before(a, b))
   @line = proof_only(@line[1..])
   entry.item
+}
+
+pub fn Schedule.sum(self, amount: fn(T) -> Int) -> Int {
+  @entries.unordered().sum(entry => amount(entry.item))
 }
 
 // Replaces each item with what `change` leaves of it, if anything. Times and order are kept.

@@ -7,8 +7,8 @@ import ./meaning {
   read_back, read_in, reading_in, reading_of,
 }
 import ./osc { Message }
-import ./pattern { BadPattern }
-import ./roster { Group, Name, Roster, max_name_size }
+import ./pattern { BadPattern, Part }
+import ./roster { Group, Name, Roster, max_name_size, nobody }
 
 pub const max_projectors = 64
 
@@ -168,9 +168,9 @@ pub fn Wall.command(self, message: Message) -> Command? fails BadPattern | BadAr
 
   proof every_setting_has_an_address(@names(), message)
   [root, name, last] = pattern.parse(message.address) else return none
-  if not root.select(@roots).has(0) { return none }
+  targets = @named_by(root, name)
+  if targets.is_empty() { return none }
 
-  targets = name.select(@projector_names).among_first(@projectors.size)
   chosen = last.select(@setting_names)
   settings = Setting.all.filter(setting => chosen.has(Int(setting)))
   spec texts = pattern.parts_of(message.address.bytes)
@@ -184,7 +184,7 @@ pub fn Wall.command(self, message: Message) -> Command? fails BadPattern | BadAr
     settings_for(message, projector.name) == if targets.has(at) { settings } else { [] }
   }
 
-  if settings.is_empty() or targets.is_empty() { return none }
+  if settings.is_empty() { return none }
   if message.arguments.is_empty() {
     return Command { targets, action: :report(settings), step: proof_only(Step.sent(message)) }
   }
@@ -192,6 +192,33 @@ pub fn Wall.command(self, message: Message) -> Command? fails BadPattern | BadAr
   changes =
     settings.map(setting => setting.parse(message.arguments) else fail BadArguments { setting })
   Command { targets, action: :change(changes), step: proof_only(Step.sent(message)) }
+}
+
+// Returns the projectors that the first two parts of an address match.
+fn Wall.named_by(self, root: Part, name: Part) -> Group {
+  if not root.select(@roots).has(0) { return nobody }
+  name.select(@projector_names).among_first(@projectors.size)
+}
+
+// The last part has to be spelled out, so that no pattern calls cues off by accident.
+pub fn is_cancel(message: Message) -> Bool { message.address.ends_with("/cancel") }
+
+pub fn Wall.canceled_by(self, cancel: Message) -> Group fails BadPattern {
+  [root, name, _] = pattern.parse(cancel.address) else return nobody
+  @named_by(root, name)
+}
+
+pub fn Command.changes_any(self, group: Group) -> Bool {
+  @action is :change(_) and not @targets.within(group).is_empty()
+}
+
+pub fn Command.changes_only(self, group: Group) -> Bool {
+  @changes_any(group) and @targets.minus(group).is_empty()
+}
+
+// Calls off whatever the command would change on these projectors.
+pub fn Command.spare(edit self, group: Group) {
+  if @changes_any(group) { @targets = @targets.minus(group) }
 }
 
 // What's saved of a message that sets something. It has the projectors that the message matched,
