@@ -607,3 +607,62 @@ test "cancel case 6: a cancel makes room for its own packet's cues" {
     expect listen("ann", 2s) is none and read("right/scale") == "4"
   })
 }
+
+test "what a /canceled has vouched for stays off after a crash, even on a changed wall" {
+  with_data(() => {
+    t = Clock.now()
+    tell(bundle_at(t + 5s, [set("*/scale", 5.0)]))
+    if each(false, true) { start([]) }
+    replacement = bundle_at(t + 5s, [set("left/rotation", 3.0)])
+    expect send("ann", bundle([cancel("left"), replacement])) == canceled(1)
+    crash()
+    start(keeping("right left"))
+    wait_until(t + 5s)
+    expect read("*/scale") == "5 1" and read("*/rotation") == "0 3"
+  })
+}
+
+test "a cancel takes effect on a bad disk, and its reply waits or says that it isn't saved" {
+  with_data(() => {
+    tell(bundle_at(Clock.now() + 1s, [set("*/scale", 5.0)]))
+    expect read("*/scale") == "1 1"
+    if each(true, false) {
+      set_disk_fault(:stalled("wall-data"))
+      tell(cancel("left"))
+      expect listen("ann", 2s) is none
+      set_disk_fault(:ok)
+      expect listen("ann", 1s) == canceled(1)
+    } else {
+      set_disk_fault(:full)
+      expect send("ann", cancel("left")) == bundle([error("not saved"), canceled(1)])
+      wait(2s)
+      set_disk_fault(:ok)
+      wait(1s)
+    }
+
+    expect read("*/scale") == "1 5"
+  })
+}
+
+test "whatever fails as painters cancel at once, each keeps the old plan or has just the new one" {
+  with_data(() => {
+    later = Clock.now() + 1h
+    tell(bundle_at(later, [set("*/scale", 5.0)]))
+    expect read("*/scale") == "1 1"
+    painters = [("ann", "left"), ("bob", "right")]
+    were_answered = simulate(() => tasks.map(painters, ((painter, name)) => {
+      packet = bundle([cancel(name), bundle_at(later, [set("{name}/rotation", 3.0)])])
+      write_bytes(painter, osc.encode(packet), 1s).bytes() == osc.encode(canceled(1))
+    }))
+
+    power_loss()
+    start([])
+    close("ann")  // A late reply isn't taken for a new one.
+    udp_connect_to("ann", 8090)
+    move_clock(2h)
+    for i, (_, name) in painters {
+      found = read("{name}/[sr]*")
+      expect found == "1 3" or (found == "5 0" and not were_answered[i])
+    }
+  })
+}

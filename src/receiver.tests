@@ -1,6 +1,5 @@
-import ./packets { ask, bundle, bundle_at, message, move }
+import ./packets { ask, bundle, bundle_at, cancel, message, move }
 import ./grid { Grid }
-import ./roster { Group }
 import ./saved { SavedCue }
 import ./wall { Move, Projector }
 
@@ -248,4 +247,66 @@ test "only what sets something, and isn't dropped, has to be saved" {
   _ = send(edit receiver, bundle_at(noon + 2s, [ask("left"), move("right", 2.0)]))
   _ = receiver.run_due(noon + 3s)
   expect receiver.take_journal() == [:joined(saved_move(noon + 2s, 0b10, 2.0)), :ran(noon + 2s)]
+}
+
+test "a cancel takes only its projectors' share of a message, whose room goes with the last" {
+  var receiver = resumed_with([saved_move(noon + 1s, 0b11, 1.0)])
+  _ = send(edit receiver, bundle_at(noon + 2s, [move("*", 2.0)]))
+  expect send(edit receiver, cancel("left")) == ["ann: 2"] and receiver.load == 2
+  expect send(edit receiver, cancel("left")) == ["ann: 0"]
+  expect send(edit receiver, cancel("*"), noon + 1s) == ["ann: 1"] and receiver.load == 0
+  expect xs(receiver) == [7.0, 1.0] and receiver.next_time() is none
+}
+
+test "a cancel is too late for a cue that's due" {
+  var receiver = new_receiver()
+  _ = send(edit receiver, bundle_at(noon + 1s, [move("left", 1.0), ask("left")]), sender: "bob")
+  _ = send(edit receiver, bundle_at(noon + 1s + 1us, [move("left", 2.0)]))
+  expect send(edit receiver, bundle_at(noon + each(0s, 1s), [cancel("left")]), noon + 1s)
+    == ["bob: 1 0", "ann: 1"]
+  expect xs(receiver) == [1.0, 0.0] and receiver.next_time() is none
+}
+
+test "a cancel's first two parts may be patterns, and its last may not" {
+  var receiver = new_receiver()
+  _ = send(edit receiver, bundle_at(noon + 1s, [message("/*/*/[sr]*", [:int(2)])]))
+  path = each(`left/{cancel}`, "left/cance?", "left/cancel/", "left/Cancel", "cancel", "*/*/cancel")
+  expect send(edit receiver, message("/projector/{path}"))
+    == ["ann: nothing matches /projector/{path}"]
+  expect send(edit receiver, message(`/projector/left/{cancel,rotation}`)) == ["ann: 0"]
+  expect send(edit receiver, message("/pro*/[lr]*/cancel")) == ["ann: 1"]
+}
+
+test "a cancel that names no projector is skipped, even with arguments or in a bundle for later" {
+  var receiver = new_receiver()
+  arguments = List.filled(each(0, 1), osc.Argument.int(1))
+  packet = bundle_at(noon + each(0s, 1s), [
+    message("/lamp/left/cancel", arguments),
+    message("/projector/lfet/cancel", arguments),
+    move("left", 1.0),
+  ])
+  expect send(edit receiver, packet) == ["ann: nothing matches /projector/lfet/cancel"]
+  expect receiver.run_due(noon + 1s).is_empty() and xs(receiver) == [1.0, 0.0]
+}
+
+test "a cancel in a refused packet calls off nothing" {
+  var receiver = resumed_with([saved_move(noon + 1s, 0b01, 1.0)])
+  bad = each(
+    message("/*/*/scale", [:int(0)]),
+    cancel("[left"),
+    bundle_at(noon + 1us, [bundle([cancel("right")])]),
+    bundle(List.filled(257, ask("*"))),
+  )
+  [reply] = send(edit receiver, bundle([cancel("left"), bad])) else panic("not one reply")
+  expect reply.starts_with("ann: packet refused: ") and receiver.take_journal().is_empty()
+  expect receiver.run_due(noon + 1s).is_empty() and xs(receiver) == [1.0, 0.0]
+}
+
+test "a cancel stands even if it makes too little room for its packet's cues" {
+  var receiver = resumed_with(List.filled(99_999, saved_move(noon + 1h, 0b11, 1.0)))
+  later = bundle_at(noon + 1s, [move("left", 2.0)])
+  expect send(edit receiver, later).is_empty()
+  expect send(edit receiver, bundle([ask("left"), cancel("left"), later, later]))
+    == ["ann: {Warning.no_room.explain()}", "ann: 100000", "ann: 7 0"]
+  expect receiver.run_due(noon + 1h).is_empty() and xs(receiver) == [7.0, 1.0]
 }
