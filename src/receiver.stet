@@ -37,6 +37,7 @@ pub type Receiver<Sender> {
   pub readonly wall: Wall,
   jobs: Schedule<Job<Sender>>,
   load: Int,                     // of all the jobs
+  cued: Group = nobody,          // No job changes a projector that's outside it.
   journal: List<Event>? = none,  // what the saver has yet to be told, if anything is saved
 }
   claim every job in @jobs.waiting() { job.item.is_for(@wall.names()) }
@@ -283,6 +284,10 @@ fn check<Sender: Copy + Owned>(
 
 // Calls off the waiting changes of these projectors. Returns how many messages were affected.
 fn Receiver.cancel<Sender: Copy + Owned>(edit self, group: Group) -> Int {
+  // A stream of repeated cancels mustn't search a full room each time.
+  if @cued.within(group).is_empty() { return 0 }
+  @cued = @cued.minus(group)
+
   affected = @jobs.sum(job => job.commands.count(command => command.changes_any(group)))
   if affected == 0 { return 0 }
 
@@ -356,6 +361,10 @@ fn Receiver.add<Sender: Copy + Owned>(edit self, take job: Job<Sender>) {
   proof job_has_its_load(job, @wall.names())
   proof job_joins_as_its_request(@jobs.waiting(), job, @wall.names())
   @load = @load.checked_add(job.load()) else count_overflowed()
+  for command in job.commands {
+    if command.action is :change(_) { @cued = @cued.plus(command.targets) }
+  }
+
   @jobs.add(job.due, job)
 }
 

@@ -177,6 +177,39 @@ def check_full_schedule_of_read_backs(painter):
             assert each.recv(65536) == message(scale, 1.0)
 
 
+def check_cancels_in_full_schedule(painter):
+    """100,000 cues wait, and each sets three settings of 64 projectors."""
+    first = message(f"/projector/{LONGEST_NAMES[0]}/cancel")
+    thousand = bundle([bundle([message("/*/*/[srv]*", 1)])] * 1000, at=time.time() + 3600)
+    planner = connect()
+
+    def delay_behind(packets):
+        """Errors don't wait for the disk, so they show how long the loop is held up."""
+        start = time.monotonic()
+        for packet in packets:
+            planner.send(packet)
+        assert b"nothing matches" in ask(painter, message("/projector/none"))
+        return time.monotonic() - start
+
+    def longest_delay():
+        for _ in range(100):
+            delay_behind([thousand])
+        delays = []
+        for name, packets, count in [
+            ("a cancel of one projector", [first], 100_000),
+            ("the same 100 times more", [first] * 100, 0),
+            ("the most cancels", [fullest_bundle(message("/*/*1/cancel"))], 100_000),
+            ("a cancel of everything", [message("/*/*/cancel")], 100_000),
+        ]:
+            delays.append(delay_behind(packets))
+            print(f"{name}: {delays[-1] * 1000:.1f} ms")
+            for _ in packets:
+                assert planner.recv(65536) == message("/canceled", count), name
+        return max(delays)
+
+    assert is_ever_prompt(longest_delay), "a cancel held up the cues"
+
+
 def check_many_painters(_):
     painters = [connect() for _ in range(50)]
     address = "/projector/left/position"
@@ -346,6 +379,7 @@ for check in [check_reading_back, check_timing, check_full_schedule, check_many_
     run(["left", "right"], check)
 for check in [check_delays, check_cue_behind_long_pattern, check_largest_packets]:
     run(LONGEST_NAMES, check)
+run(LONGEST_NAMES, check_cancels_in_full_schedule)
 for check in [check_full_schedule_of_read_backs, check_damaged_packets]:
     run(["left", "right"], check)
 run(["left"], check_failing_to_start, stop=signal.SIGINT)
@@ -354,5 +388,6 @@ with tempfile.TemporaryDirectory(dir=".") as top:
     for check in [check_timing, check_many_painters, check_full_schedule_of_read_backs]:
         run(["--data", f"{top}/{check.__name__}", "left", "right"], check, stop=signal.SIGINT)
     run(["--data", f"{top}/packets", *LONGEST_NAMES], check_largest_packets)
+    run(["--data", f"{top}/cancels", *LONGEST_NAMES], check_cancels_in_full_schedule)
     for check in [check_kills, check_refused_writes, check_largest_show, check_folder_size]:
         check(f"{top}/{check.__name__}")
