@@ -1,11 +1,12 @@
 // What must never happen to a painter. The receiver is proved to follow show.stet, and these check
 // show.stet itself, in case a rule there is wrong.
 import ./cues { cues_of, tag_time }
-import ./meaning { Address, Cell, Step, sets }
+import ./meaning { Address, Cell, Step, cancels, sets }
 import ./osc { Bundle, Message }
+import ./roster { Name }
 import ./schedule { Timed, due_after, due_by }
 import ./show {
-  Request, after_cues, after_steps, joined_by_all, left_waiting, played, requests_for,
+  Request, after_cancel, after_cues, after_steps, joined_by_all, left_waiting, played, requests_for,
 }
 
 // A setting keeps its value, unless a cue whose time has come has a step that sets it.
@@ -62,7 +63,7 @@ pub proof fn a_message_is_never_held_up<Sender>(
   prove identical(played(waiting, arrived, now), due_by(waiting, now) + arrived)
 }
 
-// No packet, however large, pushes out a cue that's waiting for later.
+// No packet's cues, however many, push out one that's waiting for later.
 pub proof fn a_waiting_cue_is_never_dropped<Sender>(
   waiting: [Timed<Request<Sender>>],
   arrived: [Timed<Request<Sender>>],
@@ -75,6 +76,67 @@ pub proof fn a_waiting_cue_is_never_dropped<Sender>(
   }
 
   no_cue_is_lost_or_repeated(due_after(waiting, now), due_after(arrived, now))
+}
+
+// A cancel sets nothing, so by `nothing_moves_unasked` it moves no grid.
+pub proof fn a_cancel_sets_nothing(message: Message, name: Name, address: Address) {
+  claim not (cancels(message, name) and sets(message, address))
+}
+
+// At any later time, the cues that a cancel left haven't touched a projector that it named, and
+// have done to each of the others just what they would have anyway.
+pub proof fn a_cancel_stops_its_projectors_and_no_others<Sender>(
+  cells: [Cell],
+  at: Int,
+  waiting: [Timed<Request<Sender>>],
+  named: [Name],
+  names: [Name],
+  later: Moment,
+) {
+  require 0 <= at < cells.size, names.has(cells[at].address.name)
+  claim identical(
+    after_cues(cells, due_by(after_cancel(waiting, named, names), later))[at],
+    if named.has(cells[at].address.name) {
+      cells[at]
+    } else {
+      after_cues(cells, due_by(waiting, later))[at]
+    },
+  )
+
+  if waiting.last() is some(last) {
+    earlier = waiting[..waiting.size - 1]
+    a_cancel_stops_its_projectors_and_no_others(cells, at, earlier, named, names, later)
+    left = due_by(after_cancel(earlier, named, names), later)
+    prove identical(
+      due_by(after_cancel(waiting, named, names), later),
+      left + due_by(after_cancel([last], named, names), later),
+    )
+    prove identical(due_by(waiting, later), due_by(earlier, later) + due_by([last], later))
+    request_keeps_the_steps_left(last.item, named, names)
+    steps_left_do_the_rest(
+      after_cues(cells, left),
+      after_cues(cells, due_by(earlier, later)),
+      at,
+      last.item.steps,
+      named,
+      names,
+    )
+  }
+}
+
+// A waiting read-back outlasts any cancel, with its time and its sender.
+pub proof fn a_cancel_drops_no_read_back<Sender>(
+  waiting: [Timed<Request<Sender>>],
+  named: [Name],
+  names: [Name],
+) {
+  claim identical(read_backs_in(after_cancel(waiting, named, names)), read_backs_in(waiting))
+
+  if waiting.last() is some(last) {
+    a_cancel_drops_no_read_back(waiting[..waiting.size - 1], named, names)
+    request_keeps_the_steps_left(last.item, named, names)
+    steps_left_ask_the_same(last.item.steps, named, names)
+  }
 }
 
 pub proof fn no_cue_is_lost_or_repeated<T: Exact>(line: [Timed<T>], newcomers: [Timed<T>]) {
@@ -105,4 +167,74 @@ proof fn steps_leave_alone(cells: [Cell], at: Int, steps: [Step]) {
   claim identical(after_steps(cells, steps)[at], cells[at])
 
   if steps.size > 0 { steps_leave_alone(cells, at, steps[..steps.size - 1]) }
+}
+
+spec fn asking(steps: [Step]) -> [Step] {
+  steps.filter(step => step is :sent(message) and message.arguments.is_empty())
+}
+
+spec fn read_backs_in<Sender>(line: [Timed<Request<Sender>>]) -> [Timed<Request<Sender>>] {
+  line
+    .map(cue => Timed { ..cue, item: Request { ..cue.item, steps: asking(cue.item.steps) } })
+    .filter(cue => not cue.item.steps.is_empty())
+}
+
+proof fn request_keeps_the_steps_left<Sender>(
+  request: Request<Sender>,
+  named: [Name],
+  names: [Name],
+) {
+  spec steps = show.steps_left(request.steps, named, names)
+  claim if show.request_left(request, named, names) is some(left) {
+    identical(left, Request { ..request, steps })
+  } else {
+    steps.is_empty()
+  }
+}
+
+proof fn steps_left_ask_the_same(steps: [Step], named: [Name], names: [Name]) {
+  claim identical(asking(show.steps_left(steps, named, names)), asking(steps))
+
+  if steps.size > 0 {
+    steps_left_ask_the_same(steps[..steps.size - 1], named, names)
+  }
+}
+
+// `usual` is the wall as it would be without the cancel.
+proof fn steps_left_do_the_rest(
+  cells: [Cell],
+  usual: [Cell],
+  at: Int,
+  steps: [Step],
+  named: [Name],
+  names: [Name],
+) {
+  require 0 <= at < cells.size, at < usual.size, names.has(cells[at].address.name)
+  require named.has(cells[at].address.name) or identical(cells[at], usual[at])
+  claim identical(
+    after_steps(cells, show.steps_left(steps, named, names))[at],
+    if named.has(cells[at].address.name) { cells[at] } else { after_steps(usual, steps)[at] },
+  )
+
+  if steps.last() is some(last) {
+    earlier = steps[..steps.size - 1]
+    steps_left_do_the_rest(cells, usual, at, earlier, named, names)
+    left = show.steps_left(earlier, named, names)
+    prove identical(
+      show.steps_left(steps, named, names),
+      if last.changes_only(named, names) { left } else { left + [last.sparing(named)] },
+    )
+    step_does_the_rest(after_steps(cells, left), after_steps(usual, earlier), at, last, named)
+  }
+}
+
+proof fn step_does_the_rest(cells: [Cell], usual: [Cell], at: Int, step: Step, named: [Name]) {
+  require 0 <= at < cells.size, at < usual.size
+  require named.has(cells[at].address.name) or identical(cells[at], usual[at])
+  claim step.changes(usual[at].address.name)
+    or identical(meaning.after_step(usual, step)[at], usual[at])
+  claim identical(
+    meaning.after_step(cells, step.sparing(named))[at],
+    if named.has(cells[at].address.name) { cells[at] } else { meaning.after_step(usual, step)[at] },
+  )
 }

@@ -29,6 +29,13 @@ pub spec fn asks_for(message: Message, address: Address) -> Bool {
   matches(message, address) and message.arguments.is_empty()
 }
 
+pub spec fn cancels(message: Message, projector: Name) -> Bool {
+  pattern.parts_of(message.address.bytes) is [root, name, last]
+    and text_matches(root, "projector".bytes)
+    and text_matches(name, projector.bytes)
+    and last == "cancel".bytes
+}
+
 pub spec fn is_valid(message: Message, addresses: [Address]) -> Bool {
   pattern.is_well_formed(message.address.bytes) and every address in addresses {
     if sets(message, address) { address.setting.suits(message.arguments) }
@@ -74,12 +81,13 @@ pub spec fn read_back(cells: [Cell], message: Message) -> [Reading] {
 // What a restart keeps of a message: the projectors that it matched, and what it does to each.
 pub spec data Kept { names: List<Name>, changes: List<Change> }
 
-// A cue is a list of these.
-pub spec type Step = sent(Message) | kept(Kept)
+// A cue is a list of these. A message is `spared` from the projectors that cancels have named.
+pub spec type Step = sent(Message) | spared(Message, List<Name>) | kept(Kept)
 
 pub spec fn Step.sets(self, address: Address) -> Bool {
   match self {
     :sent(message) => sets(message, address)
+    :spared(message, named) => sets(message, address) and not named.has(address.name)
     :kept(kept) => kept.names.has(address.name)
       and kept.changes.any(change => change.setting() == address.setting)
   }
@@ -88,6 +96,11 @@ pub spec fn Step.sets(self, address: Address) -> Bool {
 pub spec fn after_step(cells: [Cell], step: Step) -> [Cell] {
   match step {
     :sent(message) => after_message(cells, message)
+    :spared(message, _) => cells.map(cell => if step.sets(cell.address) {
+      Cell { ..cell, value: cell.address.setting.value_of(message.arguments) }
+    } else {
+      cell
+    })
     :kept(kept) => after_kept(cells, kept)
   }
 }
@@ -109,7 +122,30 @@ pub spec fn value_after(cell: Cell, changes: [Change]) -> [F32] {
   value_after(cell, changes[..changes.size - 1])
 }
 
-// Read-backs aren't kept.
+pub spec fn Step.changes(self, name: Name) -> Bool {
+  if self is :kept(kept) { return kept.names.has(name) }
+  Setting.all.any(setting => @sets(Address { name, setting }))
+}
+
+pub spec fn Step.changes_any(self, named: [Name]) -> Bool {
+  any name in named { @changes(name) }
+}
+
+// `names` are those of the whole wall.
+pub spec fn Step.changes_only(self, named: [Name], names: [Name]) -> Bool {
+  @changes_any(named) and every name in names { named.has(name) or not @changes(name) }
+}
+
+pub spec fn Step.sparing(self, named: [Name]) -> Step {
+  if not @changes_any(named) { return self }
+  match self {
+    :sent(message) => :spared(message, named)
+    :spared(message, earlier) => :spared(message, earlier + named)
+    :kept(kept) => :kept(Kept { ..kept, names: kept.names.filter(name => not named.has(name)) })
+  }
+}
+
+// Read-backs are neither kept nor spared.
 pub spec fn read_in(cells: [Cell], step: Step) -> [Reading] {
   if step is :sent(message) { read_back(cells, message) } else { [] }
 }

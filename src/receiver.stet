@@ -1,6 +1,6 @@
 // All of the server's state, and what packets and passing time do to it. Nothing here waits or
 // uses a port, so nothing can come between the commands of a cue.
-part proofs/receiver
+part proofs/cancel, proofs/receiver
 
 import ./backlog { Event }
 import ./cues { cues_of }
@@ -11,11 +11,13 @@ import ./roster { Group, Name, nobody }
 import ./saved { Saved, SavedCue }
 import ./schedule { Schedule, Timed, count_overflowed, due_after, due_by }
 import ./show {
-  Answer, Request, after_cues, after_steps, answers_to, as_sent, is_acceptable, joined_by_all,
-  left_waiting, load_of, played, read_during, requests_for, total_asked,
+  Answer, Receipt, Request, after_cancel, any_cancels, are_sound_cancels, receipts_for, after_cues,
+  after_steps, answers_to, as_sent, is_acceptable, joined_by_all, left_waiting, load_of, played,
+  read_during, requests_for, total_asked,
 }
 import ./wall {
-  BadArguments, Command, Wall, addresses_of, is_cancel, readings_are_those_asked, readings_in,
+  BadArguments, Cancel, Command, Wall, addresses_of, is_cancel, readings_are_those_asked,
+  readings_in,
 }
 
 // So many read-backs fit in one datagram, whatever the names.
@@ -41,25 +43,52 @@ pub type Receiver<Sender> {
   journal: List<Event>? = none,  // what the saver has yet to be told, if anything is saved
 }
   claim every job in @jobs.waiting() { job.item.is_for(@wall.names()) }
+  claim every job in @jobs.waiting() { changes_within(job.item.commands, @cued) }
   claim @load == load_of(as_requests(@jobs.waiting()), addresses_of(@wall.names()))
 
 // The cues that haven't run yet, in the order that they will.
 pub spec fn Receiver.waiting(self) -> [Timed<Request<Sender>>] { as_requests(@jobs.waiting()) }
 
-// The read-backs among some replies, which leaves out the errors.
+// The read-backs among some replies, which leaves out /error and /canceled.
 spec fn answers_in<Sender>(replies: [Reply<Sender>]) -> [Answer<Sender>] {
-  replies.flat_map(reply => if reply.messages is [only] and only.address == "/error" {
-    []
-  } else {
-    [Answer { to: reply.to, readings: readings_in(reply.messages) }]
-  })
+  replies.flat_map(
+    reply => if reply.messages is [only]
+        and (only.address == "/error" or only.address == "/canceled") {
+      []
+    } else {
+      [Answer { to: reply.to, readings: readings_in(reply.messages) }]
+    }
+  )
+}
+
+spec fn receipts_in<Sender>(replies: [Reply<Sender>]) -> [Receipt<Sender>] {
+  replies.flat_map(
+    reply => if reply.messages is [only]
+        and only.address == "/canceled"
+        and only.arguments is [:int(count)] {
+      [Receipt { to: reply.to, count: Int(count) }]
+    } else {
+      []
+    }
+  )
 }
 
 pub spec fn Receiver.addresses(self) -> [meaning.Address] { addresses_of(@wall.names()) }
 
-// Whether a datagram is malformed, has a bad pattern or bad arguments, or reads back too much.
+// Whether a datagram is malformed, has a bad pattern, arguments or cancel, or reads back too much.
 spec fn Receiver.refuses(self, bytes: [u8], now: Moment) -> Bool {
-  not (osc.decode(bytes) returns packet and is_acceptable(packet, now, @addresses()))
+  not (osc.decode(bytes) returns packet
+    and is_acceptable(packet, now, @addresses())
+    and are_sound_cancels(cues_of(packet, now), now, @wall.names()))
+}
+
+// The projectors that a datagram's cancels name. One that's refused names none.
+spec fn Receiver.named_in(self, bytes: [u8], now: Moment) -> [Name] {
+  if osc.decode(bytes) returns packet and not @refuses(bytes, now) {
+    @wall.names().filter(name => any_cancels(cues_of(packet, now), name))
+  } else {
+    []
+  }
 }
 
 // The cues in a datagram. One that's refused has none.
@@ -79,8 +108,8 @@ spec fn Receiver.arrivals(
 // Why some of a packet that was accepted won't run.
 type Warning = no_match(address: Text) | no_room
 
-// A packet that has been checked. `canceled` has the projectors that its cancels name.
-data Checked<Sender> { jobs: List<Job<Sender>>, canceled: Group, warning: Warning? }
+// A packet that has been checked.
+data Checked<Sender> { jobs: List<Job<Sender>>, cancel: Cancel, warning: Warning? }
 
 data TooManyReadings {}
 
@@ -145,18 +174,21 @@ pub fn Receiver.receive<Sender: Copy + Owned>(
     identical(self, old self)
   }
 
-  // The grids, the read-backs and the waiting cues are exactly what show.stet says.
+  // The grids, the replies and the waiting cues are exactly what show.stet says.
   spec start = old @wall.cells()
   spec line = (old self).waiting()
   spec arrived = (old self).arrivals(bytes, sender, now)
+  spec named = (old self).named_in(bytes, now)
+  spec staying = after_cancel(due_after(line, now), named, (old @wall).names())
   claim identical(@wall.cells(), after_cues(start, played(line, arrived, now)))
   claim identical(answers_in(result), answers_to(start, played(line, arrived, now)))
-  claim identical(@waiting(), left_waiting(line, arrived, now, @addresses()))
+  claim identical(receipts_in(result), receipts_for(due_after(line, now), named, sender))
+  claim identical(@waiting(), left_waiting(staying, arrived, now, @addresses()))
 
   // Cues that came due before the packet arrived mustn't overwrite it.
   var replies = @run_due(now)
   spec answers = answers_in(replies)
-  spec has_room = @has_room_for(arrived, now)
+  spec has_room = has_room_for(staying, arrived, now, @addresses())
   notices = @accept(bytes, sender, now) catch refusal {
     reason = match refusal {
       Malformed(malformed) => copy malformed.reason
@@ -167,19 +199,29 @@ pub fn Receiver.receive<Sender: Copy + Owned>(
     }
 
     // To answer another protocol's errors with ours could go on forever.
-    if osc.begins_like_packet(bytes) { [error("packet refused: {reason}")] } else { [] }
+    if osc.begins_like_packet(bytes) { [error(sender, "packet refused: {reason}")] } else { [] }
   }
 
-  for notice in take notices { replies.push(Reply { to: sender, messages: [notice] }) }
-
+  replies.append(notices)
   prove identical(answers_in(replies), answers)
-  prove identical(@waiting(), joined_by_all(due_after(line, now), admitted(arrived, has_room, now)))
-  proof admitted_cues_part_at(line, arrived, has_room, now)
+  proof cancel_that_affects_nothing(due_after(line, now), named, @wall.names())
+  prove identical(receipts_in(replies), receipts_for(due_after(line, now), named, sender))
+  prove every cue in staying { cue.due > now }
+  prove identical(due_after(staying, now), staying)
+  prove identical(@waiting(), joined_by_all(staying, admitted(arrived, has_room, now)))
+  proof admitted_cues_part_at(staying, arrived, has_room, now)
   proof cues_run_in_two_goes(start, due_by(line, now), joined_by_all([], due_by(arrived, now)))
   replies + @run_due(now)
 }
 
-fn error(text: Str) -> Message { Message { address: "/error", arguments: [:string(text)] } }
+fn error<Sender: Copy + Owned>(to: Sender, text: Str) -> Reply<Sender> {
+  Reply { to, messages: [Message { address: "/error", arguments: [:string(text)] }] }
+}
+
+fn receipt<Sender: Copy + Owned>(to: Sender, affected: Int) -> Reply<Sender> {
+  count = i32.of(affected) else count_overflowed()
+  Reply { to, messages: [Message { address: "/canceled", arguments: [:int(count)] }] }
+}
 
 fn Warning.explain(self) -> Text {
   match self {
@@ -195,27 +237,32 @@ fn Receiver.accept<Sender: Copy + Owned>(
   bytes: [u8],
   sender: Sender,
   now: Moment,
-) -> List<Message> {
+) -> List<Reply<Sender>> {
   claim fails == (old self).refuses(bytes, now)
   claim if fails { identical(self, old self) }
   claim identical(@wall, old @wall)
-  claim identical(@waiting(), (old self).waiting_with((old self).arrivals(bytes, sender, now), now))
-
-  Checked { jobs, canceled, warning } = check(@wall, osc.decode(bytes), sender, now)
-
-  // The cancels come first, so that they spare the packet's own cues, and make room for them.
-  affected: Int? = if canceled.is_empty() { none } else { @cancel(canceled) }
-  problem: Warning? = if @admit(jobs, now) { warning } else { :no_room }
-
-  var notices = List<Message>()
-  if problem is some(it) { notices.push(error(it.explain())) }
-  if affected is some(count) {
-    notices.push(Message {
-      address: "/canceled",
-      arguments: [:int(i32.of(count) else count_overflowed())],
-    })
+  spec line = (old self).waiting()
+  spec named = (old self).named_in(bytes, now)
+  spec arrived = (old self).arrivals(bytes, sender, now)
+  claim if succeeds {
+    identical(
+      @waiting(),
+      waiting_with(after_cancel(line, named, @wall.names()), arrived, now, @addresses()),
+    )
+      and identical(receipts_in(result), receipts_for(line, named, sender))
+      and answers_in(result).is_empty()
   }
 
+  Checked { jobs, cancel, warning } = check(@wall, osc.decode(bytes), sender, now)
+  prove cancel.targets.is_empty() == named.is_empty()
+
+  // The cancel comes first, so that it spares the packet's own cues, and makes room for them.
+  affected = @call_off(cancel)
+  problem: Warning? = if @admit(jobs, now) { warning } else { :no_room }
+
+  var notices = List<Reply<Sender>>()
+  if problem is some(it) { notices.push(error(sender, it.explain())) }
+  if not cancel.targets.is_empty() { notices.push(receipt(sender, affected)) }
   notices
 }
 
@@ -228,7 +275,12 @@ fn check<Sender: Copy + Owned>(
   claim never panics except ["deep recursion"]  // which `osc.decode` keeps shallow
   spec addresses = addresses_of(wall.names())
   spec all = cues_of(packet, now)
-  claim succeeds == is_acceptable(packet, now, addresses)
+  claim succeeds
+    == (is_acceptable(packet, now, addresses) and are_sound_cancels(all, now, wall.names()))
+  spec all_named = wall.names().filter(name => any_cancels(all, name))
+  claim if succeeds {
+    result.cancel.named == all_named and result.cancel.is_for(wall.names())
+  }
 
   // Each cue becomes one job, with the same time and the same messages.
   claim if succeeds {
@@ -242,8 +294,14 @@ fn check<Sender: Copy + Owned>(
     invariant readings == all[.._done].sum(it => total_asked(it.item, addresses))
     invariant identical(requests_in(jobs), requests_for(all[.._done], sender, addresses))
     invariant every job in jobs { job.is_for(wall.names()) }
+    invariant are_sound_cancels(all[.._done], now, wall.names())
+    invariant every place in 0..64 {
+      canceled.has(place)
+        == (place < wall.names().size and any_cancels(all[.._done], wall.names()[place]))
+    }
 
     spec earlier = readings
+    spec canceled_earlier = canceled
     prove identical(all[_done].item, cue.messages) and all[_done].due == cue.due
     var commands = List<Command>()
     for _at, message in cue.messages {
@@ -255,6 +313,16 @@ fn check<Sender: Copy + Owned>(
         as_sent(cue.messages[.._at].filter(it => reaches_any(it, addresses))),
       )
       invariant every command in commands { command.is_for(wall.names()) }
+      invariant every it in cue.messages[.._at] {
+        show.is_sound_cancel(it, cue.due <= now, wall.names())
+      }
+
+      invariant every place in 0..64 {
+        canceled.has(place)
+          == (canceled_earlier.has(place)
+            or (place < wall.names().size
+              and any it in cue.messages[.._at] { meaning.cancels(it, wall.names()[place]) }))
+      }
 
       proof asked_so_far(all, _done, _at, addresses)
       if is_cancel(message) {
@@ -279,29 +347,50 @@ fn check<Sender: Copy + Owned>(
     if not commands.is_empty() { jobs.push(Job { due: cue.due, commands, sender }) }
   }
 
-  Checked { jobs, canceled, warning }
+  Checked { jobs, cancel: Cancel { targets: canceled, named: proof_only(all_named) }, warning }
 }
 
-// Calls off the waiting changes of these projectors. Returns how many messages were affected.
-fn Receiver.cancel<Sender: Copy + Owned>(edit self, group: Group) -> Int {
-  // A stream of repeated cancels mustn't search a full room each time.
-  if @cued.within(group).is_empty() { return 0 }
-  @cued = @cued.minus(group)
+// Returns how many waiting messages were affected.
+fn Receiver.call_off<Sender: Copy + Owned>(edit self, cancel: Cancel) -> Int {
+  proved require cancel.is_for(@wall.names())
+  claim identical(@wall, old @wall)
+  claim identical(@waiting(), after_cancel((old self).waiting(), cancel.named, @wall.names()))
+  claim result == show.count_affected((old self).waiting(), cancel.named)
 
-  affected = @jobs.sum(job => job.commands.count(command => command.changes_any(group)))
+  proof jobs_follow_cancel(@jobs.waiting(), cancel, @wall.names())
+  proof cancel_narrows_jobs(@jobs.waiting(), cancel, @cued)
+  proof cancel_that_affects_nothing(@waiting(), cancel.named, @wall.names())
+
+  // A stream of repeated cancels mustn't search a full room each time.
+  if @cued.within(cancel.targets).is_empty() { return 0 }
+  @cued = @cued.minus(cancel.targets)
+
+  affected = @jobs.sum(job => job.commands.count(command => cancel.affects(command)))
   if affected == 0 { return 0 }
 
-  @load -= @jobs.sum(job => job.commands.count(command => command.changes_only(group)))
-  @jobs.revise(job => job.without(group))
-  if edit @journal is some(journal) { journal.push(:canceled(group)) }
+  @load -= @jobs.sum(job => job.commands.count(command => cancel.ends(command)))
+  @jobs.revise(job => job.after(cancel))
+  prove identical(@jobs.waiting(), jobs_left((old @jobs).waiting(), cancel)) by {
+    revision_leaves_jobs((old @jobs).waiting(), cancel)
+  }
+
+  if edit @journal is some(journal) { journal.push(:canceled(cancel.targets)) }
   affected
 }
 
-// Returns what's left of the job after a cancel for these projectors.
-fn Job.without(take self, group: Group) -> Job<Sender>? {
-  @commands.retain(command => not command.changes_only(group))
-  for edit command in @commands { command.spare(group) }
-  if @commands.is_empty() { none } else { self }
+// Returns what the cancel leaves of the job, if anything.
+fn Job.after(take self, cancel: Cancel) -> Job<Sender>? {
+  claim never panics
+  claim terminates
+  claim identical(result, job_left(old self, cancel))
+
+  if not @commands.any(command => cancel.affects(command)) { return self }
+  var commands = List<Command>()
+  for command in take @commands {
+    if not cancel.ends(command) { commands.push(command.sparing(cancel)) }
+  }
+
+  if commands.is_empty() { none } else { Job { due: @due, commands, sender: @sender } }
 }
 
 // Jobs that are due need no room. Returns false if the others didn't all fit, and then drops them
@@ -315,12 +404,13 @@ fn Receiver.admit<Sender: Copy + Owned>(
   claim @jobs.count_due(now) == (old @jobs).count_due(now) + (old jobs).count(job => job.due <= now)
   claim identical(@wall, old @wall)
   spec arrived = requests_in(old jobs)
-  claim result == (old self).has_room_for(arrived, now)
-  claim identical(@waiting(), (old self).waiting_with(arrived, now))
+  claim result == has_room_for((old self).waiting(), arrived, now, (old self).addresses())
+  claim identical(@waiting(), waiting_with((old self).waiting(), arrived, now, @addresses()))
 
   later_load = jobs.sum(job => if job.due > now { job.load() } else { 0 })
   proof load_of_later_jobs(jobs, @wall.names(), now)
   has_room = later_load <= max_waiting_load - @load
+  prove has_room == has_room_for(@waiting(), arrived, now, @addresses())
   for _done, job in take jobs {
     invariant identical(@wall, old @wall)
     invariant @jobs.count_due(now)
@@ -361,14 +451,26 @@ fn Receiver.add<Sender: Copy + Owned>(edit self, take job: Job<Sender>) {
   proof job_has_its_load(job, @wall.names())
   proof job_joins_as_its_request(@jobs.waiting(), job, @wall.names())
   @load = @load.checked_add(job.load()) else count_overflowed()
-  for command in job.commands {
-    if command.action is :change(_) { @cued = @cued.plus(command.targets) }
-  }
-
+  proof job_widens_cued(@jobs.waiting(), job, @cued)
+  @cued = @cued.plus(job.targets())
   @jobs.add(job.due, job)
 }
 
 fn Job.load(self) -> Int { @commands.sum(command => command.load()) }
+
+// Returns the projectors that the job changes.
+fn Job.targets(self) -> Group {
+  claim changes_within(@commands, result)
+
+  var group = nobody
+  for _done, command in @commands {
+    invariant changes_within(@commands[.._done], group)
+
+    if command.action is :change(_) { group = group.plus(command.targets) }
+  }
+
+  group
+}
 
 // Returns none if the job only reads back.
 fn Job.to_saved(self) -> SavedCue? {
@@ -399,6 +501,7 @@ pub fn Receiver.run_due<Sender: Copy + Owned>(edit self, now: Moment) -> List<Re
   spec line = (old self).waiting()
   claim identical(@wall.cells(), after_cues(start, due_by(line, now)))
   claim identical(answers_in(result), answers_to(start, due_by(line, now)))
+  claim receipts_in(result).is_empty()
   claim identical(@waiting(), due_after(line, now))
   claim @wall.names() == (old @wall).names()
 
@@ -412,9 +515,11 @@ pub fn Receiver.run_due<Sender: Copy + Owned>(edit self, now: Moment) -> List<Re
     invariant @load == load_of(line[count..], @addresses())
     invariant identical(@wall.cells(), after_cues(start, line[..count]))
     invariant identical(answers_in(replies), answers_to(start, line[..count]))
+    invariant receipts_in(replies).is_empty()
 
     prove identical(line[count].item, job.request())
     proof job_has_its_load(job, @wall.names())
+    prove @load >= 0 and job.exact_load() >= 0
     @load -= job.load()
     report = job.run(edit @wall)
     if edit @journal is some(journal) and job.sets_anything() { journal.push(:ran(job.due)) }
@@ -432,7 +537,10 @@ fn Job.run(self, edit wall: Wall) -> List<Message> {
   spec start = (old wall).cells()
   claim identical(wall.cells(), after_steps(start, steps_in(@commands)))
   claim identical(readings_in(result), read_during(start, steps_in(@commands)))
-  claim every message in result { message.address != "/error" }
+  claim every message in result {
+    message.address != "/error" and message.address != "/canceled"
+  }
+
   claim wall.names() == (old wall).names()
 
   var report = List<Message>()

@@ -27,6 +27,14 @@ pub spec fn joined_by<T: Exact>(line: [Timed<T>], newcomer: Timed<T>) -> [Timed<
   due_by(line, newcomer.due) + [newcomer] + due_after(line, newcomer.due)
 }
 
+pub spec fn revised_by<T: Exact>(line: [Timed<T>], change: fn(T) -> T?) -> [Timed<T>] {
+  line.flat_map(timed => if change(timed.item) is some(item) {
+    [Timed { ..timed, item }]
+  } else {
+    []
+  })
+}
+
 pub spec fn Schedule.has_due(self, now: Moment) -> Bool {
   any entry in @entries.items() { entry.due <= now }
 }
@@ -106,20 +114,38 @@ pub fn Schedule.take_due(edit self, now: Moment) -> T? {
 }
 
 pub fn Schedule.sum(self, amount: fn(T) -> Int) -> Int {
+  claim result == @waiting().sum(timed => amount(timed.item))
+
   @entries.unordered().sum(entry => amount(entry.item))
 }
 
 // Replaces each item with what `change` leaves of it, if anything. Times and order are kept.
-pub fn Schedule.revise(edit self, change: fn(take T) -> T?) {
+pub fn Schedule.revise<T: Copy>(edit self, change: fn(take T) -> T?) {
+  claim identical(@waiting(), revised_by((old self).waiting(), item => change(item)))
+
+  spec before = @entries.items()
   var entries = replace(edit @entries, Heap()).into_list()
   for at in reverse 0..entries.size {
+    invariant at <= entries.size and identical(entries[..at], before[..at])
+    invariant is_permutation(entries[at..], entries_left(before[at..], item => change(item)))
+
+    proof one_more_is_revised(entries, before, at, item => change(item))
     if entries.swap_remove(at).revised(change) is some(entry) { entries.push(entry) }
   }
 
+  spec sorted = entries.sorted_by(entry => (entry.due, entry.number))
+  proof revision_keeps_order(@line, @next_number, item => change(item))
+  proof revision_ignores_order(before, @line, item => change(item))
+  proof permutation_sorted(
+    sorted,
+    entries_left(@line, item => change(item)),
+    (a, b) => comes_before(a, b),
+  )
+  @line = proof_only(sorted)
   @entries = Heap.of(entries, (a, b) => comes_before(a, b))
 }
 
-fn Entry.revised(take self, change: fn(take T) -> T?) -> Entry<T>? {
+fn Entry.revised<T: Copy>(take self, change: fn(take T) -> T?) -> Entry<T>? {
   Entry { due: @due, number: @number, item: try change(@item) }
 }
 
@@ -162,4 +188,71 @@ pub proof fn splits_at<T: Exact>(line: [Timed<T>], count: Int, now: Moment) {
   require every timed in line[count..] { timed.due > now }
   claim identical(due_by(line, now), line[..count])
     and identical(due_after(line, now), line[count..])
+}
+
+spec fn entries_left<T>(line: [Entry<T>], change: fn(T) -> T?) -> [Entry<T>] {
+  line.flat_map(entry => if change(entry.item) is some(item) {
+    [Entry { ..entry, item }]
+  } else {
+    []
+  })
+}
+
+proof fn one_more_is_revised<T>(
+  entries: [Entry<T>],
+  before: [Entry<T>],
+  at: Int,
+  change: fn(T) -> T?,
+) {
+  require 0 <= at < entries.size, at < before.size
+  require is_permutation(entries[at + 1..], entries_left(before[at + 1..], change))
+  claim is_permutation(
+    entries.swap_removed(at)[at..] + entries_left([before[at]], change),
+    entries_left(before[at..], change),
+  )
+
+  if at + 1 < entries.size {
+    (middle, last) = (entries[at + 1..entries.size - 1], entries[entries.size - 1])
+    prove identical(entries.swap_removed(at)[at..], [last] + middle)
+    prove identical(entries[at + 1..], middle + [last])
+  }
+
+  prove is_permutation(entries.swap_removed(at)[at..], entries[at + 1..])
+  prove identical(before[at..], [before[at]] + before[at + 1..])
+  prove identical(
+    entries_left(before[at..], change),
+    entries_left([before[at]], change) + entries_left(before[at + 1..], change),
+  )
+}
+
+proof fn revision_keeps_order<T>(line: [Entry<T>], next_number: Int, change: fn(T) -> T?) {
+  require is_in_order(line), every entry in line { entry.number < next_number }
+  claim every entry in entries_left(line, change) {
+    entry.number < next_number
+      and any it in line { it.due == entry.due and it.number == entry.number }
+  }
+
+  claim is_in_order(entries_left(line, change))
+  claim identical(
+    without_numbers(entries_left(line, change)),
+    revised_by(without_numbers(line), change),
+  )
+
+  if line.size > 0 {
+    revision_keeps_order(line[..line.size - 1], next_number, change)
+  }
+}
+
+proof fn revision_ignores_order<T>(a: [Entry<T>], b: [Entry<T>], change: fn(T) -> T?) {
+  require is_permutation(a, b)
+  claim is_permutation(entries_left(a, change), entries_left(b, change))
+
+  permutation_size(a, b)
+  if a.last() is some(last) {
+    prove any it in b { identical(it, last) }
+    if b.find_where(it => identical(it, last)) is some(at) {
+      prove identical(b, b[..at] + [last] + b[at + 1..])
+      revision_ignores_order(a[..a.size - 1], b[..at] + b[at + 1..], change)
+    }
+  }
 }

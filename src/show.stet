@@ -2,10 +2,11 @@
 // built.
 import ./cues { cues_of }
 import ./meaning {
-  Address, Cell, Kept, Reading, Step, after_step, count_asked, count_read, is_valid, reaches_any,
-  read_in,
+  Address, Cell, Kept, Reading, Step, after_step, cancels, count_asked, count_read, is_valid,
+  reaches_any, read_in,
 }
 import ./osc { Message, Packet }
+import ./roster { Name }
 import ./schedule { Timed, due_after, due_by, joined_by }
 
 // The steps of one cue, and where its read-backs go.
@@ -27,6 +28,63 @@ pub spec fn are_acceptable(cues: [Timed<List<Message>>], addresses: [Address]) -
   cues.sum(cue => total_asked(cue.item, addresses)) <= 512 and every cue in cues {
     every message in cue.item { is_valid(message, addresses) }
   }
+}
+
+// A cancel that names a projector has to be due, and have no arguments.
+pub spec fn are_sound_cancels(cues: [Timed<List<Message>>], now: Moment, names: [Name]) -> Bool {
+  every cue in cues {
+    every message in cue.item { is_sound_cancel(message, cue.due <= now, names) }
+  }
+}
+
+pub spec fn is_sound_cancel(message: Message, is_due: Bool, names: [Name]) -> Bool {
+  (is_due and message.arguments.is_empty()) or every name in names { not cancels(message, name) }
+}
+
+pub spec fn any_cancels(cues: [Timed<List<Message>>], name: Name) -> Bool {
+  any cue in cues {
+    any message in cue.item { cancels(message, name) }
+  }
+}
+
+// What's left of the waiting cues after a cancel for the `named` projectors, of a wall's `names`.
+pub spec fn after_cancel<Sender>(
+  line: [Timed<Request<Sender>>],
+  named: [Name],
+  names: [Name],
+) -> [Timed<Request<Sender>>] {
+  schedule.revised_by(line, request => request_left(request, named, names))
+}
+
+pub spec fn request_left<Sender>(
+  request: Request<Sender>,
+  named: [Name],
+  names: [Name],
+) -> Request<Sender>? {
+  opaque
+
+  if not request.steps.any(step => step.changes_any(named)) { return request }
+  steps = steps_left(request.steps, named, names)
+  if steps.is_empty() { none } else { Request { ..request, steps } }
+}
+
+pub spec fn steps_left(steps: [Step], named: [Name], names: [Name]) -> [Step] {
+  steps.filter(step => not step.changes_only(named, names)).map(step => step.sparing(named))
+}
+
+pub spec fn count_affected<Sender>(line: [Timed<Request<Sender>>], named: [Name]) -> Int {
+  line.sum(cue => cue.item.steps.count(step => step.changes_any(named)))
+}
+
+// What a /canceled says.
+pub spec data Receipt<Sender> { to: Sender, count: Int }
+
+pub spec fn receipts_for<Sender>(
+  line: [Timed<Request<Sender>>],
+  named: [Name],
+  sender: Sender,
+) -> [Receipt<Sender>] {
+  if named.is_empty() { [] } else { [Receipt { to: sender, count: count_affected(line, named) }] }
 }
 
 // Messages that match nothing are left out, and so are the cues that have no others.

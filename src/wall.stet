@@ -99,6 +99,7 @@ pub spec fn Command.is_for(self, names: [Name]) -> Bool {
 
   match @step {
     :sent(message) => @follows(message, names)
+    :spared(message, named) => @spares(message, named, names)
     :kept(kept) => @resumes(kept, names)
   }
 }
@@ -107,6 +108,7 @@ spec fn Command.resumes(self, kept: Kept, names: [Name]) -> Bool {
   names.size <= max_projectors
     and @action is :change(changes)
     and identical(changes, kept.changes)
+    and (every at in names.size..max_projectors { not @targets.has(at) })
     and every at, name in names { @targets.has(at) == kept.names.has(name) }
 }
 
@@ -115,9 +117,27 @@ spec fn Command.follows(self, message: Message, names: [Name]) -> Bool {
 
   names.size <= max_projectors
     and @action.is_for(message)
+    and not @action.settings().is_empty()
     and (every at in names.size..max_projectors { not @targets.has(at) })
     and every at, name in names {
       settings_for(message, name) == if @targets.has(at) { @action.settings() } else { [] }
+    }
+}
+
+spec fn Command.spares(self, message: Message, named: [Name], names: [Name]) -> Bool {
+  opaque
+
+  names.size <= max_projectors
+    and @action is :change(_)
+    and @action.is_for(message)
+    and not @action.settings().is_empty()
+    and (every at in names.size..max_projectors { not @targets.has(at) })
+    and every at, name in names {
+      if named.has(name) {
+        not @targets.has(at)
+      } else {
+        settings_for(message, name) == if @targets.has(at) { @action.settings() } else { [] }
+      }
     }
 }
 
@@ -125,7 +145,10 @@ pub proof fn readings_are_those_asked(command: Command, names: [Name]) {
   require command.is_for(names)
   claim command.readings() == meaning.count_read(command.step, addresses_of(names))
 
-  if command.step is :sent(message) { asked_of_first_names(command, message, names, names.size) }
+  if command.step is :sent(message) {
+    asked_of_first_names(command, message, names, names.size)
+    no_more_are_counted(command.targets, names.size, max_projectors)
+  }
 }
 
 // Returns how many settings the command reads back.
@@ -196,29 +219,70 @@ pub fn Wall.command(self, message: Message) -> Command? fails BadPattern | BadAr
 
 // Returns the projectors that the first two parts of an address match.
 fn Wall.named_by(self, root: Part, name: Part) -> Group {
+  claim every at in 0..max_projectors {
+    result.has(at)
+      == (at < @projectors.size
+        and root.describes("projector".bytes)
+        and name.describes(@projectors[at].name.bytes))
+  }
+
   if not root.select(@roots).has(0) { return nobody }
   name.select(@projector_names).among_first(@projectors.size)
 }
 
 // The last part has to be spelled out, so that no pattern calls cues off by accident.
-pub fn is_cancel(message: Message) -> Bool { message.address.ends_with("/cancel") }
+pub fn is_cancel(message: Message) -> Bool {
+  claim if pattern.parts_of(message.address.bytes) is [_, _, last] {
+    result == (last == "cancel".bytes)
+  }
 
-pub fn Wall.canceled_by(self, cancel: Message) -> Group fails BadPattern {
-  [root, name, _] = pattern.parse(cancel.address) else return nobody
+  proof last_of_three_parts(message.address.bytes)
+  message.address.ends_with("/cancel")
+}
+
+// Returns the projectors that a cancel names.
+pub fn Wall.canceled_by(self, message: Message) -> Group fails BadPattern {
+  proved require is_cancel(message)
+  claim succeeds == is_valid(message, addresses_of(@names()))
+  claim not reaches_any(message, addresses_of(@names()))
+  claim if succeeds {
+    every at in 0..max_projectors {
+      result.has(at) == (at < @names().size and meaning.cancels(message, @names()[at]))
+    }
+  }
+
+  proof cancel_is_no_setting()
+  [root, name, _] = pattern.parse(message.address) else return nobody
   @named_by(root, name)
 }
 
-pub fn Command.changes_any(self, group: Group) -> Bool {
-  @action is :change(_) and not @targets.within(group).is_empty()
+// All of one packet's cancels, as the projectors that they name.
+pub data Cancel { targets: Group, named: ProofOnly<List<Name>> }
+
+pub spec fn Cancel.is_for(self, names: [Name]) -> Bool {
+  names.size <= max_projectors
+    and (every name in @named { names.has(name) })
+    and every at in 0..max_projectors {
+      @targets.has(at) == (at < names.size and @named.has(names[at]))
+    }
 }
 
-pub fn Command.changes_only(self, group: Group) -> Bool {
-  @changes_any(group) and @targets.minus(group).is_empty()
+pub fn Cancel.affects(self, command: Command) -> Bool {
+  command.action is :change(_) and not command.targets.within(@targets).is_empty()
 }
 
-// Calls off whatever the command would change on these projectors.
-pub fn Command.spare(edit self, group: Group) {
-  if @changes_any(group) { @targets = @targets.minus(group) }
+// Whether it leaves the command nothing to do.
+pub fn Cancel.ends(self, command: Command) -> Bool {
+  @affects(command) and command.targets.minus(@targets).is_empty()
+}
+
+pub fn Command.sparing(take self, cancel: Cancel) -> Command {
+  if not cancel.affects(self) { return self }
+  Command {
+    targets: @targets.minus(cancel.targets),
+    step: proof_only(@step.sparing(cancel.named)),
+    action: @action,
+  }
 }
 
 // What's saved of a message that sets something. It has the projectors that the message matched,
@@ -267,8 +331,15 @@ pub proof fn a_saved_move_reaches_only_what_it_matched(
   prove move.by_name(was, names).names.has(address.name)
     == (names.has(address.name) and move.matched(was, address.name))
 
-  if was.find(address.name) is some(place) and command.step is :sent(message) {
-    prove command.follows(message, was) and was[place] == address.name
+  if was.find(address.name) is some(place)
+      and command.step is (:sent(message) | :spared(message, _)) {
+    prove was[place] == address.name
+    prove command.step.sets(address)
+        == (command.targets.has(place) and command.action.settings().has(address.setting)) by {
+      prove meaning.matches(message, address)
+        == settings_for(message, address.name).has(address.setting)
+    }
+
     prove command.action.settings().has(address.setting)
       == move.changes.any(change => change.setting() == address.setting)
   }

@@ -33,23 +33,29 @@ spec fn as_requests<Sender>(line: [Timed<Job<Sender>>]) -> [Timed<Request<Sender
 }
 
 proof fn readings_are_not_errors(cells: [meaning.Cell], steps: [Step]) {
-  claim every reading in read_during(cells, steps) { reading.address.size > "/error".size }
+  claim every reading in read_during(cells, steps) { reading.address.size > "/canceled".size }
 }
 
-spec fn Receiver.has_room_for(self, arrived: [Timed<Request<Sender>>], now: Moment) -> Bool {
-  load_of(@waiting(), @addresses()) + load_of(due_after(arrived, now), @addresses()) <= 100_000
+spec fn has_room_for<Sender>(
+  line: [Timed<Request<Sender>>],
+  arrived: [Timed<Request<Sender>>],
+  now: Moment,
+  addresses: [meaning.Address],
+) -> Bool {
+  load_of(line, addresses) + load_of(due_after(arrived, now), addresses) <= 100_000
 }
 
 spec fn admitted<T: Exact>(arrived: [Timed<T>], has_room: Bool, now: Moment) -> [Timed<T>] {
   arrived.filter(cue => has_room or cue.due <= now)
 }
 
-spec fn Receiver.waiting_with(
-  self,
+spec fn waiting_with<Sender>(
+  line: [Timed<Request<Sender>>],
   arrived: [Timed<Request<Sender>>],
   now: Moment,
+  addresses: [meaning.Address],
 ) -> [Timed<Request<Sender>>] {
-  joined_by_all(@waiting(), admitted(arrived, @has_room_for(arrived, now), now))
+  joined_by_all(line, admitted(arrived, has_room_for(line, arrived, now, addresses), now))
 }
 
 spec fn Job.exact_load(self) -> Int { @commands.sum(command => command.load()) }

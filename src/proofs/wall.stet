@@ -96,48 +96,6 @@ proof fn projector_follows_message(
   }
 }
 
-proof fn cells_follow_projectors(before: [Projector], after: [Projector], message: Message) {
-  require before.size == after.size
-  require every at, projector in before {
-    identical(after[at].cells(), after_message(projector.cells(), message))
-  }
-
-  claim identical(
-    after.flat_map(projector => projector.cells()),
-    after_message(before.flat_map(projector => projector.cells()), message),
-  )
-
-  if before.size > 0 {
-    cells_follow_projectors(before[..before.size - 1], after[..after.size - 1], message)
-  }
-}
-
-proof fn wall_follows_message(
-  before: [Projector],
-  after: [Projector],
-  command: Command,
-  message: Message,
-) {
-  require command.follows(message, before.map(projector => projector.name)),
-    before.size == after.size
-  require every at, projector in before {
-    identical(after[at], after_command(projector, at, command))
-  }
-
-  claim identical(
-    after.flat_map(projector => projector.cells()),
-    after_message(before.flat_map(projector => projector.cells()), message),
-  )
-
-  prove every at, projector in before {
-    identical(after[at].cells(), after_message(projector.cells(), message))
-  } by {
-    projector_follows_message(projector, at, command, message)
-  }
-
-  cells_follow_projectors(before, after, message)
-}
-
 proof fn changes_give_the_last_value(projector: Projector, changes: [Change], setting: Setting) {
   claim identical(
     after_changes(projector.grid, changes).value(setting),
@@ -167,19 +125,35 @@ proof fn projector_follows_kept(projector: Projector, at: Int, command: Command,
   }
 }
 
-proof fn cells_follow_kept(before: [Projector], after: [Projector], kept: Kept) {
+proof fn projector_follows_step(projector: Projector, at: Int, command: Command, names: [Name]) {
+  require command.is_for(names), 0 <= at < names.size, names[at] == projector.name
+  claim identical(
+    after_command(projector, at, command).cells(),
+    after_step(projector.cells(), command.step),
+  )
+
+  match command.step {
+    :sent(message) => projector_follows_message(projector, at, command, message)
+    :spared(message, named) => if not named.has(projector.name) {
+      projector_follows_message(projector, at, command, message)
+    }
+    :kept(kept) => projector_follows_kept(projector, at, command, kept)
+  }
+}
+
+proof fn cells_follow_projectors(before: [Projector], after: [Projector], step: Step) {
   require before.size == after.size
   require every at, projector in before {
-    identical(after[at].cells(), after_kept(projector.cells(), kept))
+    identical(after[at].cells(), after_step(projector.cells(), step))
   }
 
   claim identical(
     after.flat_map(projector => projector.cells()),
-    after_kept(before.flat_map(projector => projector.cells()), kept),
+    after_step(before.flat_map(projector => projector.cells()), step),
   )
 
   if before.size > 0 {
-    cells_follow_kept(before[..before.size - 1], after[..after.size - 1], kept)
+    cells_follow_projectors(before[..before.size - 1], after[..after.size - 1], step)
   }
 }
 
@@ -194,18 +168,13 @@ proof fn wall_follows_step(before: [Projector], after: [Projector], command: Com
     after_step(before.flat_map(projector => projector.cells()), command.step),
   )
 
-  match command.step {
-    :sent(message) => wall_follows_message(before, after, command, message)
-    :kept(kept) => {
-      prove every at, projector in before {
-        identical(after[at].cells(), after_kept(projector.cells(), kept))
-      } by {
-        projector_follows_kept(projector, at, command, kept)
-      }
-
-      cells_follow_kept(before, after, kept)
-    }
+  prove every at, projector in before {
+    identical(after[at].cells(), after_step(projector.cells(), command.step))
+  } by {
+    projector_follows_step(projector, at, command, before.map(it => it.name))
   }
+
+  cells_follow_projectors(before, after, command.step)
 }
 
 spec fn Projector.readings(self, settings: [Setting]) -> [Reading] {
@@ -309,4 +278,53 @@ proof fn asked_of_first_names(command: Command, message: Message, names: [Name],
     prove addresses_of(names[..count])
       == addresses_of(names[..count - 1]) + addresses_of([names[count - 1]])
   }
+}
+
+proof fn no_more_are_counted(group: Group, size: Int, end: Int) {
+  require 0 <= size <= end <= max_projectors, every at in size..end { not group.has(at) }
+  claim group.count_below(end) == group.count_below(size)
+
+  if end > size { no_more_are_counted(group, size, end - 1) }
+}
+
+proof fn last_of_three_parts(address: [u8]) {
+  claim if pattern.parts_of(address) is [_, _, last] {
+    (address.size >= 7 and address[address.size - 7..] == "/cancel".bytes)
+      == (last == "cancel".bytes)
+  }
+
+  if pattern.parts_of(address) is [root, name, last] {
+    text = if address is ['/', ..] { address[1..] } else { address }
+    parts_rejoin(text, text.parts('/'), ['/'])
+    prove text == root + ['/'] + name + ['/'] + last
+    prove not last.has('/')
+    prove address[address.size - last.size - 1] == '/'
+      and address[address.size - last.size..] == last
+  }
+}
+
+pub proof fn cancel_is_no_setting() {
+  claim every setting: Setting { not pattern.text_matches("cancel".bytes, setting.name.bytes) }
+}
+
+// A cancel, which goes by places, does to a command what its names do to the command's step.
+pub proof fn cancel_goes_by_names(cancel: Cancel, command: Command, names: [Name]) {
+  require cancel.is_for(names), command.is_for(names)
+  claim cancel.affects(command) == command.step.changes_any(cancel.named)
+  claim cancel.ends(command) == command.step.changes_only(cancel.named, names)
+  claim identical(command.sparing(cancel).step, command.step.sparing(cancel.named))
+  claim command.sparing(cancel).is_for(names)
+
+  prove every at in names.size..max_projectors { not command.targets.has(at) }
+  prove every at, name in names {
+    command.step.changes(name) == (command.action is :change(_) and command.targets.has(at))
+  } by {
+    targets_are_those_changed(command, names, at)
+  }
+}
+
+proof fn targets_are_those_changed(command: Command, names: [Name], at: Int) {
+  require command.is_for(names), 0 <= at < names.size
+  claim command.step.changes(names[at])
+    == (command.action is :change(_) and command.targets.has(at))
 }
