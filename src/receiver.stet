@@ -11,9 +11,9 @@ import ./roster { Group, Name, nobody }
 import ./saved { Saved, SavedCue }
 import ./schedule { Schedule, Timed, count_overflowed, due_after, due_by }
 import ./show {
-  Answer, Receipt, Request, after_cancel, any_cancels, are_sound_cancels, receipts_for, after_cues,
-  after_steps, answers_to, as_sent, is_acceptable, joined_by_all, left_waiting, load_of, played,
-  read_during, requests_for, total_asked,
+  Answer, Receipt, Request, after_cancel, after_cues, after_steps, answers_to, any_cancels,
+  are_sound_cancels, as_sent, is_acceptable, joined_by_all, left_waiting, load_of, played,
+  read_during, receipts_for, requests_for, total_asked,
 }
 import ./wall {
   BadArguments, Cancel, Command, Wall, addresses_of, is_cancel, readings_are_those_asked,
@@ -409,6 +409,8 @@ fn Receiver.admit<Sender: Copy + Owned>(
 
   later_load = jobs.sum(job => if job.due > now { job.load() } else { 0 })
   proof load_of_later_jobs(jobs, @wall.names(), now)
+  prove later_load == jobs.sum(job => if job.due > now { job.exact_load() } else { 0 })
+  prove @load == load_of(@waiting(), @addresses())
   has_room = later_load <= max_waiting_load - @load
   prove has_room == has_room_for(@waiting(), arrived, now, @addresses())
   for _done, job in take jobs {
@@ -456,7 +458,11 @@ fn Receiver.add<Sender: Copy + Owned>(edit self, take job: Job<Sender>) {
   @jobs.add(job.due, job)
 }
 
-fn Job.load(self) -> Int { @commands.sum(command => command.load()) }
+fn Job.load(self) -> Int {
+  claim result == @exact_load()
+
+  @commands.sum(command => command.load())
+}
 
 // Returns the projectors that the job changes.
 fn Job.targets(self) -> Group {

@@ -207,6 +207,7 @@ pub fn Wall.command(self, message: Message) -> Command? fails BadPattern | BadAr
     settings_for(message, projector.name) == if targets.has(at) { settings } else { [] }
   }
 
+  prove every at in @names().size..max_projectors { not targets.has(at) }
   if settings.is_empty() { return none }
   if message.arguments.is_empty() {
     return Command { targets, action: :report(settings), step: proof_only(Step.sent(message)) }
@@ -214,6 +215,8 @@ pub fn Wall.command(self, message: Message) -> Command? fails BadPattern | BadAr
 
   changes =
     settings.map(setting => setting.parse(message.arguments) else fail BadArguments { setting })
+  prove Action.change(changes).settings() == settings
+  prove Action.change(changes).is_for(message)
   Command { targets, action: :change(changes), step: proof_only(Step.sent(message)) }
 }
 
@@ -236,6 +239,11 @@ pub fn is_cancel(message: Message) -> Bool {
     result == (last == "cancel".bytes)
   }
 
+  claim if result {
+    every address: Address { not meaning.matches(message, address) }
+  }
+
+  proof cancel_is_no_setting()
   proof last_of_three_parts(message.address.bytes)
   message.address.ends_with("/cancel")
 }
@@ -244,14 +252,12 @@ pub fn is_cancel(message: Message) -> Bool {
 pub fn Wall.canceled_by(self, message: Message) -> Group fails BadPattern {
   proved require is_cancel(message)
   claim succeeds == is_valid(message, addresses_of(@names()))
-  claim not reaches_any(message, addresses_of(@names()))
   claim if succeeds {
     every at in 0..max_projectors {
       result.has(at) == (at < @names().size and meaning.cancels(message, @names()[at]))
     }
   }
 
-  proof cancel_is_no_setting()
   [root, name, _] = pattern.parse(message.address) else return nobody
   @named_by(root, name)
 }

@@ -303,7 +303,7 @@ proof fn last_of_three_parts(address: [u8]) {
   }
 }
 
-pub proof fn cancel_is_no_setting() {
+proof fn cancel_is_no_setting() {
   claim every setting: Setting { not pattern.text_matches("cancel".bytes, setting.name.bytes) }
 }
 
