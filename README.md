@@ -36,6 +36,21 @@ to `/projector/*/*` and send it later to restore the whole wall.
 the same time run in the order that they arrived. A bundle's own messages run first, and then the
 bundles inside it, each at the later of its own time and its parent's.
 
+**To call cues off,** send `/projector/NAME/cancel` with no arguments. It moves no grid, and calls
+off every change that's waiting for the projectors that it names, whoever sent it.
+- The first two parts may be patterns, but the last must be spelled `cancel`.
+- It reaches only cues from earlier packets that aren't due yet, so one packet can cancel a plan and
+  bring its replacement. A message with nothing left to do gives back its room in time for that.
+- The rest of a waiting bundle runs at its time, and waiting read-backs are still answered.
+- It may come alone, or in a bundle that's due when it arrives. If it has arguments, or is in a
+  bundle for later, the packet is refused. One that names no projector just matches nothing.
+- A packet whose cancels name any projector gets one reply `/canceled`, ahead of its read-backs. Its
+  integer is how many waiting messages were affected, each counted once, and may be 0.
+
+A cancel looks through the waiting cues, which takes about 5 to 15 ms in a full room, and the next
+packet or cue waits for that. So hundreds of cancels a second, each with new cues to call off, can
+outrun a server whose room is full. One that only repeats an earlier cancel is answered at once.
+
 **Errors** come back as `/error` with a string. If any part of a packet is malformed, or has
 arguments that don't suit a setting that it matches, none of the packet runs.
 
@@ -53,7 +68,10 @@ need be, and goes on from them at its next start. Without it, nothing is saved.
 **What survives.** After SIGTERM or SIGINT, every packet that the server had read. After a kill or a
 power cut, the grids and cues as they stood at one moment between packets, which on a healthy disk
 is at most a second old. **Read anything back to be sure:** the reply waits until all that came
-before it is saved. Cues and errors never wait for the disk.
+before it is saved. So does a `/canceled`. Cues, errors and the cancel itself never wait for the disk.
+
+**A disk that hangs** is waited for without limit. Cues and cancels go on, but read-backs, `/canceled`
+and a stop wait until the save returns.
 
 **Waiting cues** keep their times, their order and their room, but not their read-backs. Those that
 came due while the server was down run at the start, before any packet. `--drop-cues` discards them
@@ -68,7 +86,8 @@ another server is using it, or the port is taken. What's saved is then left as i
 
 **If saving fails later,** the server says so on standard error, runs cues as usual, and tries again
 five times a second. Until that works, a read-back's reply is a bundle of `/error "not saved"` and
-then the values, and promises nothing. A stop that leaves something unsaved exits with 1.
+then the values, and promises nothing. The same goes for a `/canceled`. A stop that leaves something
+unsaved exits with 1.
 
 **The folder** has one file, `wall`, which each save replaces whole. A full room of cues takes about
 5 MB. A crash may leave a hidden file or `wall.spare` beside it, which the next start removes. A
@@ -82,7 +101,8 @@ then the values, and promises nothing. A stop that leaves something unsaved exit
 
 The rules are written out in src/wire.stet (a packet's bytes), src/meaning.stet (one message) and
 src/show.stet (cues and time), and the code is proved to follow them. src/harm.stet proves that
-those rules can't move a grid unasked, or let a cue be early, lost or held up.
+those rules can't move a grid unasked, let a cue be early, lost or held up, or have a cancel call off
+too much or too little.
 
 Proved for every datagram, at any time, whatever is waiting:
 - **Decoding.** A packet is accepted only if it's well formed to its last byte, and its messages,
@@ -90,9 +110,10 @@ Proved for every datagram, at any time, whatever is waiting:
   is only tested.
 - **Patterns.** A message sets exactly the settings whose addresses its text matches, to the values
   of its arguments, and every other setting keeps its value.
-- **Refusals.** A decoded packet is refused if it has a bad pattern or unsuitable arguments, or
-  reads back over 512 settings, and for no other reason. No part of a refused or malformed packet
-  runs or waits. Earlier cues that have come due still run, and nothing else changes.
+- **Refusals.** A decoded packet is refused if it has a bad pattern or unsuitable arguments,
+  reads back over 512 settings, or names a projector in a cancel that has arguments or is for later,
+  and for no other reason. No part of a refused or malformed packet runs, waits or cancels. Earlier
+  cues that have come due still run, and nothing else changes.
 - **Order.** Cues run once each, whole, with their messages in order and nothing between them.
   Waiting cues that have come due run first, and then the new ones that are due. Each of those two
   groups runs by time, and ties run in the order that they arrived.
@@ -101,13 +122,19 @@ Proved for every datagram, at any time, whatever is waiting:
   that's at most a year ahead, except the instant of the wrap of 2036 (see NOTES.md).
 - **No holding up.** Whatever is due has run by the time a datagram or a timer has been handled,
   however many cues wait for later. A packet's cues for later all wait if there's room, and are all
-  dropped if there isn't. One that's waiting is never dropped.
+  dropped if there isn't. One that's waiting loses only what a cancel calls off.
+- **Cancels.** A packet's cancels take from the earlier cues that aren't due yet all the changes of
+  the projectors that they name. What's left does just what it would have to the other projectors,
+  at the same times, and keeps every read-back. A cancel moves no grid. A message with nothing left
+  gives back its room before the packet's own cues ask for any. The sender gets one `/canceled` if
+  any projector was named, and otherwise none, and its count is exact.
 - **Read-backs.** Each cue's reply is for its own sender, and has just the settings that it asked
   for, with the values that they had at that point in the cue.
 - **Sleeping.** The wait that the loop asks for ends by the earliest cue's time, and within 100 ms
   while any cue waits. A datagram or a timer is handled by a time that was read after that wait.
 - **Staying up.** Handling a datagram always ends, and can't panic, given enough memory and the
-  stack for 64 nested bundles. The 64-bit counts of cues and their load are checked at run time.
+  stack for 64 nested bundles. The counts of cues, their load and the messages that a cancel
+  affected are checked for overflow at run time.
 
 Proved about saving:
 - **A changed wall.** A projector gets a grid that was saved under its name, if there is one, and the
@@ -117,18 +144,20 @@ Proved about saving:
   times and order. The rules above then hold for those cues too, and they take the same room.
 - **Read-backs.** A read-back's reply waits for the latest change that the saver has been told of. It
   leaves without "not saved" only once that counts as saved, which takes a save that began after
-  the change was collected, and succeeded.
+  the change was collected, and succeeded. The same holds for a `/canceled`.
 - **No waiting.** The loop that runs cues makes no call on a file.
 
 The proofs stop at the socket and the disk. They believe the system's clock and timer, and say nothing of how
 long the work takes. These are only tested:
 - that the loop waits as long as it asked to, runs the cues that are then due, and passes each
   datagram to the receiver
-- that checking one packet, whatever its patterns, delays other cues by under 30 ms
+- that checking one packet, whatever its patterns, delays other cues by under 30 ms, and so does a
+  packet's worth of cancels in a full room
+- that a `/canceled` comes ahead of its packet's read-backs
 - that every read-back is answered on a healthy network, even 100,000 that come due together, and
   that a slow or full outbox holds up no cue
-- that the saver is told of every change, that its copy matches the grids and the waiting cues, and
-  that the file reads back as it was written, or else is found to be damaged
+- that the saver is told of every change and cancel, that its copy matches the grids and the waiting
+  cues, and that the file reads back as it was written, or else is found to be damaged
 - what survives a kill, a power cut or a stop, the one second, `--drop-cues`, and how a start
   reads the folder or fails
 - that a slow or stuck disk holds up no cue, and nor does saving 100,000 of them
