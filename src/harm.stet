@@ -111,7 +111,6 @@ pub proof fn a_cancel_stops_its_projectors_and_no_others<Sender>(
       due_by(after_cancel(waiting, named, names), later),
       left + due_by(after_cancel([last], named, names), later),
     )
-    prove identical(due_by(waiting, later), due_by(earlier, later) + due_by([last], later))
     request_keeps_the_steps_left(last.item, named, names)
     steps_left_do_the_rest(
       after_cues(cells, left),

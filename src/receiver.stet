@@ -469,9 +469,7 @@ fn Job.targets(self) -> Group {
   claim changes_within(@commands, result)
 
   var group = nobody
-  for _done, command in @commands {
-    invariant changes_within(@commands[.._done], group)
-
+  for command in @commands {
     if command.action is :change(_) { group = group.plus(command.targets) }
   }
 

@@ -214,15 +214,7 @@ proof fn one_more_is_revised<T>(
   if at + 1 < entries.size {
     (middle, last) = (entries[at + 1..entries.size - 1], entries[entries.size - 1])
     prove identical(entries.swap_removed(at)[at..], [last] + middle)
-    prove identical(entries[at + 1..], middle + [last])
   }
-
-  prove is_permutation(entries.swap_removed(at)[at..], entries[at + 1..])
-  prove identical(before[at..], [before[at]] + before[at + 1..])
-  prove identical(
-    entries_left(before[at..], change),
-    entries_left([before[at]], change) + entries_left(before[at + 1..], change),
-  )
 }
 
 proof fn revision_keeps_order<T>(line: [Entry<T>], next_number: Int, change: fn(T) -> T?) {

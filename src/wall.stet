@@ -243,8 +243,6 @@ pub fn is_cancel(message: Message) -> Bool {
     every address: Address { not meaning.matches(message, address) }
   }
 
-  proof cancel_is_no_setting()
-  proof last_of_three_parts(message.address.bytes)
   message.address.ends_with("/cancel")
 }
 

@@ -145,5 +145,4 @@ proof fn job_widens_cued<Sender>(line: [Timed<Job<Sender>>], job: Job<Sender>, c
   }
 
   prove changes_within(job.commands, wider)
-  prove every it in line { changes_within(it.item.commands, wider) }
 }

@@ -287,26 +287,6 @@ proof fn no_more_are_counted(group: Group, size: Int, end: Int) {
   if end > size { no_more_are_counted(group, size, end - 1) }
 }
 
-proof fn last_of_three_parts(address: [u8]) {
-  claim if pattern.parts_of(address) is [_, _, last] {
-    (address.size >= 7 and address[address.size - 7..] == "/cancel".bytes)
-      == (last == "cancel".bytes)
-  }
-
-  if pattern.parts_of(address) is [root, name, last] {
-    text = if address is ['/', ..] { address[1..] } else { address }
-    parts_rejoin(text, text.parts('/'), ['/'])
-    prove text == root + ['/'] + name + ['/'] + last
-    prove not last.has('/')
-    prove address[address.size - last.size - 1] == '/'
-      and address[address.size - last.size..] == last
-  }
-}
-
-proof fn cancel_is_no_setting() {
-  claim every setting: Setting { not pattern.text_matches("cancel".bytes, setting.name.bytes) }
-}
-
 // A cancel, which goes by places, does to a command what its names do to the command's step.
 pub proof fn cancel_goes_by_names(cancel: Cancel, command: Command, names: [Name]) {
   require cancel.is_for(names), command.is_for(names)
