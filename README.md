@@ -104,6 +104,9 @@ src/show.stet (cues and time), and the code is proved to follow them. src/harm.s
 those rules can't move a grid unasked, let a cue be early, lost or held up, or have a cancel call off
 too much or too little.
 
+The proofs cover what the server decides: which cues run, and which replies it makes. That a reply
+is then sent, and how long anything takes, are only tested.
+
 Proved for every datagram, at any time, whatever is waiting:
 - **Decoding.** A packet is accepted only if it's well formed to its last byte, and its messages,
   arguments and time tags are read as they were written. That every well-formed packet is decoded
@@ -118,37 +121,40 @@ Proved for every datagram, at any time, whatever is waiting:
   Waiting cues that have come due run first, and then the new ones that are due. Each of those two
   groups runs by time, and ties run in the order that they arrived.
 - **Time.** A bundle is due at the later of its own time and its parent's, and doesn't run before
-  that. A tag gives the very microsecond that its sender meant, for any time from 1970 to 2100
-  that's at most a year ahead, except the instant of the wrap of 2036 (see NOTES.md).
-- **No holding up.** Whatever is due has run by the time a datagram or a timer has been handled,
-  however many cues wait for later. A packet's cues for later all wait if there's room, and are all
-  dropped if there isn't. One that's waiting loses only what a cancel calls off.
-- **Cancels.** A packet's cancels take from the earlier cues that aren't due yet all the changes of
-  the projectors that they name. What's left does just what it would have to the other projectors,
-  at the same times, and keeps every read-back. A cancel moves no grid. A message with nothing left
-  gives back its room before the packet's own cues ask for any. The sender gets one `/canceled` if
-  any projector was named, and otherwise none, and its count is exact.
+  that. A time tag is read to the microsecond, for any time from 1970 to 2100 that's at most a year
+  ahead, except the instant in February 2036 when tags wrap around. Beware that a cue for after that
+  instant runs at once if it's sent before February 2035.
+- **Cues for later.** However many wait, the server runs all that's due each time that it handles a
+  datagram or a timer. A packet's cues for later all wait if there's room, and are all dropped if
+  there isn't. One that's waiting loses only what a cancel calls off.
+- **Cancels.** A cancel calls off every change for its projectors that came in an earlier packet and
+  isn't due yet. The other projectors' changes run as they would have, and every read-back stays. A
+  cancel moves no grid. A message with nothing left to do gives back its room in time for the
+  packet's own cues. A packet whose cancels name any projector makes one `/canceled` for its sender,
+  with the exact count, and no other packet makes one.
 - **Read-backs.** Each cue's reply is for its own sender, and has just the settings that it asked
   for, with the values that they had at that point in the cue.
-- **Sleeping.** The wait that the loop asks for ends by the earliest cue's time, and within 100 ms
-  while any cue waits. A datagram or a timer is handled by a time that was read after that wait.
-- **Staying up.** Handling a datagram always ends, and can't panic, given enough memory and the
-  stack for 64 nested bundles. The counts of cues, their load and the messages that a cancel
-  affected are checked for overflow at run time.
+- **Waking up.** The server never asks to sleep past a cue's time, or for over 100 ms while a cue
+  waits. It reads the clock again each time that it wakes.
+- **Staying up.** Reading a packet and running its cues always ends, and can't crash the server, given
+  enough memory and the stack for 64 nested bundles. Its counts of cues and messages are checked for
+  overflow at run time. This doesn't cover saving, or sending replies.
 
-Proved about saving:
+Saving is mostly only tested, including that the right grids and cues reach the file. These parts are
+proved:
 - **A changed wall.** A projector gets a grid that was saved under its name, if there is one, and the
-  other grids stay saved. A saved message sets just the settings that it set when it arrived, on
-  those of its projectors that are still there.
-- **Going on.** The receiver starts with exactly the grids and cues that it's handed, with their
-  times and order. The rules above then hold for those cues too, and they take the same room.
-- **Read-backs.** A read-back's reply waits for the latest change that the saver has been told of. It
-  leaves without "not saved" only once that counts as saved, which takes a save that began after
-  the change was collected, and succeeded. The same holds for a `/canceled`.
-- **No waiting.** The loop that runs cues makes no call on a file.
+  other grids stay saved. A saved message moves only the projectors that it was saved for, as far as
+  they're still there.
+- **After a restart.** The server goes on from exactly the grids and cues that the start gives it,
+  with their times and order. The rules above hold for those cues too, and they take the same room.
+- **Waiting for the disk.** A read-back or a `/canceled` waits until all that came before it is
+  saved, or else says "not saved". Two steps of that are proved: a failed save never counts as saved,
+  and a reply whose save isn't known to be done leaves only with that warning. Keeping track of
+  which save each reply needs, and of which are done, is only tested.
+- **No files in the way.** The loop that runs cues never reads or writes a file.
 
-The proofs stop at the socket and the disk. They believe the system's clock and timer, and say nothing of how
-long the work takes. These are only tested:
+The proofs stop at the socket and the disk, and trust the system's clock and timer. These are only
+tested too:
 - that the loop waits as long as it asked to, runs the cues that are then due, and passes each
   datagram to the receiver
 - that checking one packet, whatever its patterns, delays other cues by under 30 ms, and so does a
