@@ -54,3 +54,59 @@ In a scratch copy, all of these slips together left every claim proved: the outb
 before its save, the saver says that there's nothing to wait for, a cue is saved with its messages
 reversed, passing changes to the saver panics, and `/canceled` is never sent. The committed code has
 none of them. README.md called some of that proved, and is corrected in the next commit.
+
+## 2027-01-06, a second look, at b7e77ae
+The code is the same as above. One small bug, which takes both a link and a failing disk. None was
+found in patterns, bundles, timing or cancels.
+
+### Bug: if `wall` is a link, a failed start removes the link, and can erase the cues that it led to
+1. Start with `--data D left`. Send left's scale 5 for an hour ahead, and stop.
+2. `mv D/wall D/north; ln -s north D/wall`, as one might to switch among walls. The server works
+   through such a link, and a good start or save keeps it.
+3. Start with `--data D --drop-cues left`, and fail the start's last sync, by running it under
+   `strace -f -e inject=fsync:error=EIO:when=5`. It exits with 1.
+
+**The right answer:** `wall` still leads to `north`, which still has the cue. README.md and NOTES.md
+say that a start that fails leaves what's saved as it was.
+
+**What it did:** `north` had lost the cue, and `wall` had become a plain file with the old contents.
+The error mentioned neither. The next start looked right, but its saves no longer reached `north`.
+Left's scale was set to 9 and read back. After a stop and `ln -sf north D/wall`, it read 1, and a
+cancel found no cue. With `when=4`, the link is lost too, but `north` keeps its cue.
+
+### More gaps that could hurt, for the owner to decide
+Each was seen on the built server.
+- **A cancel that arrives in time can still miss its cue,** since a packet counts from when the server
+  reads it. With 99,000 cues waiting, a cancel was sent 0.25 s before its cue's time, behind 63
+  cancels for other projectors. The grid moved, and the reply was `/canceled 0`. It also moved when
+  the cancel was behind 100 packets of the longest patterns.
+- **One server can overwrite another wall's folder.** With `--data current`, the link `current` was
+  turned from the folder `north` to `south` while the server ran. Its next change replaced south's
+  wall with north's, and never reached `north`, with no warning. The ticket's ruling on a replaced file
+  may cover that. It's close to the first review's bug, but needs no second server.
+- **Another program can take a share of the cues.** Run by the same user, a socket with `SO_REUSEPORT`
+  bound the live server's port, and got the packets of 21 of 40 senders. Neither side saw an error.
+  That's the library's way of listening. A second copy of this server is refused, as it should be.
+- **Cancel-and-replace can leave no plan at all.** If the replacement doesn't fit in the room, it's
+  dropped with an error, and the old plan is still called off.
+- **A cancel in a bundle stamped "now" is refused if the sender's clock is fast,** even by 5 ms.
+- **Some mistyped cancels get no reply:** `/*/lfet/cancel` and `/Projector/left/cancel`.
+- **A stale cue overwrites a newer one.** A bundle for an hour ago undid one for a second ago.
+- **One start with the clock ahead uses up saved cues.** With it two hours fast, a cue for an hour
+  ahead ran, and was saved as done. Nothing was printed about it.
+
+### What was tried, on the built server
+- Setting the clock, as the server alone saw it: 30,000 random steps against a new model, with jumps
+  both ways, cancels, kills and stops, in 1970, 2027, 2035, 2038, 2100 and across the wrap of 2036.
+  Every value and count agreed, and a cue followed a jump forward in 73 ms.
+- A folder saved by the version before cancels, with its 64 names reversed. Restarts with full rooms
+  of six shapes, and with -0 and the smallest float. Nothing was lost.
+- About 12 million packets of six kinds, from senders that close at once. Memory stayed level.
+- Packets among cues that were 20 µs or 1 ms apart. None was lost, or waited over 1 ms.
+- Kills, SIGHUP and stops during a flood, with 99,000 cues waiting. A kill lost at most 0.17 s.
+  Pausing the process for 45 s among cancels, and cancels in a full room while the disk hung.
+- Eight kinds of error from the socket, on receiving and on sending. At worst one reply was lost.
+- Two starts at once, 1,000 times on one port and 300 on one new folder. Both never started.
+- `wall` as zeros, a folder, or a link out of the folder: each start failed cleanly. As a named pipe,
+  the start hung and ignored SIGTERM. `--data x/.` is refused as an invalid path, though `.` works.
+- Not tried: a real power cut, a disk that's really full, or any network but the loopback.
