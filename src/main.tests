@@ -1,7 +1,8 @@
 // These tests run the real main on a simulated network and clock.
+import file_details { link_target, make_symlink }
 import tasks
 import server/scenarios {
-  DiskFault, becomes_true, checkpoint, close, kill, move_clock, power_loss, read_file,
+  DiskFault, becomes_true, checkpoint, close, kill, main_host, move_clock, power_loss, read_file,
   read_file_bytes, run_command, send_sigterm, set_disk_fault, start, udp_connect_to, wait,
   write_bytes, write_file,
 }
@@ -664,5 +665,33 @@ test "whatever fails as painters cancel at once, each keeps the old plan or has 
       found = read("{name}/[sr]*")
       expect found == "1 3" or (found == "5 0" and not were_answered[i])
     }
+  })
+}
+
+// Works on the server's disk, as someone at its machine might.
+fn by_hand(work: fn() fails io.Error) {
+  main_host().run_function(() => work() catch e { panic("{e}") })
+}
+
+test "fault case 7: a failed start leaves a link at `wall`, and the file that it leads to" {
+  with_data(() => {
+    tell(bundle_at(Clock.now() + 1h, [set("left/scale", 5.0)]))
+    _ = read("left/scale")
+    send_sigterm()
+    by_hand(() => {
+      io.rename("wall-data/wall", "wall-data/north")
+      make_symlink("north", "wall-data/wall")
+    })
+
+    before = read_file_bytes("wall-data/north")
+    set_disk_fault(:error_after(each(0..5)))
+    expect run_command("--listen 127.0.0.1:8090 --data wall-data --drop-cues left").exit_code == 1
+    set_disk_fault(:ok)
+    expect before is not none and read_file_bytes("wall-data/north") == before
+    by_hand(() => { expect link_target("wall-data/wall") == "north".bytes })
+
+    start(keeping("left right"))
+    expect send("ann", cancel("left")) == canceled(1)
+    expect read_file_bytes("wall-data/north") != before
   })
 }
