@@ -1,3 +1,4 @@
+import file_details { link_target, make_symlink }
 import system { FakeDisk }
 import ./grid { Grid }
 import ./roster { Group }
@@ -73,4 +74,66 @@ test "a power cut during a start isn't damage" {
   found = start("data", left_only(), false)
   expect found == show or found == Saved { ..show, cues: [] }
   expect io.list_names("data") == ["wall"]
+}
+
+// The ways that `wall` can stand for the file in the folder /here/data. /here/way is a link to
+// that.
+table Layout | file: Str   | links: List<(Text, Text)> {
+  plain      | "wall"      | []
+  beside     | "north"     | [("wall", "north")]
+  chained    | "north"     | [("wall", "./latest"), ("latest", "north")]
+  below      | "old/north" | [("wall", "shows/north"), ("shows", "old")]
+  roundabout | "north"     | [("wall", "../data/north")]
+  absolute   | "north"     | [("wall", "/here/way/north")]
+}
+
+fn Layout.make(self, has_show: Bool) {
+  io.make_folders("data/old")
+  make_symlink("data", "way")
+  if has_show {
+    _ = save_a_show()
+    io.rename("data/wall", system.any_path("data/{@file}"))
+  }
+
+  for (name, target) in @links { make_symlink(system.any_path(target), "data/{name}") }
+}
+
+// Every name in a folder, with its kind and what it holds or leads to.
+fn all_in(folder: Path) -> List<(Text, system.FileKind, List<u8>)> {
+  top = io.Folder.open_to_read(folder)
+  top
+    .walk(enter: _ => true)
+    .map(
+      entry => (
+        entry.name,
+        entry.stat.kind,
+        match entry.stat.kind {
+          :file => top.read(entry.name)
+          :link => file_details.link_target_in(top, entry.name)
+          else => List<u8>()
+        },
+      )
+    )
+}
+
+test "whatever is in the folder, a failed start changes nothing, and a good one just the file" {
+  layout = each(Layout.all)
+  layout.make(has_show: each(true, false))
+  before = all_in("data")
+  if each(true, false) {
+    Fs.failing_changes = [each(0..20)]
+  } else {
+    Fs.syncs_before_failure = each(0..6)
+  }
+
+  state = start("data", left_only(), true) catch _ {
+    expect all_in("data") == before
+    return
+  }
+
+  expect Fs.files["data/{layout.file}"] == state.encode()
+
+  // If the spare couldn't be removed, that's left to the next start.
+  expect all_in("data").filter(it => it.0 != layout.file and it.0 != "wall.spare")
+    == before.filter(it => it.0 != layout.file)
 }
