@@ -1,5 +1,6 @@
 // The data folder. It has one file, which each save replaces whole, so a crash leaves the old one
 // or the new one, and anything else is damage.
+import file_details
 import io
 import ./saved { Saved, nothing_saved }
 import ./wall { Wall }
@@ -26,9 +27,16 @@ pub fn lock(folder: Path) -> io.Lock {
 // Returns what the server goes on from. That's saved first, which shows that the folder can be
 // written, and makes sure that the cues that were dropped never come back.
 pub fn start(folder: Path, wall: Wall, drops_cues: Bool) -> Saved {
-  before = io.read(file_in(folder)) catch io.Error { reason: :missing, .. } {
+  // A save can fail after it has replaced the file, and a failed start mustn't change anything. If
+  // `wall` is a link, it's the file behind it that has to be put back.
+  file = file_details.resolve_link(file_in(folder))
+  before = io.read(file) catch io.Error { reason: :missing, .. } {
     fresh = nothing_saved.fitted_to(wall)
-    save(folder, fresh)
+    save(folder, fresh) catch e {
+      io.remove(file) catch _ {}  // `e` is the failure to report.
+      fail e
+    }
+
     return fresh
   }
 
@@ -36,12 +44,11 @@ pub fn start(folder: Path, wall: Wall, drops_cues: Bool) -> Saved {
   if drops_cues { found.cues.clear() }
   fitted = found.fitted_to(wall)
 
-  // A save can fail after it has replaced the file, and a failed start mustn't change anything.
   spare: Path = "{folder}/wall.spare"
   io.remove(spare, durable: false)
-  io.stage(file_in(folder), before, at: spare)
+  io.stage(file, before, at: spare)
   save(folder, fitted) catch e {
-    put_back(spare, file_in(folder)) catch _ {}  // `e` is the failure to report.
+    put_back(spare, file) catch _ {}  // `e` is the failure to report.
     fail e
   }
 
