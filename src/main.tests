@@ -3,8 +3,8 @@ import file_details { link_target, make_symlink }
 import tasks
 import server/scenarios {
   DiskFault, becomes_true, checkpoint, close, kill, main_host, move_clock, power_loss, read_file,
-  read_file_bytes, run_command, send_sigterm, set_disk_fault, start, udp_connect_to, wait,
-  write_bytes, write_file,
+  read_file_bytes, run_command, send_sigterm, set_disk_fault, start, start_command, udp_connect_to,
+  wait, write_bytes, write_file,
 }
 import ./osc { Packet }
 import ./packets { ask, bundle, bundle_at, cancel, message, move }
@@ -693,5 +693,101 @@ test "fault case 7: a failed start leaves a link at `wall`, and the file that it
     start(keeping("left right"))
     expect send("ann", cancel("left")) == canceled(1)
     expect read_file_bytes("wall-data/north") != before
+  })
+}
+
+fn turn_link(target: Path) {
+  io.remove("current")
+  make_symlink(target, "current")
+}
+
+fn copy_folder(from: Path, to: Path) {
+  io.make_folders(to)
+  io.copy_file("{from}/wall", "{to}/wall")
+}
+
+fn start_in(folder: Str) {
+  start(["--listen", "127.0.0.1:8090", "--data", folder, "left"])
+  _ = read("left/scale")
+}
+
+fn stop() -> List<Int> {
+  since = checkpoint()
+  send_sigterm()
+  since.exit_codes()
+}
+
+// Left's scale is 2 in north and 3 in south. The server's folder is `current`, a link to north.
+fn with_linked_data(scenario: fn()) {
+  with_data(() => {
+    for (name, scale) in [("north", 2), ("south", 3)] {
+      start_in(name)
+      tell(set("left/scale", F32(scale)))
+    }
+
+    by_hand(() => turn_link("north"))
+    start_in("current")
+    scenario()
+  })
+}
+
+test "fault case 1: a link to the data folder is followed once" {
+  with_linked_data(() => {
+    by_hand(() => turn_link("south"))
+    tell(set("left/scale", 9.0))
+    expect read("left/scale") == "9" and stop() == [0]
+    start_in("north")
+    expect read("left/scale") == "9"
+    start_in("south")
+    expect read("left/scale") == "3"
+  })
+}
+
+test "fault case 2: a server whose folder was replaced leaves the new one to its new owner" {
+  with_data(() => {
+    start_in("D")
+    by_hand(() => if each(true, false) {
+      io.remove_tree("D")
+    } else {
+      io.rename("D", "aside")
+      copy_folder("aside", "D")
+    })
+
+    second = start_command("--listen 127.0.0.1:8091 --data D right")
+    expect becomes_true(1s, () => second.stdout().contains("listening"))
+    udp_connect_to("cat", 8091)
+    expect send("cat", set("right/scale", 50.0)) is none
+    expect send("cat", get("right/scale")) == set("right/scale", 50.0)
+    tell(set("left/scale", 6.0))
+    expect read("left/scale") == "not saved 6"
+
+    second.signal(:term)
+    expect second.wait_for_exit(5s) == 0 and stop() == [1]
+    start(["--listen", "127.0.0.1:8090", "--data", "D", "left", "right"])
+    expect read("*/scale") == "1 50"
+  })
+}
+
+test "fault case 3: saving fails while a copy has the folder's place, and works once it's back" {
+  with_data(() => {
+    start_in("D")
+    before = read_file_bytes("D/wall")
+    by_hand(() => {
+      io.rename("D", "aside")
+      copy_folder("aside", "D")
+    })
+
+    tell(set("left/scale", 6.0))
+    expect read("left/scale") == "not saved 6"
+    expect before is not none and read_file_bytes("D/wall") == before
+    by_hand(() => {
+      io.remove_tree("D")
+      io.rename("aside", "D")
+    })
+
+    expect becomes_true(2s, () => read("left/scale") == "6")
+    kill()
+    start([])
+    expect read("left/scale") == "6"
   })
 }
