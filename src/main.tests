@@ -791,3 +791,60 @@ test "fault case 3: saving fails while a copy has the folder's place, and works 
     expect read("left/scale") == "6"
   })
 }
+
+// What has the name `north`. The server's own folder is `aside` while something else does.
+type Occupant = own_folder | nothing | empty_folder | copied_folder | link_to_south
+
+fn Occupant.move_in(self) {
+  if self is not :own_folder { io.rename("north", "aside") }
+  match self {
+    :own_folder | :nothing => {}
+    :empty_folder => io.make_folders("north")
+    :copied_folder => copy_folder("aside", "north")
+    :link_to_south => make_symlink("south", "north")
+  }
+}
+
+fn Occupant.move_out(self) {
+  if self is :own_folder { return }
+  io.remove_tree("north")
+  io.rename("aside", "north")
+}
+
+test "however folders and links are moved, a server saves to its own or says that it can't" (
+  turns: [(Occupant, Bool); 4],
+) {
+  with_linked_data(() => {
+    for turn, (occupant, is_link_turned) in turns {
+      by_hand(() => {
+        occupant.move_in()
+        if is_link_turned { turn_link("south") } else { turn_link("north") }
+      })
+
+      is_home = occupant is :own_folder
+      others = ["south/wall", "aside/wall", "north/wall"].first_items(if is_home { 2 } else { 3 })
+      before = others.map(file => read_file_bytes(file))
+      tell(set("left/scale", F32(10 + turn)))
+      wait(300ms)
+      expect read("left/scale") == if is_home { "{10 + turn}" } else { "not saved {10 + turn}" }
+      expect others.map(file => read_file_bytes(file)) == before
+      by_hand(() => occupant.move_out())
+    }
+
+    expect stop() == [0]
+    start_in("north")
+    expect read("left/scale") == "13"
+  })
+}
+
+test "a swap in the middle of a save leaves the other folder alone, and isn't called saved" {
+  with_linked_data(() => {
+    before = read_file_bytes("south/wall")
+    set_disk_fault(:slow(1s))
+    tell(bundle([set("left/scale", 9.0), get("left/scale")]))
+    wait(each(500ms, 1500ms))
+    by_hand(() => { expect io.swap("north", "south", durable: false) })
+    expect listen("ann", 10s) == bundle([error("not saved"), set("left/scale", 9.0)])
+    expect read_file_bytes("north/wall") == before and stop() == [1]
+  })
+}
