@@ -18,28 +18,27 @@ fn save_a_show() -> Saved {
     cues: [SavedCue { due: Moment.epoch(), moves }],
   }
 
-  io.make_folders("data")
-  save("data", show)
+  open("data").save(show)
   show
 }
 
 test "a new folder starts with the usual values, and only one server can have it" {
-  _lock = lock("shows/data")
-  expect start("shows/data", left_only(), false).projectors == left_only().projectors
-  expect lock("shows/data") fails Refusal.in_use
+  data = open("shows/data")
+  expect data.start(left_only(), false).projectors == left_only().projectors
+  expect open("shows/data") fails Refusal.in_use
 }
 
 test "cues that a start drops are gone for good" {
   show = save_a_show()
-  expect start("data", left_only(), false) == show
+  expect open("data").start(left_only(), false) == show
   _ = if each(true, false) {
-    start("data", left_only(), true)
+    open("data").start(left_only(), true)
   } else {
-    start("data", Wall(["right"]), false)
+    open("data").start(Wall(["right"]), false)
   }
 
   Disk.restart(each(0..10))
-  found = start("data", left_only(), false)
+  found = open("data").start(left_only(), false)
   expect found.projectors == show.projectors and found.cues.is_empty()
   expect io.list_names("data") == ["wall"]
 }
@@ -48,17 +47,18 @@ test "a damaged or unreadable file stops a start, and is left alone" {
   _ = save_a_show()
   damaged = List.filled(each(0, 100), u8('x'))
   Fs.files["data/wall"] = damaged
-  expect start("data", left_only(), each(true, false)) fails Refusal.damaged("data/wall")
+  expect open("data").start(left_only(), each(true, false)) fails Refusal.damaged("data/wall")
 
   Fs.denied = ["data/wall"]
-  expect start("data", left_only(), false) fails io.Error { reason: :denied, .. }
+  expect open("data").start(left_only(), false) fails io.Error { reason: :denied, .. }
   expect Fs.files["data/wall"] == damaged and io.list_names("data") == ["wall"]
 }
 
 test "a start that fails at any step leaves what's saved as it was" {
   show = save_a_show()
+  data = open("data")
   Fs.failing_changes = [each(0..20)]
-  _ = start("data", left_only(), true) catch _ {
+  _ = data.start(left_only(), true) catch _ {
     expect Fs.files["data/wall"] == show.encode() and io.list_names("data") == ["wall"]
     return
   }
@@ -68,10 +68,10 @@ test "a start that fails at any step leaves what's saved as it was" {
 
 test "a power cut during a start isn't damage" {
   show = save_a_show()
-  Disk.power_loss_after = each(0..16)
-  _ = start("data", left_only(), true) catch _ { show }
+  Disk.power_loss_after = each(0..20)
+  _ = open("data").start(left_only(), true) catch _ { show }
   Disk.restart(each(0..10))
-  found = start("data", left_only(), false)
+  found = open("data").start(left_only(), false)
   expect found == show or found == Saved { ..show, cues: [] }
   expect io.list_names("data") == ["wall"]
 }
@@ -126,7 +126,7 @@ test "whatever is in the folder, a failed start changes nothing, and a good one 
     Fs.syncs_before_failure = each(0..6)
   }
 
-  state = start("data", left_only(), true) catch _ {
+  state = open("data").start(left_only(), true) catch _ {
     expect all_in("data") == before
     return
   }
@@ -136,4 +136,26 @@ test "whatever is in the folder, a failed start changes nothing, and a good one 
   // If the spare couldn't be removed, that's left to the next start.
   expect all_in("data").filter(it => it.0 != layout.file and it.0 != "wall.spare")
     == before.filter(it => it.0 != layout.file)
+}
+
+test "saves follow a link at `wall`, even once the link to the folder has been turned" {
+  layout = each(Layout.all)
+  layout.make(has_show: true)
+  make_symlink("data", "current")
+  data = open("current")
+  io.make_folders("other")
+  io.remove("current")
+  make_symlink("other", "current")
+  data.save(nothing_saved)
+  expect Fs.files["data/{layout.file}"] == nothing_saved.encode() and all_in("other").is_empty()
+}
+
+test "a link that loops, leaves the folder or leads to the spare stops a start" {
+  contents = save_a_show().encode()
+  Fs.files["north"] = contents
+  io.rename("data/wall", "data/wall.spare")
+  make_symlink(system.any_path(each("wall", "../north", "wall.spare")), "data/wall")
+  before = all_in("data")
+  expect open("data").start(left_only(), true) fails io.Error { .. }
+  expect all_in("data") == before and Fs.files["north"] == contents
 }

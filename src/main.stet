@@ -157,11 +157,9 @@ fn main() -> u8 {
   }
 
   with Saving = Ledger() {
-    data = options.data?.path() else return serve_until_stopped(socket, listen, Receiver(wall))
-    _lock = folder.lock(data) catch e { return io.report(1, "mural: {e}") }
-    start = folder.start(data, wall, options.drop_cues) catch e {
-      return io.report(1, "mural: {e}")
-    }
+    path = options.data?.path() else return serve_until_stopped(socket, listen, Receiver(wall))
+    data = folder.open(path) catch e { return io.report(1, "mural: {e}") }
+    start = data.start(wall, options.drop_cues) catch e { return io.report(1, "mural: {e}") }
 
     // Core 0 is this one, which runs the cues.
     (_, code) = tasks.all(

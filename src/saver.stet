@@ -3,7 +3,7 @@
 import io
 import tasks
 import ./backlog { Backlog, Event }
-import ./folder
+import ./folder { DataFolder }
 import ./grid { Grid }
 import ./saved { Saved }
 
@@ -69,7 +69,7 @@ pub fn Ledger.status(self) -> Status {
 
 // Returns once the ledger is closed, and it has tried to save all that was noted. `start` is what
 // the folder holds now, and `tried` is woken after each try.
-pub fn keep_saving(data: Path, start: Saved, tried: tasks.Notify) {
+pub fn keep_saving(data: DataFolder, start: Saved, tried: tasks.Notify) {
   var state = copy start, progress = Progress {}
   while fell_behind.wait_until(
     forever,
@@ -87,11 +87,12 @@ pub fn keep_saving(data: Path, start: Saved, tried: tasks.Notify) {
   }
 }
 
-fn try_to_save(data: Path, edit state: Saved, before: Progress) -> Progress {
+fn try_to_save(data: DataFolder, edit state: Saved, before: Progress) -> Progress {
   // A revision only counts as saved once a save that began after it was taken has succeeded.
-  claim before folder.save { Backlog.apply_to called }
-  claim before Saving.take_backlog { folder.save never called }
-  claim result.is_failing == not (io.save returned _)
+  claim before DataFolder.save { Backlog.apply_to called }
+  claim before Saving.take_backlog { DataFolder.save never called }
+  claim result.is_failing == not (DataFolder.save returned _)
+  claim result.is_failing or io.Folder.save returned _
   claim if result.is_failing {
     result.saved == before.saved
   } else {
@@ -100,7 +101,7 @@ fn try_to_save(data: Path, edit state: Saved, before: Progress) -> Progress {
 
   (backlog, revision) = Saving.take_backlog()
   backlog.apply_to(edit state)
-  folder.save(data, state) catch e {
+  data.save(state) catch e {
     if not before.is_failing { Log.line("mural: can't save, and will keep trying: {e}") }
     return Progress { ..before, is_failing: true }
   }

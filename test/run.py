@@ -330,6 +330,32 @@ def check_refused_writes(folder):
         assert server.wait(20) == 1
 
 
+def check_moved_folders(top):
+    """Only the built server has package.stet's limits, which judge a path by where it leads."""
+    north, south, current = (f"{top}/{name}" for name in ["north", "south", "current"])
+    scale = "/projector/left/scale"
+    os.makedirs(north)
+    os.makedirs(south)
+    os.symlink("north", current)
+    with started(["--data", f"{current}/new", "left"]) as (_, painter):
+        os.remove(current)
+        os.symlink("south", current)
+        os.rename(f"{north}/new/wall", f"{north}/new/linked")
+        os.symlink(os.path.abspath(f"{north}/new/linked"), f"{north}/new/wall")
+        assert ask(painter, bundle([message(scale, 9), message(scale)])) == message(scale, 9.0)
+
+        os.rename(north, f"{top}/aside")
+        os.makedirs(f"{north}/new")
+        assert b"not saved" in ask(painter, bundle([message(scale, 6), message(scale)]))
+        assert os.listdir(south) == os.listdir(f"{north}/new") == []
+
+    os.rmdir(f"{north}/new")
+    os.rename(f"{top}/aside", north)
+    with started(["--data", f"{north}/new", "left"]) as (_, painter):
+        assert ask(painter, message(scale)) == message(scale, 9.0)
+        assert os.path.islink(f"{north}/new/wall")
+
+
 def check_largest_show(folder):
     """100,000 cues wait, and each sets three settings of 64 projectors."""
     words = ["--data", folder, *LONGEST_NAMES]
@@ -389,5 +415,6 @@ with tempfile.TemporaryDirectory(dir=".") as top:
         run(["--data", f"{top}/{check.__name__}", "left", "right"], check, stop=signal.SIGINT)
     run(["--data", f"{top}/packets", *LONGEST_NAMES], check_largest_packets)
     run(["--data", f"{top}/cancels", *LONGEST_NAMES], check_cancels_in_full_schedule)
-    for check in [check_kills, check_refused_writes, check_largest_show, check_folder_size]:
+    for check in [check_kills, check_refused_writes, check_moved_folders, check_largest_show,
+                  check_folder_size]:
         check(f"{top}/{check.__name__}")
