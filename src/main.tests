@@ -848,3 +848,38 @@ test "a swap in the middle of a save leaves the other folder alone, and isn't ca
     expect read_file_bytes("north/wall") == before and stop() == [1]
   })
 }
+
+// Starts the server, and returns what it has written on standard error by the time that it listens.
+fn warnings_of(words: Str) -> Text {
+  server = start_command(keeping(words).join(" "))
+  expect becomes_true(1s, () => server.stdout().contains("listening"))
+  warnings = server.stderr()
+  server.signal(:term)
+  expect server.wait_for_exit(5s) == 0 and server.stderr() == warnings
+  warnings
+}
+
+test "fault case 6: a start that succeeds says once which projectors lose cues" {
+  with_data(() => {
+    start(keeping("right middle left"))
+    tell(bundle_at(Clock.now() + 1h, [set("left/scale", 5.0), set(`{left,right}/rotation`, 10.0)]))
+    _ = read("left/scale")
+    send_sigterm()
+
+    set_disk_fault(:error_after(4))
+    failed = run_command(keeping("lfet").join(" "))
+    expect failed.exit_code == 1 and not failed.stderr.contains("left out")
+    set_disk_fault(:ok)
+
+    if each(true, false) {
+      expect warnings_of("lfet").lines() == [
+        "mural: left is left out; waiting messages lost: 2",
+        "mural: right is left out; waiting messages lost: 1",
+      ]
+    } else {
+      expect warnings_of("--drop-cues lfet") == ""
+    }
+
+    expect warnings_of("lfet") == ""
+  })
+}
