@@ -883,3 +883,33 @@ test "fault case 6: a start that succeeds says once which projectors lose cues" 
     expect warnings_of("lfet") == ""
   })
 }
+
+// In ASCII order, with characters that a log would escape.
+const odd_names: List<Text> = [`"quoted"`, "Z", `a\b`, "p10", "p9"]
+
+fn chosen(picks: [Bool; 5]) -> List<Text> {
+  odd_names.filter(name => odd_names.find(name) is some(at) and picks[at])
+}
+
+test "whatever the wall becomes, each waiting message that a projector loses is told of" (
+  cues: [([Bool; 5], Bool); 4],
+  staying: [Bool; 5],
+) {
+  with_data(() => {
+    start(keeping("left {odd_names.reversed().join(" ")}"))
+    for (targets, is_overdue) in cues {
+      change = set("\{left,{chosen(targets).join(",")}}/[sr]*", 2.0)
+      due = Clock.now() + if is_overdue { 1s } else { 1h }
+      tell(bundle_at(due, [change, get("*/scale"), change]))
+    }
+
+    send_sigterm()
+    wait(2s)
+    expected = odd_names.filter(name => not chosen(staying).has(name)).filter_map(name => {
+      lost = 2 * cues.count(((targets, _)) => chosen(targets).has(name))
+      if lost == 0 { none } else { "mural: {name} is left out; waiting messages lost: {lost}\n" }
+    })
+
+    expect warnings_of("left {chosen(staying).join(" ")}") == expected.join("")
+  })
+}
