@@ -3,7 +3,7 @@
 import file_details
 import io
 import system
-import ./saved { Saved, nothing_saved }
+import ./saved { Loss, Saved, nothing_saved }
 import ./wall { Wall }
 
 pub type Refusal = in_use | displaced | damaged(file: Text)
@@ -33,9 +33,11 @@ pub fn open(given_path: Path) -> DataFolder {
   DataFolder { handle, lock, real_path: system.any_path(io.real_path(given_path)), given_path }
 }
 
+pub data Start { state: Saved, losses: List<Loss> = [] }
+
 // Returns what the server goes on from. That's saved first, which shows that the folder can be
 // written, and makes sure that the cues that were dropped never come back.
-pub fn DataFolder.start(self, wall: Wall, drops_cues: Bool) -> Saved {
+pub fn DataFolder.start(self, wall: Wall, drops_cues: Bool) -> Start {
   // A save can fail after it has replaced the file, and a failed start mustn't change anything.
   file = @find_file()
   before = @handle.read(file) catch io.Error { reason: :missing, .. } {
@@ -45,7 +47,7 @@ pub fn DataFolder.start(self, wall: Wall, drops_cues: Bool) -> Saved {
       fail e
     }
 
-    return fresh
+    return Start { state: fresh }
   }
 
   var found = saved.decode(before) else fail Refusal.damaged(@handle.name_of(wall_name))
@@ -60,7 +62,7 @@ pub fn DataFolder.start(self, wall: Wall, drops_cues: Bool) -> Saved {
   }
 
   @handle.remove(spare_name, durable: false) catch _ {}  // The next start removes it otherwise.
-  fitted
+  Start { state: fitted, losses: found.losses_on(wall) }
 }
 
 // A durable rename would sync first, and so do nothing on a disk whose syncs fail.

@@ -24,13 +24,13 @@ fn save_a_show() -> Saved {
 
 test "a new folder starts with the usual values, and only one server can have it" {
   data = open("shows/data")
-  expect data.start(left_only(), false).projectors == left_only().projectors
+  expect data.start(left_only(), false).state.projectors == left_only().projectors
   expect open("shows/data") fails Refusal.in_use
 }
 
 test "cues that a start drops are gone for good" {
   show = save_a_show()
-  expect open("data").start(left_only(), false) == show
+  expect open("data").start(left_only(), false).state == show
   _ = if each(true, false) {
     open("data").start(left_only(), true)
   } else {
@@ -38,7 +38,7 @@ test "cues that a start drops are gone for good" {
   }
 
   Disk.restart(each(0..10))
-  found = open("data").start(left_only(), false)
+  found = open("data").start(left_only(), false).state
   expect found.projectors == show.projectors and found.cues.is_empty()
   expect io.list_names("data") == ["wall"]
 }
@@ -69,9 +69,9 @@ test "a start that fails at any step leaves what's saved as it was" {
 test "a power cut during a start isn't damage" {
   show = save_a_show()
   Disk.power_loss_after = each(0..20)
-  _ = open("data").start(left_only(), true) catch _ { show }
+  _ = open("data").start(left_only(), true) catch _ {}
   Disk.restart(each(0..10))
-  found = open("data").start(left_only(), false)
+  found = open("data").start(left_only(), false).state
   expect found == show or found == Saved { ..show, cues: [] }
   expect io.list_names("data") == ["wall"]
 }
@@ -126,12 +126,12 @@ test "whatever is in the folder, a failed start changes nothing, and a good one 
     Fs.syncs_before_failure = each(0..6)
   }
 
-  state = open("data").start(left_only(), true) catch _ {
+  start = open("data").start(left_only(), true) catch _ {
     expect all_in("data") == before
     return
   }
 
-  expect Fs.files["data/{layout.file}"] == state.encode()
+  expect Fs.files["data/{layout.file}"] == start.state.encode()
 
   // If the spare couldn't be removed, that's left to the next start.
   expect all_in("data").filter(it => it.0 != layout.file and it.0 != "wall.spare")

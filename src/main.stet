@@ -161,13 +161,18 @@ fn main() -> u8 {
     data = folder.open(path) catch e { return io.report(1, "mural: {e}") }
     start = data.start(wall, options.drop_cues) catch e { return io.report(1, "mural: {e}") }
 
+    for loss in start.losses {
+      io.print_error("mural: {loss.name} is left out; waiting messages lost: {loss.messages}")
+    }
+
     // Core 0 is this one, which runs the cues.
     (_, code) = tasks.all(
       () => cores.each(2, core => if core == 1 {
-        saver.keep_saving(data, start, reply_may_be_ready)
+        saver.keep_saving(data, start.state, reply_may_be_ready)
       }),
       () => {
-        code = serve_until_stopped(socket, listen, Receiver.resume(wall, start, no_sender: none))
+        receiver = Receiver<Sender>.resume(wall, start.state, no_sender: none)
+        code = serve_until_stopped(socket, listen, receiver)
         Saving.close()
         code
       },

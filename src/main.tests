@@ -1,5 +1,6 @@
 // These tests run the real main on a simulated network and clock.
 import file_details { link_target, make_symlink }
+import shlex
 import tasks
 import server/scenarios {
   DiskFault, becomes_true, checkpoint, close, kill, main_host, move_clock, power_loss, read_file,
@@ -851,7 +852,7 @@ test "a swap in the middle of a save leaves the other folder alone, and isn't ca
 
 // Starts the server, and returns what it has written on standard error by the time that it listens.
 fn warnings_of(words: Str) -> Text {
-  server = start_command(keeping(words).join(" "))
+  server = start_command(shlex.join(keeping(words)))
   expect becomes_true(1s, () => server.stdout().contains("listening"))
   warnings = server.stderr()
   server.signal(:term)
@@ -885,7 +886,7 @@ test "fault case 6: a start that succeeds says once which projectors lose cues" 
 }
 
 // In ASCII order, with characters that a log would escape.
-const odd_names: List<Text> = [`"quoted"`, "Z", `a\b`, "p10", "p9"]
+const odd_names: List<Text> = [`24"`, "Z", `a\b`, "p10", "p9"]
 
 fn chosen(picks: [Bool; 5]) -> List<Text> {
   odd_names.filter(name => odd_names.find(name) is some(at) and picks[at])

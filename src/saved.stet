@@ -60,6 +60,21 @@ pub fn decode(contents: [u8]) -> Saved? {
   bytes.try_decode<Saved>(body)
 }
 
+// How many waiting messages would have changed a projector that's left out.
+pub data Loss { name: Name, messages: Int }
+
+// Returns what `fitted_to` takes from the cues, in the order of the names.
+pub fn Saved.losses_on(self, wall: Wall) -> List<Loss> {
+  var losses = List<Loss>()
+  for place, projector in @projectors {
+    if wall.projectors.any(named => named.name == projector.name) { continue }
+    messages = @cues.sum(cue => cue.moves.count(move => move.targets.has(place)))
+    if messages > 0 { losses.push(Loss { name: projector.name, messages }) }
+  }
+
+  losses.sorted_by(loss => loss.name[..])
+}
+
 // Returns what's kept once the wall is this one. A newcomer has the grid that it has on `wall`.
 pub fn Saved.fitted_to(self, wall: Wall) -> Saved {
   claim result.names() == wall.names()
