@@ -16,6 +16,8 @@ PORT = int(os.environ["PORT"])
 MAX_DATAGRAM = 65507
 LONGEST_NAMES = [f"{i:032}" for i in range(64)]
 MAX_DELAY = 0.03  # in seconds, that one packet may cause. It leaves room for a slow machine.
+MAX_BURST_DELAY = 0.05  # that a burst of cancels may cause
+SHORT_NAMES = [f"p{i}" for i in range(64)]
 
 
 def string(text):
@@ -70,9 +72,9 @@ def check_timing(painter):
     assert 0 <= late < 5
 
 
-def is_ever_prompt(measure_delay):
+def is_ever_prompt(measure_delay, limit=MAX_DELAY):
     """A busy machine can spoil one try, but slow code spoils them all."""
-    return any(measure_delay() < MAX_DELAY for _ in range(10))
+    return any(measure_delay() < limit for _ in range(10))
 
 
 def check_cue_behind_long_pattern(painter):
@@ -208,6 +210,71 @@ def check_cancels_in_full_schedule(painter):
         return max(delays)
 
     assert is_ever_prompt(longest_delay), "a cancel held up the cues"
+
+
+def burst(painter, packets):
+    """Sends cancels without a pause. Returns how long the next packet waited, and their counts."""
+    planners = [connect() for _ in packets[::100]]  # Each one's replies fit in its socket's buffer.
+    start = time.monotonic()
+    for i, packet in enumerate(packets):
+        planners[i // 100].send(packet)
+    assert b"nothing matches" in ask(painter, message("/projector/none/scale"))
+    delay = time.monotonic() - start
+    replies = [planners[i // 100].recv(65536) for i in range(len(packets))]
+    assert all(reply.startswith(b"/canceled\0") for reply in replies)
+    return delay, [struct.unpack(">i", reply[-4:])[0] for reply in replies]
+
+
+def cancel(name):
+    return message(f"/projector/{name}/cancel")
+
+
+def fill_room(painter, changes):
+    """Each change waits for a time of its own, over an hour ahead."""
+    later = time.time() + 3700
+    cues = [bundle([change], at=later + i / 100) for i, change in enumerate(changes)]
+    each = (MAX_DATAGRAM - 16) // (4 + max(map(len, cues)))
+    for i in range(0, len(cues), each):
+        painter.send(bundle(cues[i:i + each]))
+        assert b"nothing matches" in ask(painter, message("/projector/none/scale"))
+
+
+def check_cancel_behind_cancels(painter):
+    """Fault case 4."""
+    scale = "/projector/p0/scale"
+
+    def delay_of_burst():
+        fill_room(painter, [message("/projector/*/rotation", 5)] * 99_000)
+        due = time.time() + 1
+        painter.send(bundle([message(scale, 5)], at=due))
+        time.sleep(0.75)
+        delay, counts = burst(painter, [cancel(name) for name in SHORT_NAMES[1:] + ["p0"]])
+        print(f"64 cancels for different projectors: {delay * 1000:.1f} ms")
+        assert counts == [99_000] * 63 + [99_001], counts
+        time.sleep(0.3)
+        assert ask(painter, message(scale)) == message(scale, 1.0)
+        return delay
+
+    assert is_ever_prompt(delay_of_burst, MAX_BURST_DELAY)
+
+
+def check_cancels_beside_full_room(painter):
+    """Fault case 5."""
+    scale = "/projector/left/scale"
+
+    def longest_delay():
+        fill_room(painter, [message("/projector/right/rotation", 5)] * 99_000)
+        replacement = bundle([message(scale, 2)], at=time.time() + 60)
+        replacing, counts = burst(painter, [bundle([cancel("left"), replacement])] * 500)
+        assert counts == [0] + [1] * 499
+        moving, counts = burst(painter, [bundle([cancel("left"), message(scale, 3)])] * 500)
+        assert counts == [1] + [0] * 499
+        assert ask(painter, message(scale)) == message(scale, 3.0)
+        assert ask(painter, cancel("right")) == message("/canceled", 99_000)
+        print(f"500 cancels with replacements: {replacing * 1000:.1f} ms, with moves: {moving * 1000:.1f} ms")
+        return max(replacing, moving)
+
+    assert is_ever_prompt(longest_delay, MAX_BURST_DELAY)
 
 
 def check_many_painters(_):
@@ -415,6 +482,9 @@ with tempfile.TemporaryDirectory(dir=".") as top:
         run(["--data", f"{top}/{check.__name__}", "left", "right"], check, stop=signal.SIGINT)
     run(["--data", f"{top}/packets", *LONGEST_NAMES], check_largest_packets)
     run(["--data", f"{top}/cancels", *LONGEST_NAMES], check_cancels_in_full_schedule)
+    for data in [[], ["--data", f"{top}/bursts"]]:
+        run([*data, *SHORT_NAMES], check_cancel_behind_cancels)
+        run([*data, "left", "right"], check_cancels_beside_full_room)
     for check in [check_kills, check_refused_writes, check_moved_folders, check_largest_show,
                   check_folder_size]:
         check(f"{top}/{check.__name__}")
