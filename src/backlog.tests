@@ -39,3 +39,15 @@ test "cues that were called off take no room" {
   backlog.note([:joined(turns(1, [0b01, 0b11])), :canceled(Group { bits: 0b11 })], [])
   expect backlog.joined.next_time() is none
 }
+
+// A search for each cancel would take minutes, and so run out of time.
+test "cancels stay quick while a stuck disk leaves a full room in the backlog" {
+  var backlog = Backlog(), saved = copy nothing_saved
+  for second in 0..99_000 { backlog.note([:joined(turns(second, [0b10]))], []) }
+  for _ in 0..200_000 {
+    backlog.note([:canceled(Group { bits: 0b01 }), :joined(turns(0, [0b01]))], [])
+  }
+
+  backlog.apply_to(edit saved)
+  expect saved.cues.size == 99_001
+}

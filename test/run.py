@@ -277,6 +277,50 @@ def check_cancels_beside_full_room(painter):
     assert is_ever_prompt(longest_delay, MAX_BURST_DELAY)
 
 
+def check_any_burst_of_cancels(painter):
+    """Whoever 99,000 cues are for, a burst of cancels is prompt, and its counts and room are exact."""
+    rng = random.Random(1)
+    rooms = {
+        "everybody": lambda i: range(64),
+        "one projector": lambda i: [63],
+        "any one": lambda i: [rng.randrange(64)],
+        "one after another": lambda i: [i * 64 // 99_000],
+        "any six": lambda i: rng.sample(range(64), 6),
+    }
+    for name, draw_places in rooms.items():
+        changes, shares = [], [0] * 64
+        for i in range(99_000):
+            places = draw_places(i)
+            names = "*" if len(places) == 64 else "{%s}" % ",".join(SHORT_NAMES[at] for at in places)
+            changes.append(message(f"/*/{names}/rotation", 5))
+            for at in places:
+                shares[at] += 1
+
+        def delay_of_burst(places):
+            """Each packet cancels a projector, moves it, and brings a cue for it."""
+            fill_room(painter, changes)
+            packets, expected, waiting = [], [], list(shares)
+            for at in places:
+                move = message(f"/projector/p{at}/scale", 2)
+                packets.append(bundle([cancel(f"p{at}"), move, bundle([move], at=time.time() + 9000)]))
+                expected.append(waiting[at])
+                waiting[at] = 1
+            delay, counts = burst(painter, packets)
+            print(f"{len(packets)} cancels, among cues for {name}: {delay * 1000:.1f} ms")
+            assert counts == expected, name
+
+            # 64 cues are left, so 99,936 more fit.
+            for _ in range(96):
+                painter.send(bundle([message("/*/p0/scale", 2)] * 1041, at=time.time() + 3600))
+                assert b"nothing matches" in ask(painter, message("/projector/none/scale"))
+            assert b"too many cues" in ask(painter, bundle([move], at=time.time() + 3600))
+            assert ask(painter, cancel("*")) == message("/canceled", 100_000)
+            return delay
+
+        for places in [range(64), rng.sample(range(64), 64) + rng.choices(range(64), k=436)]:
+            assert is_ever_prompt(lambda: delay_of_burst(places), MAX_BURST_DELAY), name
+
+
 def check_many_painters(_):
     painters = [connect() for _ in range(50)]
     address = "/projector/left/position"
@@ -484,6 +528,7 @@ with tempfile.TemporaryDirectory(dir=".") as top:
     run(["--data", f"{top}/cancels", *LONGEST_NAMES], check_cancels_in_full_schedule)
     for data in [[], ["--data", f"{top}/bursts"]]:
         run([*data, *SHORT_NAMES], check_cancel_behind_cancels)
+        run([*data, *SHORT_NAMES], check_any_burst_of_cancels)
         run([*data, "left", "right"], check_cancels_beside_full_room)
     for check in [check_kills, check_refused_writes, check_moved_folders, check_largest_show,
                   check_folder_size]:
