@@ -1,7 +1,8 @@
 // What has happened since the saver last looked. The saver has its own copy of the waiting cues, so
 // the loop that runs them only ever passes on what's new, however many wait.
+import ./cancels { Cancels, Marked }
 import ./grid { Grid }
-import ./roster { Group, nobody }
+import ./roster { Group }
 import ./saved { Saved, SavedCue }
 import ./schedule { Schedule }
 
@@ -10,13 +11,14 @@ pub type Event =
   | ran(Moment)       // A cue for this time set something. Every cue due by then ran with it.
   | canceled(Group)   // These projectors lost their share of the cues that were waiting.
 
-// A cue that joins and then runs or is called off leaves nothing here, so this doesn't grow while
-// the disk is stuck.
+// A cue that joins and then runs leaves nothing here, and one that's called off only stays until
+// the next sweep. So this doesn't keep growing while the disk is stuck.
 pub type Backlog {
-  grids: List<Grid> = [],     // in the wall's order, or empty if nothing has happened
-  ran_until: Moment? = none,  // The saver's cues that were due by then have run.
-  canceled: Group = nobody,   // These projectors have lost their share of the saver's cues.
-  joined: Schedule<SavedCue> = Schedule(),
+  grids: List<Grid> = [],        // in the wall's order, or empty if nothing has happened
+  ran_until: Moment? = none,     // The saver's cues that were due by then have run.
+  cancels: Cancels = Cancels(),  // The saver's cues came before all of these.
+  joined: Schedule<Marked<SavedCue>> = Schedule(),
+  moves_until_sweep: Int = 0,
 }
 
 pub fn Backlog.new() -> Backlog { Backlog {} }
@@ -26,17 +28,31 @@ pub fn Backlog.note(edit self, take events: List<Event>, take grids: List<Grid>)
   @grids = grids
   for event in take events {
     match take event {
-      :joined(cue) => @joined.add(cue.due, cue)
+      :joined(cue) => {
+        @moves_until_sweep -= cue.moves.size
+        @joined.add(cue.due, Marked { item: cue, mark: @cancels.count })
+      }
       :ran(due) => {
         @ran_until = max(@ran_until else due, due)
         while @joined.take_due(due) is not none {}
       }
       :canceled(group) => {
-        @canceled = @canceled.plus(group)
-        @joined.revise(cue => cue.without(group))
+        @cancels.note(group)
+        if @moves_until_sweep < 0 { @sweep() }
       }
     }
   }
+}
+
+// Clears away what's been called off. The next sweep waits for as many new moves as this one keeps,
+// so a burst of cancels can't repeat it.
+fn Backlog.sweep(edit self) {
+  @joined.revise(cue => Marked {
+    item: try cue.item.without(@cancels.since(cue.mark)),
+    mark: @cancels.count,
+  })
+
+  @moves_until_sweep = @joined.sum(cue => cue.item.moves.size)
 }
 
 pub fn Backlog.apply_to(take self, edit saved: Saved) {
@@ -44,11 +60,12 @@ pub fn Backlog.apply_to(take self, edit saved: Saved) {
 
   // These come first, since a cue may have joined after a cancel, or after the clock was set back.
   if @ran_until is some(until) { saved.cues.retain(cue => cue.due > until) }
-  if not @canceled.is_empty() {
-    saved.cues = saved.cues.filter_map(cue => cue.without(@canceled))
+  canceled = @cancels.since(0)
+  if not canceled.is_empty() {
+    saved.cues = saved.cues.filter_map(cue => cue.without(canceled))
   }
 
   while @joined.next_time() is some(due) and @joined.take_due(due) is some(cue) {
-    saved.cues.push(cue)
+    if cue.item.without(@cancels.since(cue.mark)) is some(left) { saved.cues.push(left) }
   }
 }

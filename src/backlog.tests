@@ -48,6 +48,7 @@ test "cancels stay quick while a stuck disk leaves a full room in the backlog" {
     backlog.note([:canceled(Group { bits: 0b01 }), :joined(turns(0, [0b01]))], [])
   }
 
+  expect backlog.joined.sum(_ => 1) < 200_000
   backlog.apply_to(edit saved)
   expect saved.cues.size == 99_001
 }

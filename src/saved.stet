@@ -10,6 +10,7 @@ pub data SavedCue { due: Moment, moves: List<Move> }
 
 // Returns what's left of the cue after a cancel for these projectors.
 pub fn SavedCue.without(take self, canceled: Group) -> SavedCue? {
+  if canceled.is_empty() { return self }
   for edit move in @moves { move.targets = move.targets.minus(canceled) }
   @moves.retain(move => not move.targets.is_empty())
   if @moves.is_empty() { none } else { self }
