@@ -1,8 +1,9 @@
 // All of the server's state, and what packets and passing time do to it. Nothing here waits or
 // uses a port, so nothing can come between the commands of a cue.
-part proofs/cancel, proofs/receiver
+part room, proofs/cancel, proofs/receiver
 
 import ./backlog { Event }
+import ./cancels { Cancels, Marked }
 import ./cues { cues_of }
 import ./meaning { Step, is_valid, reaches_any }
 import ./osc { Malformed, Message, Packet }
@@ -15,6 +16,7 @@ import ./show {
   are_sound_cancels, as_sent, is_acceptable, joined_by_all, left_waiting, load_of, played,
   read_during, receipts_for, requests_for, total_asked,
 }
+import ./tally { Tally, Toll }
 import ./wall {
   BadArguments, Cancel, Command, Wall, addresses_of, is_cancel, readings_are_those_asked,
   readings_in,
@@ -37,13 +39,11 @@ pub fn Reply.is_error(self) -> Bool { @messages is [only] and only.address == "/
 
 pub type Receiver<Sender> {
   pub readonly wall: Wall,
-  jobs: Schedule<Job<Sender>>,
+  jobs: Room<Sender>,
   load: Int,                     // of all the jobs
-  cued: Group = nobody,          // No job changes a projector that's outside it.
   journal: List<Event>? = none,  // what the saver has yet to be told, if anything is saved
 }
   claim every job in @jobs.waiting() { job.item.is_for(@wall.names()) }
-  claim every job in @jobs.waiting() { changes_within(job.item.commands, @cued) }
   claim @load == load_of(as_requests(@jobs.waiting()), addresses_of(@wall.names()))
 
 // The cues that haven't run yet, in the order that they will.
@@ -121,7 +121,7 @@ table BadCancel | reason: Str {
 pub fn Receiver.new<Sender>(take wall: Wall) -> Receiver<Sender> {
   claim identical(result.wall, old wall) and result.waiting().is_empty()
 
-  Receiver { wall, jobs: Schedule(), load: 0 }
+  Receiver { wall, jobs: Room(), load: 0 }
 }
 
 // Goes on from what was saved. Its cues read nothing back, so nothing is ever sent to `no_sender`.
@@ -358,39 +358,16 @@ fn Receiver.call_off<Sender: Copy + Owned>(edit self, cancel: Cancel) -> Int {
   claim result == show.count_affected((old self).waiting(), cancel.named)
 
   proof jobs_follow_cancel(@jobs.waiting(), cancel, @wall.names())
-  proof cancel_narrows_jobs(@jobs.waiting(), cancel, @cued)
   proof cancel_that_affects_nothing(@waiting(), cancel.named, @wall.names())
+  if cancel.targets.is_empty() { return 0 }
 
-  // A stream of repeated cancels mustn't search a full room each time.
-  if @cued.within(cancel.targets).is_empty() { return 0 }
-  @cued = @cued.minus(cancel.targets)
-
-  affected = @jobs.sum(job => job.commands.count(command => cancel.affects(command)))
-  if affected == 0 { return 0 }
-
-  @load -= @jobs.sum(job => job.commands.count(command => cancel.ends(command)))
-  @jobs.revise(job => job.after(cancel))
-  prove identical(@jobs.waiting(), jobs_left((old @jobs).waiting(), cancel)) by {
-    revision_leaves_jobs((old @jobs).waiting(), cancel)
+  toll = @jobs.call_off(cancel, @load)
+  @load -= toll.ended
+  if toll.affected > 0 and edit @journal is some(journal) {
+    journal.push(:canceled(cancel.targets))
   }
 
-  if edit @journal is some(journal) { journal.push(:canceled(cancel.targets)) }
-  affected
-}
-
-// Returns what the cancel leaves of the job, if anything.
-fn Job.after(take self, cancel: Cancel) -> Job<Sender>? {
-  claim never panics
-  claim terminates
-  claim identical(result, job_left(old self, cancel))
-
-  if not @commands.any(command => cancel.affects(command)) { return self }
-  var commands = List<Command>()
-  for command in take @commands {
-    if not cancel.ends(command) { commands.push(command.sparing(cancel)) }
-  }
-
-  if commands.is_empty() { none } else { Job { due: @due, commands, sender: @sender } }
+  toll.affected
 }
 
 // Jobs that are due need no room. Returns false if the others didn't all fit, and then drops them
@@ -453,27 +430,13 @@ fn Receiver.add<Sender: Copy + Owned>(edit self, take job: Job<Sender>) {
   proof job_has_its_load(job, @wall.names())
   proof job_joins_as_its_request(@jobs.waiting(), job, @wall.names())
   @load = @load.checked_add(job.load()) else count_overflowed()
-  proof job_widens_cued(@jobs.waiting(), job, @cued)
-  @cued = @cued.plus(job.targets())
-  @jobs.add(job.due, job)
+  @jobs.add(job)
 }
 
 fn Job.load(self) -> Int {
   claim result == @exact_load()
 
   @commands.sum(command => command.load())
-}
-
-// Returns the projectors that the job changes.
-fn Job.targets(self) -> Group {
-  claim changes_within(@commands, result)
-
-  var group = nobody
-  for command in @commands {
-    if command.action is :change(_) { group = group.plus(command.targets) }
-  }
-
-  group
 }
 
 // Returns none if the job only reads back.

@@ -310,3 +310,26 @@ test "a cancel stands even if it makes too little room for its packet's cues" {
     == ["ann: {Warning.no_room.explain()}", "ann: 100000", "ann: 7 0"]
   expect receiver.run_due(noon + 1h).is_empty() and xs(receiver) == [7.0, 1.0]
 }
+
+test "messages that were called off don't pile up, whether or not the rest of their bundle waits" {
+  staying = each(1000, 90_000)
+  var receiver = resumed_with(List.filled(staying, saved_move(noon + 1h, 0b10, 1.0)))
+  rest = List.filled(each(0, 1), ask("left"))
+  plan = bundle_at(noon + 2h, List.filled(1000, move("left", 2.0)) + rest)
+  for _ in 0..120 {
+    _ = send(edit receiver, bundle([cancel("left"), plan]))
+    kept = receiver.jobs.jobs.sum(job => job.item.commands.size)
+    expect kept - receiver.load <= min(100_000, 20 * receiver.load)
+  }
+}
+
+test "a cue that's called off but not yet swept away neither runs nor wakes the server" {
+  var receiver = resumed_with(List.filled(10, saved_move(noon + 1h, 0b10, 1.0)))
+  for (second, name) in [(1, "left"), (2, "*"), (3, "left")] {
+    _ = send(edit receiver, bundle_at(noon + second * 1s, [move(name, F32(second))]))
+  }
+
+  expect send(edit receiver, cancel("left")) == ["ann: 3"] and receiver.next_time() == noon + 2s
+  expect receiver.run_due(noon + 2s).is_empty() and xs(receiver) == [7.0, 2.0]
+  expect receiver.next_time() == noon + 1h and receiver.load == 10
+}

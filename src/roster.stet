@@ -73,6 +73,8 @@ pub fn Group.within(self, other: Group) -> Group {
   Group { bits: @bits & other.bits }
 }
 
+pub spec fn Group.meets(self, other: Group) -> Bool { not @within(other).is_empty() }
+
 // For each position in a name, a group.
 pub type Row = [Group; max_name_size]
 

@@ -39,10 +39,6 @@ pub spec fn Schedule.has_due(self, now: Moment) -> Bool {
   any entry in @entries.items() { entry.due <= now }
 }
 
-pub spec fn Schedule.count_due(self, now: Moment) -> Int {
-  @entries.items().count(entry => entry.due <= now)
-}
-
 pub fn Schedule.new<T>() -> Schedule<T> {
   claim result.waiting().is_empty()
 
@@ -78,6 +74,11 @@ pub fn Schedule.next_time(self) -> Moment? {
   claim every timed in @waiting() { result is some(next) and next <= timed.due }
 
   @entries.peek()?.due
+}
+
+pub fn Schedule.first(self) -> read T? {
+  entry = try @entries.peek()
+  entry.item
 }
 
 // Removes the earliest item, if it's due.

@@ -54,11 +54,10 @@ pub fn Tally.cancel(edit self, canceled: Group) -> Toll {
 
   var affected = 0, ended = 0
   for edit entry in @entries[start..] {
-    left = entry.group.minus(canceled)
-    count = if left == entry.group { 0 } else { entry.count }
-    affected = plus(affected, count)
-    ended = plus(ended, if left.is_empty() { count } else { 0 })
-    entry.group = left
+    if entry.group.bits & canceled.bits == 0 { continue }
+    entry.group = entry.group.minus(canceled)
+    affected = plus(affected, entry.count)
+    if entry.group.is_empty() { ended = plus(ended, entry.count) }
   }
 
   Toll { affected, ended }

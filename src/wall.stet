@@ -271,16 +271,21 @@ pub spec fn Cancel.is_for(self, names: [Name]) -> Bool {
     }
 }
 
-pub fn Cancel.affects(self, command: Command) -> Bool {
-  command.action is :change(_) and not command.targets.within(@targets).is_empty()
+// Returns the projectors that the command changes.
+pub fn Command.changed(self) -> Group {
+  if @action is :change(_) { @targets } else { nobody }
 }
 
-// Whether it leaves the command nothing to do.
-pub fn Cancel.ends(self, command: Command) -> Bool {
-  @affects(command) and command.targets.minus(@targets).is_empty()
+// Whether cancels for these projectors take all that the command had to do.
+pub fn Command.is_ended_by(self, canceled: Group) -> Bool {
+  not @changed().is_empty() and @changed().minus(canceled).is_empty()
 }
 
-pub fn Command.sparing(take self, cancel: Cancel) -> Command {
+pub spec fn Cancel.affects(self, command: Command) -> Bool { command.changed().meets(@targets) }
+
+pub spec fn Cancel.ends(self, command: Command) -> Bool { command.is_ended_by(@targets) }
+
+pub spec fn Command.sparing(self, cancel: Cancel) -> Command {
   if not cancel.affects(self) { return self }
   Command {
     targets: @targets.minus(cancel.targets),

@@ -1,15 +1,6 @@
 // Why a cancel does to the receiver's jobs what show.stet says that it does to their requests.
 part of receiver
 
-spec fn changes_within(commands: [Command], group: Group) -> Bool {
-  opaque
-
-  every command in commands {
-    command.action is :report(_)
-      or every at in 0..64 { group.has(at) or not command.targets.has(at) }
-  }
-}
-
 spec fn commands_left(commands: [Command], cancel: Cancel) -> [Command] {
   commands.filter(command => not cancel.ends(command)).map(command => command.sparing(cancel))
 }
@@ -87,35 +78,6 @@ proof fn jobs_follow_cancel<Sender>(line: [Timed<Job<Sender>>], cancel: Cancel, 
   }
 }
 
-proof fn cancel_narrows_job<Sender>(job: Job<Sender>, cancel: Cancel, cued: Group) {
-  require changes_within(job.commands, cued)
-
-  spec affected = job.commands.count(command => cancel.affects(command))
-  claim if job_left(job, cancel) is some(left) {
-    changes_within(left.commands, cued.minus(cancel.targets))
-  }
-
-  claim if cued.within(cancel.targets).is_empty() { affected == 0 }
-  claim if affected == 0 { identical(job_left(job, cancel), some(job)) }
-}
-
-proof fn cancel_narrows_jobs<Sender>(line: [Timed<Job<Sender>>], cancel: Cancel, cued: Group) {
-  require every job in line { changes_within(job.item.commands, cued) }
-
-  spec affected = line.sum(job => job.item.commands.count(command => cancel.affects(command)))
-  claim every job in jobs_left(line, cancel) {
-    changes_within(job.item.commands, cued.minus(cancel.targets))
-  }
-
-  claim if cued.within(cancel.targets).is_empty() { affected == 0 }
-  claim if affected == 0 { identical(jobs_left(line, cancel), line) }
-
-  if line.last() is some(last) {
-    cancel_narrows_jobs(line[..line.size - 1], cancel, cued)
-    cancel_narrows_job(last.item, cancel, cued)
-  }
-}
-
 proof fn cancel_that_affects_nothing<Sender>(
   line: [Timed<Request<Sender>>],
   named: [Name],
@@ -128,21 +90,4 @@ proof fn cancel_that_affects_nothing<Sender>(
   if line.size > 0 {
     cancel_that_affects_nothing(line[..line.size - 1], named, names)
   }
-}
-
-proof fn revision_leaves_jobs<Sender: Copy + Owned>(line: [Timed<Job<Sender>>], cancel: Cancel) {
-  claim identical(schedule.revised_by(line, job => job.after(cancel)), jobs_left(line, cancel))
-
-  if line.size > 0 { revision_leaves_jobs(line[..line.size - 1], cancel) }
-}
-
-proof fn job_widens_cued<Sender>(line: [Timed<Job<Sender>>], job: Job<Sender>, cued: Group) {
-  require every it in line { changes_within(it.item.commands, cued) }
-
-  spec wider = cued.plus(job.targets())
-  claim every it in schedule.joined_by(line, Timed { due: job.due, item: job }) {
-    changes_within(it.item.commands, wider)
-  }
-
-  prove changes_within(job.commands, wider)
 }
