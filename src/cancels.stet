@@ -8,13 +8,30 @@ data Span { end: Int, canceled: Group }
 
 // Each span has fewer projectors than the one before, so the list stays short.
 pub type Cancels { pub readonly count: Int = 0, spans: List<Span> = [] }
+  claim every span in @spans { span.end <= @count }
+  claim every at in 1..@spans.size { @spans[at - 1].end <= @spans[at].end }
 
-pub fn Cancels.new() -> Cancels { Cancels {} }
+pub fn Cancels.new() -> Cancels {
+  claim result.count == 0
+
+  Cancels {}
+}
 
 pub fn Cancels.note(edit self, group: Group) {
+  claim @count == old @count + 1
+  claim every mark in 0..@count { @since(mark) == (old self).since(mark).plus(group) }
+
   count = @count.checked_add(1) else count_overflowed()
   var spans = List<Span>()
-  for span in @spans + [Span { end: count, canceled: nobody }] {
+  all = @spans + [Span { end: count, canceled: nobody }]
+  for _done, span in all {
+    invariant spans.last()?.end == all[.._done].last()?.end
+    invariant every it in spans { it.end <= count }
+    invariant every at in 1..spans.size { spans[at - 1].end <= spans[at].end }
+    invariant every mark in 0..count {
+      canceled_in(spans, mark) == canceled_in(all[.._done], mark).map(it => it.plus(group))
+    }
+
     canceled = span.canceled.plus(group)
     if spans.last()?.canceled == canceled { spans.pop() }
     spans.push(Span { ..span, canceled })
@@ -25,7 +42,18 @@ pub fn Cancels.note(edit self, group: Group) {
 
 // Returns the projectors that have been canceled since the count was `mark`.
 pub fn Cancels.since(self, mark: Int) -> Group {
+  claim result == (canceled_in(@spans, mark) else nobody)
+  claim if mark >= @count { result == nobody }
+
   @spans.first_where(span => mark < span.end)?.canceled else nobody
+}
+
+spec fn canceled_in(spans: [Span], mark: Int) -> Group? {
+  claim result == spans.first_where(span => mark < span.end)?.canceled
+
+  last = spans.last() else return none
+  if canceled_in(spans[..spans.size - 1], mark) is some(group) { return group }
+  if mark < last.end { last.canceled } else { none }
 }
 
 // An item, and the count of cancels when it began to wait.

@@ -73,7 +73,11 @@ pub fn Group.within(self, other: Group) -> Group {
   Group { bits: @bits & other.bits }
 }
 
-pub spec fn Group.meets(self, other: Group) -> Bool { not @within(other).is_empty() }
+pub spec fn Group.meets(self, other: Group) -> Bool {
+  claim result == not @within(other).is_empty()
+
+  @bits & other.bits != 0
+}
 
 // For each position in a name, a group.
 pub type Row = [Group; max_name_size]

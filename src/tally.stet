@@ -1,6 +1,6 @@
 // Counts the waiting messages by the projectors that they change, so that a cancel gets its counts
 // without a visit to the cues.
-import ./roster { Group, max_names }
+import ./roster { Group, everybody, max_names }
 import ./schedule { count_overflowed }
 
 // It isn't worth merging fewer new entries than this.
@@ -17,18 +17,42 @@ pub type Tally {
   // they only look at each entry once between merges.
   starts: [Size; max_names] = [0; max_names],
 }
+  claim every place in 0..max_names {
+    @starts[place] <= @entries.size
+      and every at in 0..@starts[place] { not @entries[at].group.has(place) }
+  }
 
-pub fn Tally.new() -> Tally { Tally {} }
+// How many of the messages change any of these projectors.
+pub spec fn Tally.reaching(self, group: Group) -> Int { reaching(@entries, group) }
+
+spec fn reaching(entries: [Entry], group: Group) -> Int {
+  entries.sum(entry => if entry.group.meets(group) { entry.count } else { 0 })
+}
+
+pub fn Tally.new() -> Tally {
+  claim every group: Group { result.reaching(group) == 0 }
+
+  Tally {}
+}
 
 pub fn Tally.add(edit self, group: Group, count: Int) {
+  claim every other: Group {
+    @reaching(other) == (old self).reaching(other) + if group.meets(other) { count } else { 0 }
+  }
+
   if @entries.size > 2 * @merged_size + min_unmerged { @merge() }
   @entries.push(Entry { group, count })
 }
 
 // Leaves one entry for each group that has any messages.
 fn Tally.merge(edit self) {
+  claim every group: Group { @reaching(group) == (old self).reaching(group) }
+
+  sorted = @entries.sorted_by(entry => entry.group.bits)
   var merged = List<Entry>()
-  for entry in @entries.sorted_by(it => it.group.bits) {
+  for _done, entry in sorted {
+    invariant every group: Group { reaching(merged, group) == reaching(sorted[.._done], group) }
+
     var count = entry.count
     if merged.last() is some(last) and last.group == entry.group {
       count = plus(count, last.count)
@@ -45,22 +69,81 @@ fn Tally.merge(edit self) {
 pub data Toll { affected: Int, ended: Int }
 
 pub fn Tally.cancel(edit self, canceled: Group) -> Toll {
+  claim every group: Group {
+    @reaching(group) == (old self).reaching(group.minus(canceled))
+  }
+
+  claim result.affected == (old self).reaching(canceled)
+  claim result.ended == (old self).reaching(everybody) - @reaching(everybody)
+
   var start = @entries.size
   for place in 0..max_names {
+    invariant 0 <= start <= @entries.size and every it in 0..max_names {
+      if it < place and canceled.has(it) {
+        @starts[it] == @entries.size and start <= (old @starts)[it]
+      } else {
+        @starts[it] == (old @starts)[it]
+      }
+    }
+
     if canceled.has(place) {
       start = min(start, replace(edit @starts[place], @entries.size))
     }
   }
 
+  spec before = @entries
+  prove every at in 0..start { not before[at].group.meets(canceled) }
+  proof unmet_entries_stay(before[..start], canceled)
   var affected = 0, ended = 0
-  for edit entry in @entries[start..] {
+  for at in start..@entries.size {
+    invariant @entries.size == before.size and every i, it in before {
+      @entries[i] == if i < at { it.without(canceled) } else { it }
+    }
+
+    invariant affected == reaching(before[..at], canceled)
+    invariant ended
+      == reaching(before[..at], everybody) - reaching(before[..at], everybody.minus(canceled))
+
+    edit entry = @entries[at]
     if entry.group.bits & canceled.bits == 0 { continue }
     entry.group = entry.group.minus(canceled)
     affected = plus(affected, entry.count)
     if entry.group.is_empty() { ended = plus(ended, entry.count) }
   }
 
+  prove every group: Group {
+    reaching(@entries, group) == reaching(before, group.minus(canceled))
+  } by {
+    canceled_entries_reach_less(before, @entries, canceled, group)
+  }
+
   Toll { affected, ended }
 }
 
 fn plus(a: Int, b: Int) -> Int { a.checked_add(b) else count_overflowed() }
+
+spec fn Entry.without(self, canceled: Group) -> Entry {
+  Entry { ..self, group: @group.minus(canceled) }
+}
+
+proof fn unmet_entries_stay(entries: [Entry], canceled: Group) {
+  require every entry in entries { not entry.group.meets(canceled) }
+  claim reaching(entries, canceled) == 0
+  claim reaching(entries, everybody) == reaching(entries, everybody.minus(canceled))
+
+  if entries.size > 0 { unmet_entries_stay(entries[..entries.size - 1], canceled) }
+}
+
+proof fn canceled_entries_reach_less(
+  before: [Entry],
+  after: [Entry],
+  canceled: Group,
+  group: Group,
+) {
+  require after.size == before.size, every at, it in before { after[at] == it.without(canceled) }
+  claim reaching(after, group) == reaching(before, group.minus(canceled))
+
+  if before.size > 0 {
+    canceled_entries_reach_less(before[..before.size - 1], after[..after.size - 1], canceled, group)
+  }
+}
