@@ -12,14 +12,16 @@ pub type Cancels { pub readonly count: Int = 0, spans: List<Span> = [] }
   claim every at in 1..@spans.size { @spans[at - 1].end <= @spans[at].end }
 
 pub fn Cancels.new() -> Cancels {
-  claim result.count == 0
+  claim result.count == 0 and every mark: Int { result.since(mark) == nobody }
 
   Cancels {}
 }
 
 pub fn Cancels.note(edit self, group: Group) {
   claim @count == old @count + 1
-  claim every mark in 0..@count { @since(mark) == (old self).since(mark).plus(group) }
+  claim every mark: Int {
+    if mark < @count { @since(mark) == (old self).since(mark).plus(group) }
+  }
 
   count = @count.checked_add(1) else count_overflowed()
   var spans = List<Span>()
@@ -28,7 +30,7 @@ pub fn Cancels.note(edit self, group: Group) {
     invariant spans.last()?.end == all[.._done].last()?.end
     invariant every it in spans { it.end <= count }
     invariant every at in 1..spans.size { spans[at - 1].end <= spans[at].end }
-    invariant every mark in 0..count {
+    invariant every mark: Int {
       canceled_in(spans, mark) == canceled_in(all[.._done], mark).map(it => it.plus(group))
     }
 

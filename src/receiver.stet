@@ -1,6 +1,6 @@
 // All of the server's state, and what packets and passing time do to it. Nothing here waits or
 // uses a port, so nothing can come between the commands of a cue.
-part room, proofs/cancel, proofs/receiver
+part room, proofs/cancel, proofs/receiver, proofs/room
 
 import ./backlog { Event }
 import ./cancels { Cancels, Marked }

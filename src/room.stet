@@ -7,26 +7,102 @@ type Room<Sender> {
   cancels: Cancels = Cancels(),
   tally: Tally = Tally(),
   ended: Int = 0,  // how many messages have been called off since the last sweep
+  history: History = proof_only([]),
+}
+  claim follows(@cancels, @history) and are_marked_within(@jobs.waiting(), @history)
+  claim begins_with_work(@jobs.waiting(), @history)
+  claim every group: Group {
+    @tally.reaching(group) == count_reaching(jobs_after(@jobs.waiting(), @history), group)
+  }
+
+// Every cancel so far.
+type History = ProofOnly<List<Cancel>>
+
+// What the cancels have left of the jobs, in the order that they'll run.
+spec fn Room.waiting(self) -> [Timed<Job<Sender>>] { jobs_after(@jobs.waiting(), @history) }
+
+spec fn Room.has_due(self, now: Moment) -> Bool {
+  any job in @waiting() { job.due <= now }
 }
 
-fn Room.new<Sender>() -> Room<Sender> { Room { jobs: Schedule() } }
+spec fn Room.count_due(self, now: Moment) -> Int { @waiting().count(job => job.due <= now) }
+
+fn Room.new<Sender>() -> Room<Sender> {
+  claim result.waiting().is_empty()
+
+  Room { jobs: Schedule() }
+}
 
 fn Room.add(edit self, take job: Job<Sender>) {
-  count_in(edit @tally, job.commands, 1)
-  @jobs.add(job.due, Marked { item: job, mark: @cancels.count })
+  claim identical(
+    @waiting(),
+    schedule.joined_by((old self).waiting(), Timed { due: (old job).due, item: old job }),
+  )
+  claim is_permutation(
+    @waiting(),
+    (old self).waiting() + [Timed { due: (old job).due, item: old job }],
+  )
+
+  count_in(edit @tally, job.commands)
+  due = job.due
+  marked = Marked { item: job, mark: @cancels.count }
+  proof job_joins_whole(@jobs.waiting(), marked, @history)
+  @jobs.add(due, marked)
 }
 
-fn count_in(edit tally: Tally, commands: [Command], count: Int) {
-  for command in commands { tally.add(command.changed(), count) }
+fn count_in(edit tally: Tally, commands: [Command]) {
+  claim every group: Group {
+    tally.reaching(group) == (old tally).reaching(group) + count_changing(commands, group)
+  }
+
+  for _done, command in commands {
+    invariant every group: Group {
+      tally.reaching(group)
+        == (old tally).reaching(group) + count_changing(commands[.._done], group)
+    }
+
+    tally.add(command.changed())
+  }
 }
 
-fn Room.next_time(self) -> Moment? { @jobs.next_time() }
+fn count_out(edit tally: Tally, commands: [Command]) {
+  claim every group: Group {
+    tally.reaching(group) == (old tally).reaching(group) - count_changing(commands, group)
+  }
+
+  for _done, command in commands {
+    invariant every group: Group {
+      tally.reaching(group)
+        == (old tally).reaching(group) - count_changing(commands[.._done], group)
+    }
+
+    tally.remove(command.changed())
+  }
+}
+
+fn Room.next_time(self) -> Moment? {
+  claim result == @waiting().first()?.due
+  claim every job in @waiting() { result is some(next) and next <= job.due }
+
+  proof first_job_comes_first(@jobs.waiting(), @history)
+  @jobs.next_time()
+}
 
 // Removes the earliest job, if it's due.
 fn Room.take_due(edit self, now: Moment) -> Job<Sender>? {
-  job = try caught_up(try @jobs.take_due(now), @cancels)
-  count_in(edit @tally, job.commands, -1)
-  drop_ended_from_front(edit @jobs, @cancels)
+  claim (result is not none) == (old self).has_due(now)
+  claim result is not none or identical(self, old self)
+  claim if result is some(job) {
+    (old self).waiting().first() is some(first)
+      and first.due <= now
+      and identical(first.item, job)
+      and identical(@waiting(), (old self).waiting()[1..])
+  }
+
+  proof first_job_comes_first(@jobs.waiting(), @history)
+  job = try caught_up(try @jobs.take_due(now), @cancels, @history)
+  count_out(edit @tally, job.commands)
+  drop_ended_from_front(edit @jobs, @cancels, @history)
   job
 }
 
@@ -37,21 +113,81 @@ fn is_time_to_sweep(ended: Int, load_left: Int) -> Bool {
 
 // `load` is that of all the jobs.
 fn Room.call_off<Sender: Copy + Owned>(edit self, cancel: Cancel, load: Int) -> Toll {
+  spec line = (old self).waiting()
+  claim identical(@waiting(), jobs_left(line, cancel))
+  claim result.affected
+    == line.sum(job => job.item.commands.count(command => cancel.affects(command)))
+  claim result.ended == line.sum(job => job.item.commands.count(command => cancel.ends(command)))
+
+  proof tally_follows_cancel(line, cancel, roster.everybody)
+  prove every group: Group {
+    count_reaching(jobs_left(line, cancel), group)
+      == count_reaching(line, group.minus(cancel.targets))
+  } by {
+    tally_follows_cancel(line, cancel, group)
+  }
+
+  proof jobs_meet_one_more_cancel(@jobs.waiting(), @history, cancel)
   toll = @tally.cancel(cancel.targets)
   @cancels.note(cancel.targets)
+  proof history_grows(old @cancels, @cancels, @history, cancel)
+  @history = proof_only(@history + [cancel])
   @ended = @ended.checked_add(toll.ended) else count_overflowed()
-  if is_time_to_sweep(@ended, load - toll.ended) {
-    @jobs.revise(job => Marked { item: try caught_up(job, @cancels), mark: @cancels.count })
+  load_left = load.checked_sub(toll.ended) else count_overflowed()
+  if is_time_to_sweep(@ended, load_left) {
+    sweep(edit @jobs, @cancels, @history)
     @ended = 0
   }
 
-  drop_ended_from_front(edit @jobs, @cancels)
+  drop_ended_from_front(edit @jobs, @cancels, @history)
   toll
 }
 
-fn drop_ended_from_front<Sender>(edit jobs: Schedule<Marked<Job<Sender>>>, cancels: Cancels) {
-  while jobs.first() is some(first) and first.item.is_ended_by(cancels.since(first.mark)) {
-    _ = jobs.take_due(first.item.due)
+fn sweep<Sender: Copy + Owned>(
+  edit jobs: Schedule<Marked<Job<Sender>>>,
+  cancels: Cancels,
+  history: History,
+) {
+  proved require follows(cancels, history), are_marked_within(jobs.waiting(), history)
+  claim are_marked_within(jobs.waiting(), history)
+  claim identical(jobs_after(jobs.waiting(), history), jobs_after((old jobs).waiting(), history))
+
+  proof sweep_changes_nothing(jobs.waiting(), cancels, history)
+  jobs.revise(job => marked_afresh(job, cancels, history))
+}
+
+fn marked_afresh<Sender>(
+  take job: Marked<Job<Sender>>,
+  cancels: Cancels,
+  history: History,
+) -> Marked<Job<Sender>>? {
+  claim never panics
+  claim terminates
+
+  Marked { item: try caught_up(job, cancels, history), mark: cancels.count }
+}
+
+fn drop_ended_from_front<Sender>(
+  edit jobs: Schedule<Marked<Job<Sender>>>,
+  cancels: Cancels,
+  history: History,
+) {
+  proved require follows(cancels, history), are_marked_within(jobs.waiting(), history)
+  claim are_marked_within(jobs.waiting(), history) and begins_with_work(jobs.waiting(), history)
+  claim identical(jobs_after(jobs.waiting(), history), jobs_after((old jobs).waiting(), history))
+
+  while jobs.next_time() is some(due)
+      and jobs.first() is some(first)
+      and first.item.is_ended_by(cancels.since(first.mark)) {
+    decreases jobs.waiting().size
+    invariant are_marked_within(jobs.waiting(), history)
+    invariant identical(
+      jobs_after(jobs.waiting(), history),
+      jobs_after((old jobs).waiting(), history),
+    )
+
+    proof first_job_comes_first(jobs.waiting(), history)
+    _ = jobs.take_due(due)
   }
 }
 
@@ -60,24 +196,24 @@ fn Job.is_ended_by(self, canceled: Group) -> Bool {
 }
 
 // Returns what the cancels since the job joined have left of it, if anything.
-fn caught_up<Sender>(take marked: Marked<Job<Sender>>, cancels: Cancels) -> Job<Sender>? {
+fn caught_up<Sender>(
+  take marked: Marked<Job<Sender>>,
+  cancels: Cancels,
+  history: History,
+) -> Job<Sender>? {
+  claim never panics
+  claim terminates
+  claim if follows(cancels, history) { identical(result, job_after(old marked, history)) }
+
+  spec missed = missed_since(marked.mark, history)
   canceled = cancels.since(marked.mark)
   var job = take marked.item
   if job.is_ended_by(canceled) { return none }
   job.commands.retain(command => not command.is_ended_by(canceled))
   for edit command in job.commands {
+    command.step = proof_only(command_after(command, missed).step)
     if command.action is :change(_) { command.targets = command.targets.minus(canceled) }
   }
 
   job
 }
-
-spec fn Room.waiting(self) -> [Timed<Job<Sender>>] {
-  @jobs.waiting().map(job => Timed { due: job.due, item: job.item.item })
-}
-
-spec fn Room.has_due(self, now: Moment) -> Bool {
-  any job in @waiting() { job.due <= now }
-}
-
-spec fn Room.count_due(self, now: Moment) -> Int { @waiting().count(job => job.due <= now) }

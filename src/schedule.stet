@@ -51,6 +51,8 @@ fn comes_before<T>(a: Entry<T>, b: Entry<T>) -> Bool {
 
 pub fn Schedule.add(edit self, due: Moment, take item: T) {
   claim identical(@waiting(), joined_by((old self).waiting(), Timed { due, item: old item }))
+  claim identical(@waiting()[0].item, old item)
+    or ((old self).waiting().first() is some(first) and identical(@waiting()[0], first))
   claim is_permutation(
     @entries.items(),
     (old @entries).items() + [Entry { due, number: old @next_number, item }],
@@ -77,6 +79,9 @@ pub fn Schedule.next_time(self) -> Moment? {
 }
 
 pub fn Schedule.first(self) -> read T? {
+  claim (result is none) == @waiting().is_empty()
+  claim if result is some(item) { identical(item, @waiting()[0].item) }
+
   entry = try @entries.peek()
   entry.item
 }

@@ -35,13 +35,22 @@ pub fn Tally.new() -> Tally {
   Tally {}
 }
 
-pub fn Tally.add(edit self, group: Group, count: Int) {
+pub fn Tally.add(edit self, group: Group) {
   claim every other: Group {
-    @reaching(other) == (old self).reaching(other) + if group.meets(other) { count } else { 0 }
+    @reaching(other) == (old self).reaching(other) + if group.meets(other) { 1 } else { 0 }
   }
 
   if @entries.size > 2 * @merged_size + min_unmerged { @merge() }
-  @entries.push(Entry { group, count })
+  @entries.push(Entry { group, count: 1 })
+}
+
+// This never merges, so that cues that are due together run without a pause.
+pub fn Tally.remove(edit self, group: Group) {
+  claim every other: Group {
+    @reaching(other) == (old self).reaching(other) - if group.meets(other) { 1 } else { 0 }
+  }
+
+  @entries.push(Entry { group, count: -1 })
 }
 
 // Leaves one entry for each group that has any messages.

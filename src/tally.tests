@@ -9,10 +9,10 @@ test "a tally gives the counts that a search of the messages would" (steps: List
   for step in steps + [Step.cancel(7)] {
     match step {
       :join(few) => {
-        tally.add(group_of(few), 1)
+        tally.add(group_of(few))
         messages.insert(0, group_of(few))
       }
-      :leave => if messages.pop() is some(oldest) { tally.add(oldest, -1) }
+      :leave => if messages.pop() is some(oldest) { tally.remove(oldest) }
       :cancel(few) => {
         canceled = group_of(few)
         affected = messages.filter(group => not group.within(canceled).is_empty())
@@ -30,8 +30,8 @@ test "a tally doesn't keep growing as messages leave or are called off" {
   is_canceled = each(true, false)
   for bits in 1..10_000 {
     group = Group { bits: u64(bits) }
-    tally.add(group, 1)
-    if is_canceled { _ = tally.cancel(group) } else { tally.add(group, -1) }
+    tally.add(group)
+    if is_canceled { _ = tally.cancel(group) } else { tally.remove(group) }
     expect tally.entries.size < 1100
   }
 }
