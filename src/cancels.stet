@@ -28,8 +28,6 @@ pub fn Cancels.note(edit self, group: Group) {
   all = @spans + [Span { end: count, canceled: nobody }]
   for _done, span in all {
     invariant spans.last()?.end == all[.._done].last()?.end
-    invariant every it in spans { it.end <= count }
-    invariant every at in 1..spans.size { spans[at - 1].end <= spans[at].end }
     invariant every mark: Int {
       canceled_in(spans, mark) == canceled_in(all[.._done], mark).map(it => it.plus(group))
     }

@@ -55,14 +55,7 @@ fn count_in(edit tally: Tally, commands: [Command]) {
     tally.reaching(group) == (old tally).reaching(group) + count_changing(commands, group)
   }
 
-  for _done, command in commands {
-    invariant every group: Group {
-      tally.reaching(group)
-        == (old tally).reaching(group) + count_changing(commands[.._done], group)
-    }
-
-    tally.add(command.changed())
-  }
+  for command in commands { tally.add(command.changed()) }
 }
 
 fn count_out(edit tally: Tally, commands: [Command]) {
@@ -70,14 +63,7 @@ fn count_out(edit tally: Tally, commands: [Command]) {
     tally.reaching(group) == (old tally).reaching(group) - count_changing(commands, group)
   }
 
-  for _done, command in commands {
-    invariant every group: Group {
-      tally.reaching(group)
-        == (old tally).reaching(group) - count_changing(commands[.._done], group)
-    }
-
-    tally.remove(command.changed())
-  }
+  for command in commands { tally.remove(command.changed()) }
 }
 
 fn Room.next_time(self) -> Moment? {
@@ -119,7 +105,6 @@ fn Room.call_off<Sender: Copy + Owned>(edit self, cancel: Cancel, load: Int) -> 
     == line.sum(job => job.item.commands.count(command => cancel.affects(command)))
   claim result.ended == line.sum(job => job.item.commands.count(command => cancel.ends(command)))
 
-  proof tally_follows_cancel(line, cancel, roster.everybody)
   prove every group: Group {
     count_reaching(jobs_left(line, cancel), group)
       == count_reaching(line, group.minus(cancel.targets))
@@ -130,7 +115,6 @@ fn Room.call_off<Sender: Copy + Owned>(edit self, cancel: Cancel, load: Int) -> 
   proof jobs_meet_one_more_cancel(@jobs.waiting(), @history, cancel)
   toll = @tally.cancel(cancel.targets)
   @cancels.note(cancel.targets)
-  proof history_grows(old @cancels, @cancels, @history, cancel)
   @history = proof_only(@history + [cancel])
   @ended = @ended.checked_add(toll.ended) else count_overflowed()
   load_left = load.checked_sub(toll.ended) else count_overflowed()
@@ -180,7 +164,6 @@ fn drop_ended_from_front<Sender>(
       and jobs.first() is some(first)
       and first.item.is_ended_by(cancels.since(first.mark)) {
     decreases jobs.waiting().size
-    invariant are_marked_within(jobs.waiting(), history)
     invariant identical(
       jobs_after(jobs.waiting(), history),
       jobs_after((old jobs).waiting(), history),

@@ -76,21 +76,6 @@ spec fn count_reaching<Sender>(line: [Timed<Job<Sender>>], group: Group) -> Int 
   line.sum(job => count_changing(job.item.commands, group))
 }
 
-proof fn history_grows(before: Cancels, after: Cancels, history: [Cancel], cancel: Cancel) {
-  require follows(before, history), after.count == before.count + 1
-  require every mark: Int {
-    if mark < after.count { after.since(mark) == before.since(mark).plus(cancel.targets) }
-  }
-
-  claim follows(after, history + [cancel])
-
-  prove every mark: Int {
-    if mark <= history.size {
-      identical(missed_since(mark, history + [cancel]), missed_since(mark, history) + [cancel])
-    }
-  }
-}
-
 proof fn first_job_comes_first<Sender>(line: [Timed<Marked<Job<Sender>>>], history: [Cancel]) {
   claim if line.first() is some(first) {
     if job_after(first.item, history) is some(item) {
@@ -108,7 +93,6 @@ proof fn new_job_is_whole<Sender>(job: Marked<Job<Sender>>, history: [Cancel]) {
   require job.mark == history.size
   claim identical(job_after(job, history), some(job.item))
 
-  prove identical(missed_since(job.mark, history), [])
   prove identical(commands_after(job.item.commands, []), job.item.commands)
 }
 
