@@ -1,17 +1,14 @@
 # Notes
 
 ## Open questions
-- **Should `/canceled` wait for the disk?** The ticket doesn't say. With `--data` it's treated as a
-  read-back, so that a crash can't bring back a cue that a painter was told is off. The price is that
-  it doesn't come while the disk hangs, and comes in a bundle after `/error "not saved"` while saving
-  fails. The cancel itself takes effect at once either way.
+None.
 
 ## Rules that must always hold
 1. A pattern moves exactly the grids that it matches, and no others.
 2. A bundle's messages take effect in order, and no other message slips between them.
 3. No bundle runs before its own time, or before the time of a bundle around it.
 4. A malformed packet changes nothing, now or later.
-5. Cues that wait for later never hold up those that are due now.
+5. Cues that wait for later never hold up those that are due now, even while painters cancel.
 6. No packet brings the server down.
 7. A crash never leaves half a bundle, or takes the wall back to before a read-back that was
    answered without an error.
@@ -20,6 +17,8 @@
    its run has been saved.
 10. A cancel calls off all the waiting changes of the projectors that it names, and nothing else.
 11. A cancel never moves a grid.
+12. A server saves only to the folder that it started with, and says "not saved" when it can't.
+13. A start that fails leaves what's saved as it was.
 
 ## Other rules
 - A message that matches nothing is skipped, and the rest of its packet runs. The sender gets one
@@ -69,5 +68,9 @@ With `--data`:
   aren't kept. Those give back their room, as does a message whose projectors are all left out.
 - Grids go by name. A projector that's left out keeps its grid, and loses its share of the cues for
   good, even of overdue ones. A saved cue never reaches a newcomer.
-- `--drop-cues` and a changed wall are saved before the server says that it's listening. A start
-  that fails leaves what's saved as it was.
+- `--drop-cues` and a changed wall are saved before the server says that it's listening.
+- A first start that fails may leave the folder that it made, but no `wall`.
+- The folder is in its place if the real path that it had at the start leads to it, or the path as
+  it was given does. That's only checked at a save, so with nothing to save, replies have no error.
+- A link at `wall` is followed afresh at each save, and may lead to a file that isn't there yet. One
+  that leads out of the folder, or to `wall.spare`, fails the start or the save.

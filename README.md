@@ -47,9 +47,13 @@ off every change that's waiting for the projectors that it names, whoever sent i
 - A packet whose cancels name any projector gets one reply `/canceled`, ahead of its read-backs. Its
   integer is how many waiting messages were affected, each counted once, and may be 0.
 
-A cancel looks through the waiting cues, which takes about 5 to 15 ms in a full room, and the next
-packet or cue waits for that. So hundreds of cancels a second, each with new cues to call off, can
-outrun a server whose room is full. One that only repeats an earlier cancel is answered at once.
+A cancel doesn't search the waiting cues. In a full room, a burst of 64 or of 500 delays the next
+packet by about 5 to 15 ms. These limits are left:
+- Messages that were called off stay in memory until 100,000 have gathered, or few others are left.
+  Clearing them away then holds up the next packet or cue once, for up to about 30 ms. With `--data`
+  on a disk that's slow or hangs, the unsaved cues are cleared of them too, which can add as much.
+- A burst takes 20 to 40 ms if a full room's messages are nearly all for different sets of
+  projectors, or if it calls off a full room piece by piece, earliest first.
 
 **Errors** come back as `/error` with a string. If any part of a packet is malformed, or has
 arguments that don't suit a setting that it matches, none of the packet runs.
@@ -79,17 +83,29 @@ all for good, and keeps the grids.
 
 **If the wall changes,** grids go by name, and a new name starts with the usual values. A projector
 that's left out keeps its grid for when it's named again, but loses its share of the cues for good.
-A saved cue moves only projectors that it matched when it arrived.
+A saved cue moves only projectors that it matched when it arrived. Before it listens, the server
+writes a line on standard error for each projector that loses any messages, even overdue ones, in
+ASCII order of names. There's none with `--drop-cues`, or from a start that fails.
+
+    mural: left is left out; waiting messages lost: 2
 
 **A start fails** with exit code 1 if the saved data is damaged, the folder can't be read or written,
-another server is using it, or the port is taken. What's saved is then left as it was.
+another server is using it, or the port is taken. What's saved is then left as it was, unless the
+disk also refuses the rename that puts the old file back.
 
 **If saving fails later,** the server says so on standard error, runs cues as usual, and tries again
 five times a second. Until that works, a read-back's reply is a bundle of `/error "not saved"` and
 then the values, and promises nothing. The same goes for a `/canceled`. A stop that leaves something
 unsaved exits with 1.
 
-**The folder** has one file, `wall`, which each save replaces whole. A full room of cues takes about
+**A server keeps to the folder that it started with.** Links on the way to it are followed at the
+start, so turning one later changes nothing. If the folder is moved, deleted or replaced, even by a
+copy, saving fails until it's back. A swap in the middle of a save changes nothing in the new folder,
+and that save counts as failed, though the server's own folder may have got it. A swap just after a
+save isn't noticed until the next one, so a reply that was waiting for that save has no error.
+
+**The folder** has one file, `wall`, which each save replaces whole. It may be a link to another file
+in the folder, and then that one is replaced and the link stays. A full room of cues takes about
 5 MB. A crash may leave a hidden file or `wall.spare` beside it, which the next start removes. A
 64-bit checksum finds damage to the file's contents, but there are limits:
 - If `wall` has been deleted, the folder is taken for a new one.
@@ -159,6 +175,8 @@ tested too:
   datagram to the receiver
 - that checking one packet, whatever its patterns, delays other cues by under 30 ms, and so does a
   packet's worth of cancels in a full room
+- that a burst of cancels delays the next packet by under 50 ms, or 100 ms in the two hardest kinds
+  of room, and that messages that were called off don't pile up
 - that a `/canceled` comes ahead of its packet's read-backs
 - that every read-back is answered on a healthy network, even 100,000 that come due together, and
   that a slow or full outbox holds up no cue
@@ -166,6 +184,8 @@ tested too:
   cues, and that the file reads back as it was written, or else is found to be damaged
 - what survives a kill, a power cut or a stop, the one second, `--drop-cues`, and how a start
   reads the folder or fails
+- that saves keep to the server's own folder and follow a link at `wall`, and the lines about
+  projectors that are left out
 - that a slow or stuck disk holds up no cue, and nor does saving 100,000 of them
 - encoding and sending replies, which has a check at run time on their size, and that the largest
   fits in a datagram
@@ -174,6 +194,6 @@ tested too:
 
 src/model.tests plays random shows against a slow model that shares no code with the rules or the
 receiver, also through saves, crashes and changed walls. src/main.tests kills the server, cuts its
-power and fails its disk as it saves. test/run.py tries the built server with real timing, the
-largest and deepest packets, 5,000 damaged ones, 50 painters at once, 40 kills, and the largest show
-that can be saved.
+power, fails its disk and moves its folder as it saves. test/run.py tries the built server with real
+timing, the largest and deepest packets, 5,000 damaged ones, 50 painters at once, bursts of cancels,
+40 kills, and the largest show that can be saved.

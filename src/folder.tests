@@ -159,3 +159,14 @@ test "a link that loops, leaves the folder or leads to the spare stops a start" 
   expect open("data").start(left_only(), true) fails io.Error { .. }
   expect all_in("data") == before and Fs.files["north"] == contents
 }
+
+test "a folder that has moved is in its place again once the path that was given leads to it" {
+  Layout.beside.make(has_show: true)
+  data = open("way")
+  io.rename("data", "moved")
+  expect data.save(nothing_saved) fails Refusal.displaced
+  io.remove("way")
+  make_symlink("moved", "way")
+  data.save(nothing_saved)
+  expect Fs.files["moved/north"] == nothing_saved.encode()
+}
