@@ -49,9 +49,9 @@ off every change that's waiting for the projectors that it names, whoever sent i
 
 A cancel doesn't search the waiting cues. In a full room, a burst of 64 or of 500 delays the next
 packet by about 5 to 15 ms. These limits are left:
-- Messages that were called off stay in memory until 100,000 have gathered, or few others are left.
-  Clearing them away then holds up the next packet or cue once, for up to about 30 ms. With `--data`
-  on a disk that's slow or hangs, the unsaved cues are cleared of them too, which can add as much.
+- Messages that were called off stay in memory until 100,000 have gathered, few others are left, or
+  they're first in line. Clearing them away then holds up the next packet or cue once, for up to about
+  40 ms. On a disk that's slow or hangs, the unsaved cues are cleared of them too, which adds to that.
 - A burst takes 20 to 40 ms if a full room's messages are nearly all for different sets of
   projectors, or if it calls off a full room piece by piece, earliest first.
 
