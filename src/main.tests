@@ -8,7 +8,9 @@ import server/scenarios {
   wait, write_bytes, write_file,
 }
 import ./osc { Packet }
-import ./packets { ask, bundle, bundle_at, cancel, message, move }
+import ./packets {
+  ask, bundle, bundle_at, cancel, canceled, error, get, message, move, set, values_in,
+}
 
 with scenarios
 
@@ -19,10 +21,42 @@ fn with_server(scenario: fn()) {
   })
 }
 
-// Sends a packet, and returns the reply if one comes.
-fn send(painter: Str, packet: Packet) -> Packet? {
-  reply = write_bytes(painter, osc.encode(packet), 10ms).bytes()
+// Returns the next reply, if one comes within the limit.
+fn exchange(painter: Str, bytes: [u8], limit: Duration) -> Packet? {
+  reply = write_bytes(painter, bytes, limit).bytes()
   if reply.is_empty() { none } else { osc.decode(reply) }
+}
+
+fn send(painter: Str, packet: Packet, limit: Duration = 10ms) -> Packet? {
+  exchange(painter, osc.encode(packet), limit)
+}
+
+fn listen(painter: Str, limit: Duration) -> Packet? { exchange(painter, [], limit) }
+
+// Ann sends a packet that gets no reply.
+fn tell(packet: Packet) { expect send("ann", packet) is none }
+
+// Ann reads back NAME/SETTING. Returns the values in the reply.
+fn read(path: Str) -> Text { values_in(send("ann", get(path), 1s) else panic("no reply")) }
+
+// Under simulated faults, anything else may come back in place of this reply.
+fn is_answered(painter: Str, packet: Packet, reply: Packet) -> Bool {
+  write_bytes(painter, osc.encode(packet), 1s).bytes() == osc.encode(reply)
+}
+
+// Sends SIGTERM, and returns the exit codes.
+fn stop() -> List<Int> {
+  since = checkpoint()
+  send_sigterm()
+  since.exit_codes()
+}
+
+// Ann gets a new socket, so that a late reply isn't taken for a new one.
+fn restart_after_power_loss() {
+  power_loss()
+  start([])
+  close("ann")
+  udp_connect_to("ann", 8090)
 }
 
 test "one painter moves a grid, and another reads it back" {
@@ -33,17 +67,12 @@ test "one painter moves a grid, and another reads it back" {
   })
 }
 
-fn listen(painter: Str, limit: Duration) -> Packet? {
-  reply = write_bytes(painter, [], limit).bytes()
-  if reply.is_empty() { none } else { osc.decode(reply) }
-}
-
 test "a malformed datagram gets an error, and leaves nothing behind for the next one" {
   with_server(() => {
     bytes = osc.encode(move("left", 1.0))
-    expect osc.decode(write_bytes("ann", bytes[..bytes.size - 4], 10ms).bytes())
-      == message("/error", [:string("packet refused: the packet ends too soon")])
-    expect write_bytes("ann", bytes[bytes.size - 4..], 10ms).bytes().is_empty()
+    expect exchange("ann", bytes[..bytes.size - 4], 10ms)
+      == error("packet refused: the packet ends too soon")
+    expect exchange("ann", bytes[bytes.size - 4..], 10ms) is none
     expect send("bob", ask("left")) == move("left", 0.0)
   })
 }
@@ -105,11 +134,11 @@ test "painters who send bundles at once each read back only their own moves" {
     replies = simulate(only: [], () => tasks.map_index(2, i => {
       x = F32(i + 1)
       packet = bundle_at(due, [move("left", x), move("right", x), ask("*")])
-      write_bytes(painters[i], osc.encode(packet), 5s).bytes()
+      send(painters[i], packet, 5s)
     }))
 
     for i, reply in replies {
-      expect osc.decode(reply) == bundle([move("left", F32(i + 1)), move("right", F32(i + 1))])
+      expect reply == bundle([move("left", F32(i + 1)), move("right", F32(i + 1))])
     }
   })
 }
@@ -200,8 +229,7 @@ test "a shutdown is prompt and clean, even with a cue waiting" {
     }
 
     since = checkpoint()
-    send_sigterm()
-    expect since.exit_codes() == [0] and checkpoint().at - since.at < 1000
+    expect stop() == [0] and checkpoint().at - since.at < 1000
   })
 }
 
@@ -247,30 +275,6 @@ fn with_data(scenario: fn()) {
   })
 }
 
-// `path` is NAME/SETTING.
-fn set(path: Str, value: F32) -> Packet { message("/projector/{path}", [:float(value)]) }
-fn get(path: Str) -> Packet { message("/projector/{path}") }
-
-fn tell(packet: Packet) { expect send("ann", packet) is none }
-
-// Returns the values in a reply, as in "2 0 1".
-fn values_in(reply: Packet) -> Text {
-  match reply {
-    :bundle(inner) => inner.elements.map(element => values_in(element)).join(" ")
-    :message(only) => only.arguments
-      .map(argument => match argument {
-        :int(number) => "{number}"
-        :float(number) => "{number}"
-        :string(text) => text
-      })
-      .join(" ")
-  }
-}
-
-fn read(path: Str) -> Text {
-  values_in(osc.decode(write_bytes("ann", osc.encode(get(path)), 1s).bytes()))
-}
-
 // A scene's wait can end a millisecond short.
 fn wait_until(time: Moment) {
   while Clock.now() < time { wait(max(time - Clock.now(), 1ms)) }
@@ -291,16 +295,14 @@ test "without --data, nothing outlasts a stop" {
 test "a stop saves what has just come in" {
   with_data(() => {
     for scale in 2..=4 { tell(set("left/scale", F32(scale))) }
-    since = checkpoint()
-    send_sigterm()
-    expect since.exit_codes() == [0]
+    expect stop() == [0]
     power_loss()
     start([])
     expect read("left/scale") == "4"
   })
 }
 
-test "case 2: a change is saved within a second, though nothing is read back" {
+test "a change is saved within a second, though nothing is read back" {
   with_data(() => {
     tell(set("left/scale", 2.0))
     tell(message("/projector/right/visible", [:string("off")]))
@@ -311,7 +313,7 @@ test "case 2: a change is saved within a second, though nothing is read back" {
   })
 }
 
-test "case 4: grids and cues go by name when the wall changes" {
+test "grids and cues go by name when the wall changes" {
   with_data(() => {
     t = Clock.now()
     tell(set("*/scale", 2.0))
@@ -327,7 +329,7 @@ test "case 4: grids and cues go by name when the wall changes" {
   })
 }
 
-test "case 5: a waiting read-back isn't kept, but the rest of its bundle is" {
+test "a waiting read-back isn't kept, but the rest of its bundle is" {
   with_data(() => {
     tell(bundle_at(Clock.now() + 2s, [set("left/scale", 4.0), get("left/scale")]))
     expect read("left/scale") == "1"
@@ -336,7 +338,7 @@ test "case 5: a waiting read-back isn't kept, but the rest of its bundle is" {
   })
 }
 
-test "case 6: --drop-cues discards even overdue cues for good, and keeps the grids" {
+test "--drop-cues discards even overdue cues for good, and keeps the grids" {
   with_data(() => {
     t = Clock.now()
     tell(set("left/scale", 2.0))
@@ -363,7 +365,7 @@ test "--drop-cues is a bad option without --data" {
   })
 }
 
-test "case 7: a folder that's in use or damaged stops a start" {
+test "a folder that's in use or damaged stops a start" {
   with_data(() => {
     tell(set("left/scale", 2.0))
     expect read("left/scale") == "2"
@@ -400,12 +402,11 @@ test "a stop that can't save exits with 1" {
     set_disk_fault(each(DiskFault.full, :error))
     tell(set("left/scale", 2.0))
     since = checkpoint()
-    send_sigterm()
-    expect since.exit_codes() == [1] and since.was_logged("the last changes weren't saved")
+    expect stop() == [1] and since.was_logged("the last changes weren't saved")
   })
 }
 
-test "case 1: what has been read back survives a crash" {
+test "what has been read back survives a crash" {
   with_data(() => {
     tell(move("left", 120.5, -40.0))
     tell(set("*/scale", 2.5))
@@ -416,7 +417,7 @@ test "case 1: what has been read back survives a crash" {
   })
 }
 
-test "case 3: waiting cues keep their times and their order, and run once" {
+test "waiting cues keep their times and their order, and run once" {
   with_data(() => {
     t = Clock.now()
     tell(bundle_at(t + 2s, [set("left/rotation", 10.0)]))
@@ -441,13 +442,13 @@ test "case 3: waiting cues keep their times and their order, and run once" {
   })
 }
 
-test "case 8: while saving fails, cues run and read-backs say so" {
+test "while saving fails, cues run and read-backs say so" {
   with_data(() => {
     expect read("left/scale") == "1"
     since = checkpoint()
     set_disk_fault(each(DiskFault.full, :error))
     tell(set("left/scale", 3.0))
-    not_saved = message("/error", [:string("not saved")])
+    not_saved = error("not saved")
     expect send("ann", get("left/scale")) == bundle([not_saved, set("left/scale", 3.0)])
     tell(bundle_at(Clock.now() + 1s, [set("right/scale", 4.0), get("*/scale")]))
     expect listen("ann", 2s) == bundle([not_saved, set("left/scale", 3.0), set("right/scale", 4.0)])
@@ -476,7 +477,7 @@ test "a slow or stuck disk holds up read-backs and a stop, but no cue and no err
     // If the loop were held up, both cues would be due by the time that it read this move.
     wait_until(t + 1.5s)
     tell(set("left/scale", 3.0))
-    expect send("bob", get("x/y")) == message("/error", [:string("nothing matches /projector/x/y")])
+    expect send("bob", get("x/y")) == error("nothing matches /projector/x/y")
     expect listen("ann", 2s) is none
 
     set_disk_fault(:ok)
@@ -499,7 +500,7 @@ fn paint(painter: Str, setting: Str, later: Moment) -> Bool {
   cue = bundle_at(later, [set("left/{setting}", 3.0), set("right/{setting}", 3.0)])
   packet =
     bundle([set("left/{setting}", 2.0), cue, set("right/{setting}", 2.0), get("left/{setting}")])
-  write_bytes(painter, osc.encode(packet), 1s).bytes() == osc.encode(set("left/{setting}", 2.0))
+  is_answered(painter, packet, set("left/{setting}", 2.0))
 }
 
 test "whatever fails, no packet comes back in part, and none that was answered is lost" {
@@ -510,10 +511,7 @@ test "whatever fails, no packet comes back in part, and none that was answered i
     were_answered =
       simulate(() => tasks.map(painters, ((painter, setting, _)) => paint(painter, setting, later)))
 
-    power_loss()
-    start([])
-    close("ann")  // A late reply isn't taken for a new one.
-    udp_connect_to("ann", 8090)
+    restart_after_power_loss()
     found = painters.map(((_, setting, _)) => read("*/{setting}"))
     move_clock(2h)
     for i, (_, setting, usual) in painters {
@@ -523,10 +521,7 @@ test "whatever fails, no packet comes back in part, and none that was answered i
   })
 }
 
-fn canceled(count: i32) -> Packet { message("/canceled", [:int(count)]) }
-fn error(text: Str) -> Packet { message("/error", [:string(text)]) }
-
-test "cancel case 1: a cancel calls off one projector's cues, and moves no grid" {
+test "a cancel calls off one projector's cues, and moves no grid" {
   with_server(() => {
     t = Clock.now()
     tell(set("left/scale", 2.0))
@@ -539,7 +534,7 @@ test "cancel case 1: a cancel calls off one projector's cues, and moves no grid"
   })
 }
 
-test "cancel case 2: the rest of a bundle runs, and its read-back is answered" {
+test "the rest of a bundle runs, and its read-back is answered" {
   with_server(() => {
     t = Clock.now()
     tell(bundle_at(t + 1s, [
@@ -555,7 +550,7 @@ test "cancel case 2: the rest of a bundle runs, and its read-back is answered" {
   })
 }
 
-test "cancel case 3: one packet cancels a plan and brings its replacement" {
+test "one packet cancels a plan and brings its replacement" {
   with_server(() => {
     t = Clock.now()
     tell(bundle_at(t + 2s, [set("left/scale", 5.0)]))
@@ -569,7 +564,7 @@ test "cancel case 3: one packet cancels a plan and brings its replacement" {
   })
 }
 
-test "cancel case 4: a packet's cancels get one reply, ahead of its read-backs" {
+test "a packet's cancels get one reply, ahead of its read-backs" {
   with_server(() => {
     if each(false, true) { start(keeping("left right")) }
     t = Clock.now()
@@ -581,7 +576,7 @@ test "cancel case 4: a packet's cancels get one reply, ahead of its read-backs" 
   })
 }
 
-test "cancel case 5: a cancel has to be spelled out, bare and due" {
+test "a cancel has to be spelled out, bare and due" {
   with_server(() => {
     t = Clock.now()
     tell(bundle_at(t + 2s, [set("left/scale", 5.0)]))
@@ -598,7 +593,7 @@ test "cancel case 5: a cancel has to be spelled out, bare and due" {
   })
 }
 
-test "cancel case 6: a cancel makes room for its own packet's cues" {
+test "a cancel makes room for its own packet's cues" {
   with_server(() => {
     thousand = bundle_at(Clock.now() + 1h, List.filled(1000, set("left/rotation", 5.0)))
     for _ in 0..100 { tell(thousand) }
@@ -654,13 +649,10 @@ test "whatever fails as painters cancel at once, each keeps the old plan or has 
     painters = [("ann", "left"), ("bob", "right")]
     were_answered = simulate(() => tasks.map(painters, ((painter, name)) => {
       packet = bundle([cancel(name), bundle_at(later, [set("{name}/rotation", 3.0)])])
-      write_bytes(painter, osc.encode(packet), 1s).bytes() == osc.encode(canceled(1))
+      is_answered(painter, packet, canceled(1))
     }))
 
-    power_loss()
-    start([])
-    close("ann")  // A late reply isn't taken for a new one.
-    udp_connect_to("ann", 8090)
+    restart_after_power_loss()
     move_clock(2h)
     for i, (_, name) in painters {
       found = read("{name}/[sr]*")
@@ -674,7 +666,7 @@ fn by_hand(work: fn() fails io.Error) {
   main_host().run_function(() => work() catch e { panic("{e}") })
 }
 
-test "fault case 7: a failed start leaves a link at `wall`, and the file that it leads to" {
+test "a failed start leaves a link at `wall`, and the file that it leads to" {
   with_data(() => {
     tell(bundle_at(Clock.now() + 1h, [set("left/scale", 5.0)]))
     _ = read("left/scale")
@@ -712,12 +704,6 @@ fn start_in(folder: Str) {
   _ = read("left/scale")
 }
 
-fn stop() -> List<Int> {
-  since = checkpoint()
-  send_sigterm()
-  since.exit_codes()
-}
-
 // Left's scale is 2 in north and 3 in south. The server's folder is `current`, a link to north.
 fn with_linked_data(scenario: fn()) {
   with_data(() => {
@@ -732,7 +718,7 @@ fn with_linked_data(scenario: fn()) {
   })
 }
 
-test "fault case 1: a link to the data folder is followed once" {
+test "a link to the data folder is followed once" {
   with_linked_data(() => {
     by_hand(() => turn_link("south"))
     tell(set("left/scale", 9.0))
@@ -744,7 +730,7 @@ test "fault case 1: a link to the data folder is followed once" {
   })
 }
 
-test "fault case 2: a server whose folder was replaced leaves the new one to its new owner" {
+test "a server whose folder was replaced leaves the new one to its new owner" {
   with_data(() => {
     start_in("D")
     by_hand(() => if each(true, false) {
@@ -769,7 +755,7 @@ test "fault case 2: a server whose folder was replaced leaves the new one to its
   })
 }
 
-test "fault case 3: saving fails while a copy has the folder's place, and works once it's back" {
+test "saving fails while a copy has the folder's place, and works once it's back" {
   with_data(() => {
     start_in("D")
     before = read_file_bytes("D/wall")
@@ -860,7 +846,7 @@ fn warnings_of(words: Str) -> Text {
   warnings
 }
 
-test "fault case 6: a start that succeeds says once which projectors lose cues" {
+test "a start that succeeds says once which projectors lose cues" {
   with_data(() => {
     start(keeping("right middle left"))
     tell(bundle_at(Clock.now() + 1h, [set("left/scale", 5.0), set(`{left,right}/rotation`, 10.0)]))

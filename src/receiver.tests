@@ -1,4 +1,4 @@
-import ./packets { ask, bundle, bundle_at, cancel, message, move }
+import ./packets { ask, bundle, bundle_at, cancel, message, move, values_in }
 import ./grid { Grid }
 import ./saved { SavedCue }
 import ./wall { Move, Projector }
@@ -9,15 +9,7 @@ fn new_receiver() -> Receiver<Text> { Receiver(Wall(["left", "right"])) }
 
 // Writes each reply as a line, such as "ann: 3 0" for a position.
 fn lines(replies: [Reply<Text>]) -> List<Text> {
-  replies.map(reply => {
-    values = reply.messages.flat_map(it => it.arguments).map(argument => match argument {
-      :int(number) => "{number}"
-      :float(number) => "{number}"
-      :string(text) => text
-    })
-
-    "{reply.to}: {values.join(" ")}"
-  })
+  replies.map(reply => "{reply.to}: {values_in(osc.pack(reply.messages))}")
 }
 
 fn send(
