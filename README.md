@@ -193,7 +193,7 @@ tested too:
   codes
 
 src/model.tests plays random shows against a slow model that shares no code with the rules or the
-receiver, also through saves, crashes and changed walls. src/main.tests kills the server, cuts its
-power, fails its disk and moves its folder as it saves. test/run.py tries the built server with real
+receiver, also through saves, crashes and changed walls. The tests in src/scenes/ kill the server, cut its
+power, fail its disk and move its folder as it saves. test/run.py tries the built server with real
 timing, the largest and deepest packets, 5,000 damaged ones, 50 painters at once, bursts of cancels,
 40 kills, and the largest show that can be saved.
