@@ -1,9 +1,8 @@
 import file_details { link_target, make_symlink }
 import system { FakeDisk }
 import ./grid { Grid }
-import ./roster { Group }
-import ./saved { SavedCue }
-import ./wall { Move, Projector }
+import ./samples { at, saved_cue, shift }
+import ./wall { Projector }
 
 with Fs, Disk, FileInfo, FileControl = FakeDisk.new()
 
@@ -11,11 +10,10 @@ fn left_only() -> Wall { Wall(["left"]) }
 
 // Saves a moved grid and a waiting cue.
 fn save_a_show() -> Saved {
-  moves: List<Move> = [Move { targets: Group { bits: 1 }, changes: [:visible(false)] }]
   show = Saved {
     projectors: [Projector { name: "left", grid: Grid { x: 5.0 } }],
     left_out: [],
-    cues: [SavedCue { due: Moment.epoch(), moves }],
+    cues: [saved_cue(at(0), [shift(0b1)])],
   }
 
   open("data").save(show)

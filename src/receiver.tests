@@ -1,7 +1,8 @@
 import ./packets { ask, bundle, bundle_at, cancel, message, move, values_in }
 import ./grid { Grid }
+import ./samples { saved_cue, shift }
 import ./saved { SavedCue }
-import ./wall { Move, Projector }
+import ./wall { Projector }
 
 const noon = Moment.from_seconds(1_799_236_800)
 
@@ -195,10 +196,6 @@ test "when the room for waiting cues is full, cues that are due still run" {
   expect xs(receiver) == [1.0, 9.0] and receiver.load == 0
 }
 
-fn saved_move(due: Moment, targets: u64, x: grid.Finite) -> SavedCue {
-  SavedCue { due, moves: [Move { targets: Group { bits: targets }, changes: [:position(x, 0.0)] }] }
-}
-
 // Left's grid was saved at 7.
 fn resumed_with(cues: [SavedCue]) -> Receiver<Text> {
   projectors = [Projector { name: "left", grid: Grid { x: 7.0 } }, Projector { name: "right" }]
@@ -207,10 +204,10 @@ fn resumed_with(cues: [SavedCue]) -> Receiver<Text> {
 
 test "saved cues keep their times and order, and overdue ones run before the first packet" {
   var receiver = resumed_with([
-    saved_move(noon + 1s, 0b11, 3.0),
-    saved_move(noon - 1s, 0b10, 2.0),
-    saved_move(noon + 1s, 0b01, 4.0),
-    saved_move(noon - 2s, 0b10, 1.0),
+    saved_cue(noon + 1s, [shift(0b11, 3.0)]),
+    saved_cue(noon - 1s, [shift(0b10, 2.0)]),
+    saved_cue(noon + 1s, [shift(0b01, 4.0)]),
+    saved_cue(noon - 2s, [shift(0b10, 1.0)]),
   ])
   expect send(edit receiver, ask("*")) == ["ann: 7 0 2 0"]
   expect send(edit receiver, bundle_at(noon + 1s, [ask("*")])).is_empty()
@@ -219,14 +216,14 @@ test "saved cues keep their times and order, and overdue ones run before the fir
 }
 
 test "saved cues count against the room" {
-  var receiver = resumed_with(List.filled(99_999, saved_move(noon + 1h, 0b11, 1.0)))
+  var receiver = resumed_with(List.filled(99_999, saved_cue(noon + 1h, [shift(0b11, 1.0)])))
   later = bundle_at(noon + 1s, [move("left", 2.0)])
   expect send(edit receiver, later).is_empty()
   expect send(edit receiver, later) == ["ann: {Warning.no_room.explain()}"]
 }
 
 test "only what sets something, and isn't dropped, has to be saved" {
-  var receiver = resumed_with(List.filled(99_998, saved_move(noon + 1h, 0b11, 1.0)))
+  var receiver = resumed_with(List.filled(99_998, saved_cue(noon + 1h, [shift(0b11, 1.0)])))
   _ = send(edit receiver, bundle([
     ask("*"),
     move("lfet", 1.0),
@@ -238,11 +235,12 @@ test "only what sets something, and isn't dropped, has to be saved" {
 
   _ = send(edit receiver, bundle_at(noon + 2s, [ask("left"), move("right", 2.0)]))
   _ = receiver.run_due(noon + 3s)
-  expect receiver.take_journal() == [:joined(saved_move(noon + 2s, 0b10, 2.0)), :ran(noon + 2s)]
+  expect receiver.take_journal()
+    == [:joined(saved_cue(noon + 2s, [shift(0b10, 2.0)])), :ran(noon + 2s)]
 }
 
 test "a cancel takes only its projectors' share of a message, whose room goes with the last" {
-  var receiver = resumed_with([saved_move(noon + 1s, 0b11, 1.0)])
+  var receiver = resumed_with([saved_cue(noon + 1s, [shift(0b11, 1.0)])])
   _ = send(edit receiver, bundle_at(noon + 2s, [move("*", 2.0)]))
   expect send(edit receiver, cancel("left")) == ["ann: 2"] and receiver.load == 2
   expect send(edit receiver, cancel("left")) == ["ann: 0"]
@@ -282,7 +280,7 @@ test "a cancel that names no projector is skipped, even with arguments or in a b
 }
 
 test "a cancel in a refused packet calls off nothing" {
-  var receiver = resumed_with([saved_move(noon + 1s, 0b01, 1.0)])
+  var receiver = resumed_with([saved_cue(noon + 1s, [shift(0b01, 1.0)])])
   bad = each(
     message("/*/*/scale", [:int(0)]),
     cancel("[left"),
@@ -295,7 +293,7 @@ test "a cancel in a refused packet calls off nothing" {
 }
 
 test "a cancel stands even if it makes too little room for its packet's cues" {
-  var receiver = resumed_with(List.filled(99_999, saved_move(noon + 1h, 0b11, 1.0)))
+  var receiver = resumed_with(List.filled(99_999, saved_cue(noon + 1h, [shift(0b11, 1.0)])))
   later = bundle_at(noon + 1s, [move("left", 2.0)])
   expect send(edit receiver, later).is_empty()
   expect send(edit receiver, bundle([ask("left"), cancel("left"), later, later]))
@@ -305,7 +303,7 @@ test "a cancel stands even if it makes too little room for its packet's cues" {
 
 test "messages that were called off don't pile up, whether or not the rest of their bundle waits" {
   staying = each(1000, 90_000)
-  var receiver = resumed_with(List.filled(staying, saved_move(noon + 1h, 0b10, 1.0)))
+  var receiver = resumed_with(List.filled(staying, saved_cue(noon + 1h, [shift(0b10, 1.0)])))
   rest = List.filled(each(0, 1), ask("left"))
   plan = bundle_at(noon + 2h, List.filled(1000, move("left", 2.0)) + rest)
   for _ in 0..120 {
@@ -316,7 +314,7 @@ test "messages that were called off don't pile up, whether or not the rest of th
 }
 
 test "a cue that's called off but not yet swept away neither runs nor wakes the server" {
-  var receiver = resumed_with(List.filled(10, saved_move(noon + 1h, 0b10, 1.0)))
+  var receiver = resumed_with(List.filled(10, saved_cue(noon + 1h, [shift(0b10, 1.0)])))
   for (second, name) in [(1, "left"), (2, "*"), (3, "left")] {
     _ = send(edit receiver, bundle_at(noon + second * 1s, [move(name, F32(second))]))
   }

@@ -1,23 +1,15 @@
 import ./grid { Grid }
-import ./roster { Group }
+import ./samples { at, saved_cue, shift }
 
 fn scaled(name: Name, scale: grid.Scale) -> Projector { Projector { name, grid: Grid { scale } } }
-
-fn turn(targets: u64, degrees: grid.Finite) -> Move {
-  Move { targets: Group { bits: targets }, changes: [:rotation(degrees)] }
-}
-
-fn cue_at(second: Int, moves: [Move]) -> SavedCue {
-  SavedCue { due: Moment.from_seconds(second), moves }
-}
 
 fn sample() -> Saved {
   Saved {
     projectors: [scaled("left", 2.0), scaled("right", 3.0)],
     left_out: [scaled("top", 4.0)],
     cues: [
-      cue_at(2, [turn(0b11, 10.0), turn(0b10, 20.0), turn(0b01, 30.0)]),
-      cue_at(1, [turn(0b10, 40.0)]),
+      saved_cue(at(2), [shift(0b11, 10.0), shift(0b10, 20.0), shift(0b01, 30.0)]),
+      saved_cue(at(1), [shift(0b10, 40.0)]),
     ],
   }
 }
@@ -26,11 +18,11 @@ test "what's saved reads back" (saved: Saved) { expect decode(saved.encode()) ==
 
 test "a flipped bit, a missing end or an extra byte is damage" {
   contents = sample().encode()
-  for at in 0..contents.size {
-    expect decode(contents[..at]) is none
+  for place in 0..contents.size {
+    expect decode(contents[..place]) is none
     for bit in 0..8 {
       var flipped = copy contents
-      flipped[at] ^= 1 << bit
+      flipped[place] ^= 1 << bit
       expect decode(flipped) is none
     }
   }
@@ -43,17 +35,21 @@ test "grids and cues go by name, and a cue reaches neither a newcomer nor one th
   expect sample().fitted_to(Wall(["top", "middle", "left"])) == Saved {
     projectors: [scaled("top", 4.0), scaled("middle", 1.0), scaled("left", 2.0)],
     left_out: [scaled("right", 3.0)],
-    cues: [cue_at(2, [turn(0b100, 10.0), turn(0b100, 30.0)])],
+    cues: [saved_cue(at(2), [shift(0b100, 10.0), shift(0b100, 30.0)])],
   }
 }
 
 test "a projector that was left out gets its grid back, but not its cues" {
   expect sample().fitted_to(Wall(["left"])).fitted_to(Wall(["left", "right"]))
-    == Saved { ..sample(), cues: [cue_at(2, [turn(0b01, 10.0), turn(0b01, 30.0)])] }
+    == Saved { ..sample(), cues: [saved_cue(at(2), [shift(0b01, 10.0), shift(0b01, 30.0)])] }
 }
 
 test "a cue follows a projector from the last of 64 places to the first" {
   names = List.filled_by(64, i => "{i}")
-  saved = Saved { ..nothing_saved.fitted_to(Wall(names)), cues: [cue_at(1, [turn(1 << 63, 5.0)])] }
-  expect saved.fitted_to(Wall(names.reversed())).cues == [cue_at(1, [turn(1, 5.0)])]
+  saved = Saved {
+    ..nothing_saved.fitted_to(Wall(names)),
+    cues: [saved_cue(at(1), [shift(1 << 63, 5.0)])],
+  }
+
+  expect saved.fitted_to(Wall(names.reversed())).cues == [saved_cue(at(1), [shift(1, 5.0)])]
 }
