@@ -20,6 +20,8 @@ MAX_BURST_DELAY = 0.05  # that a burst of cancels may cause
 SHORT_NAMES = [f"p{i}" for i in range(64)]
 
 
+# Packets
+
 def string(text):
     return text.encode() + bytes(4 - len(text) % 4)
 
@@ -43,6 +45,31 @@ def fullest_bundle(element, at=None):
     return bundle([element] * ((MAX_DATAGRAM - 16) // (4 + len(element))), at)
 
 
+def cancel(name):
+    return message(f"/projector/{name}/cancel")
+
+
+def for_later(elements):
+    return bundle(elements, at=time.time() + 3600)
+
+
+def one_after_another(changes):
+    """A cue for each change, with a time of its own, over an hour ahead."""
+    later = time.time() + 3700
+    return [bundle([change], at=later + i / 100) for i, change in enumerate(changes)]
+
+
+def largest_show():
+    """100,000 cues, which each set three settings of every projector."""
+    return [for_later([message("/*/*/[srv]*", 1)])] * 100_000
+
+
+# Running a server, and talking to it
+
+def command_for(names):
+    return [os.environ["PROGRAM"], "--listen", f"127.0.0.1:{PORT}", *names]
+
+
 def connect():
     painter = socket.socket(socket.AF_INET, socket.SOCK_DGRAM)
     painter.settimeout(20)
@@ -50,10 +77,58 @@ def connect():
     return painter
 
 
+@contextlib.contextmanager
+def started(words):
+    """Gives a server and a painter, and kills the server afterward."""
+    with subprocess.Popen(command_for(words), stdout=subprocess.PIPE) as server, connect() as painter:
+        try:
+            assert server.stdout.readline().startswith(b"listening on")
+            yield server, painter
+        finally:
+            server.kill()
+
+
+def run(words, check, stop=signal.SIGTERM):
+    with started(words) as (server, painter):
+        check(painter)
+        server.send_signal(stop)
+        assert server.wait(20) == 0
+
+
 def ask(painter, packet):
     painter.send(packet)
     return painter.recv(65536)
 
+
+def catch_up(painter):
+    """Returns once the server has handled all that was sent. An error doesn't wait for the disk."""
+    address = "/projector/none/scale"
+    assert ask(painter, message(address)) == message("/error", f"nothing matches {address}")
+
+
+def fill_room(painter, cues):
+    """Sends the cues, as many to a packet as fit. Fails if any packet gets an error."""
+    each = (MAX_DATAGRAM - 16) // (4 + max(map(len, cues)))
+    for i in range(0, len(cues), each):
+        painter.send(bundle(cues[i:i + each]))
+        catch_up(painter)
+
+
+def delay_behind(sends, painter, probe=catch_up):
+    """Sends each (sender, packet) without a pause. Returns how long the painter's probe waited."""
+    start = time.monotonic()
+    for sender, packet in sends:
+        sender.send(packet)
+    probe(painter)
+    return time.monotonic() - start
+
+
+def is_ever_prompt(measure_delay, limit=MAX_DELAY):
+    """A busy machine can spoil one try, but slow code spoils them all."""
+    return any(measure_delay() < limit for _ in range(10))
+
+
+# Everyday use
 
 def check_reading_back(painter):
     painter.send(message("/projector/left/position", 120, -4.5))
@@ -72,10 +147,26 @@ def check_timing(painter):
     assert 0 <= late < 5
 
 
-def is_ever_prompt(measure_delay, limit=MAX_DELAY):
-    """A busy machine can spoil one try, but slow code spoils them all."""
-    return any(measure_delay() < limit for _ in range(10))
+def check_many_painters(_):
+    painters = [connect() for _ in range(50)]
+    address = "/projector/left/position"
+    for turn in range(100):
+        for i, painter in enumerate(painters):
+            painter.send(bundle([message(address, i, turn), message(address)]))
+        for i, painter in enumerate(painters):
+            assert painter.recv(65536) == message(address, float(i), float(turn))
 
+
+def check_failing_to_start(_):
+    def exit_code(command):
+        return subprocess.run(command, capture_output=True, timeout=20).returncode
+
+    assert exit_code(command_for(["left"])) == 1  # The port is taken.
+    assert exit_code(command_for(["--unknown", "left"])) == 2
+    assert exit_code(command_for([])) == 2
+
+
+# Large and damaged packets
 
 def check_cue_behind_long_pattern(painter):
     scale = f"/projector/{LONGEST_NAMES[0]}/scale"
@@ -114,15 +205,13 @@ def check_delays(painter):
     scale = f"/projector/{LONGEST_NAMES[0]}/scale"
     planner = connect()
 
-    def delay_behind(packet):
-        start = time.monotonic()
-        planner.send(packet)
-        assert ask(painter, message(scale)) == message(scale, 1.0)
-        return time.monotonic() - start
+    def read_back(reader):
+        assert ask(reader, message(scale)) == message(scale, 1.0)
 
     for _ in range(500):
         address, packet = draw_full_packet(rng)
-        assert is_ever_prompt(lambda: delay_behind(packet)), f"held up by {address[:40]}"
+        is_prompt = is_ever_prompt(lambda: delay_behind([(planner, packet)], painter, read_back))
+        assert is_prompt, f"held up by {address[:40]}"
 
 
 def check_largest_packets(painter):
@@ -154,14 +243,45 @@ def check_largest_packets(painter):
     assert b"nested more than 64 deep" in ask(painter, deepest)
 
 
+def check_damaged_packets(painter):
+    """The server outlives an empty datagram and 5,000 damaged ones. None that it refuses counts."""
+    rng = random.Random(1)
+    reader = connect()
+    everything = message("/projector/*/*")
+    fresh = ask(reader, everything)
+    good = bundle([
+        message("/projector/{left,x}/position", 1, 2.5),
+        bundle([message("/*/[!l]*/vis?ble", "off"), message("/projector/r[a-z]ght/scale", 3)]),
+    ])
+    packets = [b""]
+    for _ in range(5000):
+        packet = bytearray(good)
+        at = rng.randrange(len(good))
+        byte = rng.choice(b"\0\4\x7f\xff/*[]{}!-,ifsb")
+        packet[at:at + rng.choice([1, 1, 1, 4])] = [byte]
+        packets.append(bytes(packet))
+
+    end_of_replies = message("/error", "nothing matches /projector/end")
+    refused = 0
+    for packet in packets:
+        painter.send(packet)
+        painter.send(message("/projector/end"))
+        replies = list(iter(lambda: painter.recv(65536), end_of_replies))
+        if any(b"packet refused" in reply for reply in replies):
+            refused += 1
+            assert ask(reader, everything) == fresh, packet
+        painter.send(fresh)
+    assert 1000 < refused < 5000, refused
+
+
+# A full room
+
 def check_full_schedule(painter):
     scale = "/projector/left/scale"
-    thousand = bundle([bundle([message(scale, 9)])] * 1000, at=time.time() + 3600)
-    for _ in range(100):
-        painter.send(thousand)
-        assert ask(painter, message(scale)) == message(scale, 1.0)
-
-    assert b"too many cues are waiting" in ask(painter, thousand)
+    cue = for_later([message(scale, 9)])
+    fill_room(painter, [cue] * 100_000)
+    assert ask(painter, message(scale)) == message(scale, 1.0)
+    assert b"too many cues are waiting" in ask(painter, bundle([cue] * 1000))
     assert ask(painter, bundle([message(scale, 2), message(scale)])) == message(scale, 2.0)
 
 
@@ -179,23 +299,14 @@ def check_full_schedule_of_read_backs(painter):
             assert each.recv(65536) == message(scale, 1.0)
 
 
+# Cancels in a full room
+
 def check_cancels_in_full_schedule(painter):
-    """100,000 cues wait, and each sets three settings of 64 projectors."""
-    first = message(f"/projector/{LONGEST_NAMES[0]}/cancel")
-    thousand = bundle([bundle([message("/*/*/[srv]*", 1)])] * 1000, at=time.time() + 3600)
+    first = cancel(LONGEST_NAMES[0])
     planner = connect()
 
-    def delay_behind(packets):
-        """Errors don't wait for the disk, so they show how long the loop is held up."""
-        start = time.monotonic()
-        for packet in packets:
-            planner.send(packet)
-        assert b"nothing matches" in ask(painter, message("/projector/none"))
-        return time.monotonic() - start
-
     def longest_delay():
-        for _ in range(100):
-            delay_behind([thousand])
+        fill_room(painter, largest_show())
         delays = []
         for name, packets, count in [
             ("a cancel of one projector", [first], 100_000),
@@ -203,7 +314,7 @@ def check_cancels_in_full_schedule(painter):
             ("the most cancels", [fullest_bundle(message("/*/*1/cancel"))], 100_000),
             ("a cancel of everything", [message("/*/*/cancel")], 100_000),
         ]:
-            delays.append(delay_behind(packets))
+            delays.append(delay_behind([(planner, packet) for packet in packets], painter))
             print(f"{name}: {delays[-1] * 1000:.1f} ms")
             for _ in packets:
                 assert planner.recv(65536) == message("/canceled", count), name
@@ -215,36 +326,18 @@ def check_cancels_in_full_schedule(painter):
 def burst(painter, packets):
     """Sends cancels without a pause. Returns how long the next packet waited, and their counts."""
     planners = [connect() for _ in packets[::100]]  # Each one's replies fit in its socket's buffer.
-    start = time.monotonic()
-    for i, packet in enumerate(packets):
-        planners[i // 100].send(packet)
-    assert b"nothing matches" in ask(painter, message("/projector/none/scale"))
-    delay = time.monotonic() - start
+    delay = delay_behind([(planners[i // 100], packet) for i, packet in enumerate(packets)], painter)
     replies = [planners[i // 100].recv(65536) for i in range(len(packets))]
     assert all(reply.startswith(b"/canceled\0") for reply in replies)
     return delay, [struct.unpack(">i", reply[-4:])[0] for reply in replies]
 
 
-def cancel(name):
-    return message(f"/projector/{name}/cancel")
-
-
-def fill_room(painter, changes):
-    """Each change waits for a time of its own, over an hour ahead."""
-    later = time.time() + 3700
-    cues = [bundle([change], at=later + i / 100) for i, change in enumerate(changes)]
-    each = (MAX_DATAGRAM - 16) // (4 + max(map(len, cues)))
-    for i in range(0, len(cues), each):
-        painter.send(bundle(cues[i:i + each]))
-        assert b"nothing matches" in ask(painter, message("/projector/none/scale"))
-
-
 def check_cancel_behind_cancels(painter):
-    """Fault case 4."""
+    """A cancel that comes behind 63 others, in a full room, is still in time for its cue."""
     scale = "/projector/p0/scale"
 
     def delay_of_burst():
-        fill_room(painter, [message("/projector/*/rotation", 5)] * 99_000)
+        fill_room(painter, one_after_another([message("/projector/*/rotation", 5)] * 99_000))
         due = time.time() + 1
         painter.send(bundle([message(scale, 5)], at=due))
         time.sleep(0.75)
@@ -259,11 +352,11 @@ def check_cancel_behind_cancels(painter):
 
 
 def check_cancels_beside_full_room(painter):
-    """Fault case 5."""
+    """One projector's cancels are prompt while the room is full of another's cues."""
     scale = "/projector/left/scale"
 
     def longest_delay():
-        fill_room(painter, [message("/projector/right/rotation", 5)] * 99_000)
+        fill_room(painter, one_after_another([message("/projector/right/rotation", 5)] * 99_000))
         replacement = bundle([message(scale, 2)], at=time.time() + 60)
         replacing, counts = burst(painter, [bundle([cancel("left"), replacement])] * 500)
         assert counts == [0] + [1] * 499
@@ -298,7 +391,7 @@ def check_any_burst_of_cancels(painter):
 
         def delay_of_burst(places):
             """Each packet cancels a projector, moves it, and brings a cue for it."""
-            fill_room(painter, changes)
+            fill_room(painter, one_after_another(changes))
             packets, expected, waiting = [], [], list(shares)
             for at in places:
                 move = message(f"/projector/p{at}/scale", 2)
@@ -310,10 +403,8 @@ def check_any_burst_of_cancels(painter):
             assert counts == expected, name
 
             # 64 cues are left, so 99,936 more fit.
-            for _ in range(96):
-                painter.send(bundle([message("/*/p0/scale", 2)] * 1041, at=time.time() + 3600))
-                assert b"nothing matches" in ask(painter, message("/projector/none/scale"))
-            assert b"too many cues" in ask(painter, bundle([move], at=time.time() + 3600))
+            fill_room(painter, [for_later([message("/*/p0/scale", 2)] * 1041)] * 96)
+            assert b"too many cues" in ask(painter, for_later([move]))
             assert ask(painter, cancel("*")) == message("/canceled", 100_000)
             return delay
 
@@ -323,77 +414,7 @@ def check_any_burst_of_cancels(painter):
             assert is_ever_prompt(lambda: delay_of_burst(places), limit), name
 
 
-def check_many_painters(_):
-    painters = [connect() for _ in range(50)]
-    address = "/projector/left/position"
-    for turn in range(100):
-        for i, painter in enumerate(painters):
-            painter.send(bundle([message(address, i, turn), message(address)]))
-        for i, painter in enumerate(painters):
-            assert painter.recv(65536) == message(address, float(i), float(turn))
-
-
-def check_damaged_packets(painter):
-    """The server outlives an empty datagram and 5,000 damaged ones. None that it refuses counts."""
-    rng = random.Random(1)
-    reader = connect()
-    everything = message("/projector/*/*")
-    fresh = ask(reader, everything)
-    good = bundle([
-        message("/projector/{left,x}/position", 1, 2.5),
-        bundle([message("/*/[!l]*/vis?ble", "off"), message("/projector/r[a-z]ght/scale", 3)]),
-    ])
-    packets = [b""]
-    for _ in range(5000):
-        packet = bytearray(good)
-        at = rng.randrange(len(good))
-        byte = rng.choice(b"\0\4\x7f\xff/*[]{}!-,ifsb")
-        packet[at:at + rng.choice([1, 1, 1, 4])] = [byte]
-        packets.append(bytes(packet))
-
-    end_of_replies = message("/error", "nothing matches /projector/end")
-    refused = 0
-    for packet in packets:
-        painter.send(packet)
-        painter.send(message("/projector/end"))
-        replies = list(iter(lambda: painter.recv(65536), end_of_replies))
-        if any(b"packet refused" in reply for reply in replies):
-            refused += 1
-            assert ask(reader, everything) == fresh, packet
-        painter.send(fresh)
-    assert 1000 < refused < 5000, refused
-
-
-def check_failing_to_start(_):
-    def exit_code(command):
-        return subprocess.run(command, capture_output=True, timeout=20).returncode
-
-    assert exit_code(command_for(["left"])) == 1  # The port is taken.
-    assert exit_code(command_for(["--unknown", "left"])) == 2
-    assert exit_code(command_for([])) == 2
-
-
-def command_for(names):
-    return [os.environ["PROGRAM"], "--listen", f"127.0.0.1:{PORT}", *names]
-
-
-@contextlib.contextmanager
-def started(words):
-    """Gives a server and a painter, and kills the server afterward."""
-    with subprocess.Popen(command_for(words), stdout=subprocess.PIPE) as server, connect() as painter:
-        try:
-            assert server.stdout.readline().startswith(b"listening on")
-            yield server, painter
-        finally:
-            server.kill()
-
-
-def run(words, check, stop=signal.SIGTERM):
-    with started(words) as (server, painter):
-        check(painter)
-        server.send_signal(stop)
-        assert server.wait(20) == 0
-
+# The data folder
 
 def folder_size(folder):
     return sum(entry.stat().st_size for entry in os.scandir(folder))
@@ -470,24 +491,18 @@ def check_moved_folders(top):
 
 
 def check_largest_show(folder):
-    """100,000 cues wait, and each sets three settings of 64 projectors."""
     words = ["--data", folder, *LONGEST_NAMES]
     rotation = f"/projector/{LONGEST_NAMES[0]}/rotation"
-    thousand = bundle([bundle([message("/*/*/[srv]*", 1)])] * 1000, at=time.time() + 3600)
     with started(words) as (_, painter):
-        for _ in range(100):
-            painter.send(thousand)
-            assert ask(painter, message(rotation)) == message(rotation, 0.0)
+        fill_room(painter, largest_show())
+        assert ask(painter, message(rotation)) == message(rotation, 0.0)
 
         def longest_delay():
-            """Errors don't wait for the disk, so they show how long the loop is held up."""
             reader, delays = connect(), []
             reader.send(bundle([message(rotation, 5), message(rotation)]))
             start = time.monotonic()
             while not select.select([reader], [], [], 0.001)[0] or not delays:
-                asked = time.monotonic()
-                assert b"nothing matches" in ask(painter, message("/projector/none"))
-                delays.append(time.monotonic() - asked)
+                delays.append(delay_behind([], painter))
             print(f"a save of {folder_size(folder)} bytes: {(time.monotonic() - start) * 1000:.0f} ms, "
                   f"and meanwhile packets took up to {max(delays) * 1000:.1f} ms")
             return max(delays)
@@ -499,8 +514,7 @@ def check_largest_show(folder):
     with started(["--data", folder, *reversed(LONGEST_NAMES)]) as (_, painter):
         assert ask(painter, message(rotation)) == message(rotation, 6.0)
         print(f"a start with a full schedule: {(time.monotonic() - start) * 1000:.0f} ms")
-        one_more = bundle([message(rotation, 1)], at=time.time() + 3600)
-        assert b"too many cues are waiting" in ask(painter, one_more)
+        assert b"too many cues are waiting" in ask(painter, for_later([message(rotation, 1)]))
 
 
 def check_folder_size(folder):
