@@ -4,7 +4,7 @@ import server/scenarios { move_clock, set_disk_fault, start, wait }
 import ../main { keeping, with_data, with_server }
 import ../packets { bundle, bundle_at, cancel, canceled, error, get, message, set }
 import ./steps {
-  crash, is_answered, listen, read, restart_after_power_loss, send, tell, wait_until,
+  crash, is_answered, listen, read, restart_after_power_loss, send, stop, tell, wait_until,
 }
 
 with scenarios
@@ -81,6 +81,29 @@ test "a cancel has to be spelled out, bare and due" {
   })
 }
 
+test "a half-mistyped cancel looks like a success, and some mistyped ones get no reply" {
+  with_server(() => {
+    t = Clock.now()
+    tell(bundle_at(t + 1s, [set("left/scale", 5.0), set("right/scale", 6.0)]))
+    expect send("ann", cancel(`{left,rihgt}`)) == canceled(1)
+    tell(message("/*/rihgt/cancel"))
+    tell(message("/Projector/right/cancel"))
+    expect listen("ann", 1s) is none and read("*/scale") == "1 6"
+  })
+}
+
+test "a packet's error comes first, then its /canceled, and then its read-backs" {
+  with_server(() => {
+    tell(bundle_at(Clock.now() + 1h, [set("*/scale", 5.0)]))
+    packet =
+      bundle([get("left/scale"), set("lfet/scale", 2.0), cancel("right"), set("left/scale", 4.0)])
+    expect send("ann", packet) == error("nothing matches /projector/lfet/scale")
+    expect listen("ann", 10ms) == canceled(1)
+    expect listen("ann", 10ms) == set("left/scale", 1.0)
+    expect read("left/scale") == "4" and send("ann", cancel("*")) == canceled(1)
+  })
+}
+
 test "a cancel makes room for its own packet's cues" {
   with_server(() => {
     thousand = bundle_at(Clock.now() + 1h, List.filled(1000, set("left/rotation", 5.0)))
@@ -90,6 +113,21 @@ test "a cancel makes room for its own packet's cues" {
       == error("too many cues are waiting, so this packet's bundles for later were dropped")
     expect send("ann", bundle([soon, cancel("left")])) == canceled(100_000)
     expect listen("ann", 2s) is none and read("right/scale") == "4"
+  })
+}
+
+test "no cancel frees a room that's full of read-backs, but a restart does" {
+  with_data(() => {
+    later = Clock.now() + 1h
+    for _ in 0..200 { tell(bundle_at(later, List.filled(500, get("left/scale")))) }
+    expect send("ann", cancel("*")) == canceled(0)
+    cue = bundle_at(later, [set("left/scale", 2.0)])
+    expect send("ann", cue)
+      == error("too many cues are waiting, so this packet's bundles for later were dropped")
+    expect stop() == [0]
+    start([])
+    tell(cue)
+    expect send("ann", cancel("left")) == canceled(1)
   })
 }
 

@@ -1,11 +1,12 @@
 // Starting again with other projectors.
 import shlex
 import server/scenarios {
-  becomes_true, run_command, send_sigterm, set_disk_fault, start, start_command, wait,
+  becomes_true, kill, move_clock, run_command, send_sigterm, set_disk_fault, start, start_command,
+  wait, write_file,
 }
 import ../main { keeping, with_data }
-import ../packets { bundle_at, get, set }
-import ./steps { read, tell, wait_until }
+import ../packets { bundle, bundle_at, cancel, canceled, get, set }
+import ./steps { read, send, tell, wait_until }
 
 with scenarios
 
@@ -60,6 +61,20 @@ test "a start that succeeds says once which projectors lose cues" {
   })
 }
 
+test "messages that were called off aren't counted among a projector's losses" {
+  with_data(() => {
+    later = Clock.now() + 1h
+    for _ in 0..2 { tell(bundle_at(later, [set("*/scale", 5.0)])) }
+    replacement = bundle_at(later, [set(`left/{scale,rotation}`, 3.0)])
+    expect send("ann", bundle([cancel("left"), replacement])) == canceled(2)
+    kill()
+    expect warnings_of("middle").lines() == [
+      "mural: left is left out; waiting messages lost: 1",
+      "mural: right is left out; waiting messages lost: 2",
+    ]
+  })
+}
+
 // In ASCII order, with characters that a log would escape.
 const odd_names: List<Text> = [`24"`, "Z", `a\b`, "p10", "p9"]
 
@@ -87,5 +102,26 @@ test "whatever the wall becomes, each waiting message that a projector loses is 
     })
 
     expect warnings_of("left {chosen(staying).join(" ")}") == expected.join("")
+  })
+}
+
+// The server of January 2027 wrote this, for left and middle. Left's scale is 2, and right, which
+// was left out, has 3. A cue for January 2028 turns left and middle by 45 degrees.
+const wall_of_2027: [u8] = embed "wall_of_2027.bin"
+
+test "a data folder that an earlier version wrote still opens" {
+  with_data(() => {
+    send_sigterm()
+    write_file("wall-data/wall", wall_of_2027)
+    start(keeping("right middle left"))
+    expect read("*/scale") == "3 1 2"
+    if each(true, false) {
+      for (name, count) in [("right", 0), ("left", 1), ("middle", 1)] {
+        expect send("ann", cancel(name)) == canceled(i32(count))
+      }
+    } else {
+      move_clock(365 * 24h)
+      expect read("*/rotation") == "0 45 45"
+    }
   })
 }

@@ -3,8 +3,8 @@ import tasks
 import server/scenarios { move_clock, udp_connect_to }
 import ../main { with_server }
 import ../osc
-import ../packets { ask, bundle, bundle_at, error, move }
-import ./steps { exchange, listen, send }
+import ../packets { ask, bundle, bundle_at, error, move, set }
+import ./steps { exchange, listen, read, send, tell }
 
 with scenarios
 
@@ -69,6 +69,18 @@ test "a cue that's sent after a later one still runs on time" {
     expect send("ann", bundle_at(due, [ask("left")])) is none
     expect listen("ann", due - Clock.now() - 15ms) is none
     expect listen("ann", 20ms) == move("left", 0.0)
+  })
+}
+
+test "a stale cue overwrites a newer one, unless they come in one packet" {
+  with_server(() => {
+    newer = bundle_at(Clock.now() - 1s, [set("left/scale", 2.0)])
+    stale = bundle_at(Clock.now() - 1h, [set("left/scale", 3.0)])
+    tell(newer)
+    tell(stale)
+    expect read("left/scale") == "3"
+    tell(bundle([newer, stale]))
+    expect read("left/scale") == "2"
   })
 }
 

@@ -1,6 +1,7 @@
 // A data folder that is moved, replaced or reached through links.
 import file_details { link_target, make_symlink }
 import io
+import system
 import server/scenarios {
   becomes_true, kill, read_file_bytes, run_command, send_sigterm, set_disk_fault, start,
   start_command, udp_connect_to, wait,
@@ -178,5 +179,26 @@ test "a failed start leaves a link at `wall`, and the file that it leads to" {
     start(keeping("left right"))
     expect send("ann", cancel("left")) == canceled(1)
     expect read_file_bytes("wall-data/north") != before
+  })
+}
+
+test "saving fails while `wall` is a link out of the folder, and works once the link is gone" {
+  with_data(() => {
+    start_in("D")
+    tell(set("left/scale", 2.0))
+    expect read("left/scale") == "2"
+    by_hand(() => {
+      io.rename("D/wall", "out")
+      make_symlink(system.any_path("../out"), "D/wall")
+    })
+
+    before = read_file_bytes("out")
+    tell(set("left/scale", 6.0))
+    expect read("left/scale") == "not saved 6"
+    by_hand(() => io.remove("D/wall"))
+    expect becomes_true(2s, () => read("left/scale") == "6") and stop() == [0]
+    start([])
+    expect read("left/scale") == "6"
+    expect before is not none and read_file_bytes("out") == before
   })
 }

@@ -1,4 +1,5 @@
 // What outlasts a stop, a kill or a power cut.
+import io
 import tasks
 import server/scenarios {
   becomes_true, checkpoint, move_clock, power_loss, send_sigterm, start, wait,
@@ -6,7 +7,7 @@ import server/scenarios {
 import ../main { keeping, with_data, with_server }
 import ../packets { ask, bundle, bundle_at, get, message, move, set }
 import ./steps {
-  crash, is_answered, listen, read, restart_after_power_loss, send, stop, tell, wait_until,
+  by_hand, crash, is_answered, listen, read, restart_after_power_loss, send, stop, tell, wait_until,
 }
 
 with scenarios
@@ -26,6 +27,21 @@ test "a stop saves what has just come in" {
     power_loss()
     start([])
     expect read("left/scale") == "4"
+  })
+}
+
+test "numbers come back as the floats that were kept, from a folder named with a final dot" {
+  with_data(() => {
+    by_hand(() => io.make_folders("D"))
+    start(["--listen", "127.0.0.1:8090", "--data", "D/.", "left"])
+    tell(message("/projector/left/position", [:int(16_777_217), :float(-0.0)]))
+    tell(set("left/rotation", -450.0))
+    expect stop() == [0]
+    start(["--listen", "127.0.0.1:8090", "--data", "D", "left"])
+
+    // This compares bytes, since -0.0 == 0.0.
+    expect is_answered("ann", ask("left"), move("left", 16_777_216.0, -0.0))
+    expect read("left/rotation") == "-450"
   })
 }
 

@@ -25,7 +25,7 @@ pub fn tell(packet: Packet) { expect send("ann", packet) is none }
 // Ann reads back NAME/SETTING. Returns the values in the reply.
 pub fn read(path: Str) -> Text { values_in(send("ann", get(path), 1s) else panic("no reply")) }
 
-// Under simulated faults, anything else may come back in place of this reply.
+// Compares the bytes, since under simulated faults, what comes back may not be one packet.
 pub fn is_answered(painter: Str, packet: Packet, reply: Packet) -> Bool {
   write_bytes(painter, osc.encode(packet), 1s).bytes() == osc.encode(reply)
 }
