@@ -1,7 +1,7 @@
 // The cancels so far. A cue that keeps the count at which it began to wait can find out later what
 // it has lost, so a cancel needn't visit it.
+import ./overflow { count_overflowed }
 import ./roster { Group, nobody }
-import ./schedule { count_overflowed }
 
 // All that's been canceled since any count from the last span's end, up to this one's.
 data Span { end: Int, canceled: Group }

@@ -7,10 +7,11 @@ import ./cancels { Cancels, Marked }
 import ./cues { cues_of }
 import ./meaning { Step, is_valid, reaches_any }
 import ./osc { Malformed, Message, Packet }
+import ./overflow { count_overflowed }
 import ./pattern { BadPattern }
-import ./roster { Group, Name, nobody }
+import ./roster { Group, Name, max_projectors, nobody }
 import ./saved { Saved, SavedCue }
-import ./schedule { Schedule, Timed, count_overflowed, due_after, due_by }
+import ./schedule { Schedule, Timed, due_after, due_by }
 import ./show {
   Answer, Receipt, Request, after_cancel, after_cues, after_steps, answers_to, any_cancels,
   are_sound_cancels, as_sent, is_acceptable, joined_by_all, left_waiting, load_of, played,
@@ -295,7 +296,7 @@ fn check<Sender: Copy + Owned>(
     invariant identical(requests_in(jobs), requests_for(all[.._done], sender, addresses))
     invariant every job in jobs { job.is_for(wall.names()) }
     invariant are_sound_cancels(all[.._done], now, wall.names())
-    invariant every place in 0..64 {
+    invariant every place in 0..max_projectors {
       canceled.has(place)
         == (place < wall.names().size and any_cancels(all[.._done], wall.names()[place]))
     }
@@ -317,7 +318,7 @@ fn check<Sender: Copy + Owned>(
         show.is_sound_cancel(it, cue.due <= now, wall.names())
       }
 
-      invariant every place in 0..64 {
+      invariant every place in 0..max_projectors {
         canceled.has(place)
           == (canceled_earlier.has(place)
             or (place < wall.names().size

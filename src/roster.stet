@@ -1,6 +1,7 @@
 // Up to 64 names, indexed by their bytes, so that one step of a pattern tests them all at once.
 
-pub const max_names = 64
+// A Group has one bit for each. No roster is longer than that of the projectors.
+pub const max_projectors = 64
 pub const max_name_size = 32
 
 // One part of an address, between two slashes.
@@ -12,19 +13,21 @@ pub data Group { bits: u64 }
 pub const nobody = Group { bits: 0 }
 pub const everybody = Group { bits: 0xffff_ffff_ffff_ffff }
 
-pub fn Group.has(self, place: Int) -> Bool { 0 <= place < max_names and (@bits >> place) & 1 == 1 }
+pub fn Group.has(self, place: Int) -> Bool {
+  0 <= place < max_projectors and (@bits >> place) & 1 == 1
+}
 
 pub fn Group.is_empty(self) -> Bool {
-  claim result == every place in 0..max_names { not @has(place) }
+  claim result == every place in 0..max_projectors { not @has(place) }
 
   @bits == 0
 }
 
 pub fn Group.count(self) -> Int {
-  claim result == @count_below(max_names)
+  claim result == @count_below(max_projectors)
 
   var count = 0
-  for place in 0..max_names {
+  for place in 0..max_projectors {
     if @has(place) { count += 1 }
   }
 
@@ -37,38 +40,40 @@ pub spec fn Group.count_below(self, end: Int) -> Int {
   if end <= 0 {
     0
   } else {
-    @count_below(end - 1) + if end <= max_names and @has(end - 1) { 1 } else { 0 }
+    @count_below(end - 1) + if end <= max_projectors and @has(end - 1) { 1 } else { 0 }
   }
 }
 
 pub fn Group.among_first(self, count: Int) -> Group {
-  proved require 0 <= count <= max_names
-  claim every place in 0..max_names { result.has(place) == (@has(place) and place < count) }
+  proved require 0 <= count <= max_projectors
+  claim every place in 0..max_projectors { result.has(place) == (@has(place) and place < count) }
 
-  if count == max_names { self } else { Group { bits: @bits & ((1 << count) - 1) } }
+  if count == max_projectors { self } else { Group { bits: @bits & ((1 << count) - 1) } }
 }
 
 pub fn only(place: Int) -> Group {
-  proved require 0 <= place < max_names
-  claim every other in 0..max_names { result.has(other) == (other == place) }
+  proved require 0 <= place < max_projectors
+  claim every other in 0..max_projectors { result.has(other) == (other == place) }
 
   Group { bits: 1 << place }
 }
 
 pub fn Group.plus(self, other: Group) -> Group {
-  claim every place in 0..max_names { result.has(place) == (@has(place) or other.has(place)) }
+  claim every place in 0..max_projectors { result.has(place) == (@has(place) or other.has(place)) }
 
   Group { bits: @bits | other.bits }
 }
 
 pub fn Group.minus(self, other: Group) -> Group {
-  claim every place in 0..max_names { result.has(place) == (@has(place) and not other.has(place)) }
+  claim every place in 0..max_projectors {
+    result.has(place) == (@has(place) and not other.has(place))
+  }
 
   Group { bits: @bits & ~other.bits }
 }
 
 pub fn Group.within(self, other: Group) -> Group {
-  claim every place in 0..max_names { result.has(place) == (@has(place) and other.has(place)) }
+  claim every place in 0..max_projectors { result.has(place) == (@has(place) and other.has(place)) }
 
   Group { bits: @bits & other.bits }
 }
@@ -84,7 +89,7 @@ pub type Row = [Group; max_name_size]
 
 // `below[limit][at]` has the names whose byte at `at` is under the limit.
 pub type Roster { pub readonly names: List<Name>, below: List<Row> }
-  claim @names.size <= max_names and @below.size == 257
+  claim @names.size <= max_projectors and @below.size == 257
   claim every limit, row in @below { is_row(row, @names, limit) }
 
 spec fn is_row(row: Row, names: [Name], limit: Int) -> Bool {
@@ -94,14 +99,14 @@ spec fn is_row(row: Row, names: [Name], limit: Int) -> Bool {
 }
 
 pub fn Roster.new(names: [Name]) -> Roster {
-  require names.size <= max_names
+  require names.size <= max_projectors
   claim result.names == names
 
   Roster { names, below: List.filled_by(257, limit => row_for(names, limit)) }
 }
 
 fn row_for(names: [Name], limit: Int) -> Row {
-  proved require names.size <= max_names
+  proved require names.size <= max_projectors
   claim is_row(result, names, limit)
 
   var row: Row = [nobody; max_name_size]
@@ -110,7 +115,7 @@ fn row_for(names: [Name], limit: Int) -> Row {
 }
 
 fn group_below(names: [Name], at: Size, limit: Int) -> Group {
-  proved require names.size <= max_names
+  proved require names.size <= max_projectors
   claim every place, name in names { result.has(place) == (at < name.size and name[at] < limit) }
 
   var group = nobody

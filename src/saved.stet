@@ -1,10 +1,10 @@
 // What outlasts a restart: the grids and the waiting cues, as they stood at one moment.
 import bytes { Bytes }
 import crc
-import ./roster { Group, Name, nobody }
+import ./roster { Group, Name, max_projectors, nobody }
 import ./meaning { Kept }
 import ./schedule { Timed }
-import ./wall { Move, Projector, Wall, max_projectors }
+import ./wall { Move, Projector, Wall }
 
 pub data SavedCue { due: Moment, moves: List<Move> }
 

@@ -20,7 +20,7 @@ pub data Progress { saved: Int = 0, is_failing: Bool = false }
 pub type Ledger {
   backlog: Backlog = Backlog(),
   latest: Int = 0,
-  awaited: Int = 0,  // by a read-back
+  awaited: Int = 0,  // the latest revision that a read-back or a /canceled has waited for
   progress: Progress = Progress {},
   is_closed: Bool = false,
 }

@@ -1,4 +1,5 @@
 // Holds items until they're due. Those with the same time keep the order that they were added in.
+import ./overflow { count_overflowed }
 
 data Entry<T> { due: Moment, number: Int, item: T }
 
@@ -65,9 +66,6 @@ pub fn Schedule.add(edit self, due: Moment, take item: T) {
   @entries.push(entry, (a, b) => comes_before(a, b))
   @next_number = @next_number.checked_add(1) else count_overflowed()
 }
-
-// A claim that nothing panics can let off this alone, and not the whole function that counts.
-pub fn count_overflowed() -> never { panic("a count of cues overflowed") }
 
 pub fn Schedule.next_time(self) -> Moment? {
   claim result == @waiting().first()?.due

@@ -1,7 +1,7 @@
 // Counts the waiting messages by the projectors that they change, so that a cancel gets its counts
 // without a visit to the cues.
-import ./roster { Group, everybody, max_names }
-import ./schedule { count_overflowed }
+import ./overflow { count_overflowed }
+import ./roster { Group, everybody, max_projectors }
 
 // It isn't worth merging fewer new entries than this.
 const min_unmerged = 1024
@@ -15,9 +15,9 @@ pub type Tally {
 
   // No earlier entry has the projector at that place. So however many cancels name a projector,
   // they only look at each entry once between merges.
-  starts: [Size; max_names] = [0; max_names],
+  starts: [Size; max_projectors] = [0; max_projectors],
 }
-  claim every place in 0..max_names {
+  claim every place in 0..max_projectors {
     @starts[place] <= @entries.size
       and every at in 0..@starts[place] { not @entries[at].group.has(place) }
   }
@@ -86,8 +86,8 @@ pub fn Tally.cancel(edit self, canceled: Group) -> Toll {
   claim result.ended == (old self).reaching(everybody) - @reaching(everybody)
 
   var start = @entries.size
-  for place in 0..max_names {
-    invariant 0 <= start <= @entries.size and every it in 0..max_names {
+  for place in 0..max_projectors {
+    invariant 0 <= start <= @entries.size and every it in 0..max_projectors {
       if it < place and canceled.has(it) {
         @starts[it] == @entries.size and start <= (old @starts)[it]
       } else {

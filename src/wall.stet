@@ -8,9 +8,7 @@ import ./meaning {
 }
 import ./osc { Message }
 import ./pattern { BadPattern, Part }
-import ./roster { Group, Name, Roster, max_name_size, nobody }
-
-pub const max_projectors = 64
+import ./roster { Group, Name, Roster, max_name_size, max_projectors, nobody }
 
 // These are the characters that OSC 1.0 allows in an address.
 const name_characters = ascii_set_where(c => c is '!'..='~' and not "#*,/?[]\{}".has(c))
@@ -159,7 +157,8 @@ pub fn Command.readings(self) -> Int {
   }
 }
 
-// A rough measure of the time and memory that the command takes.
+// The room that the message takes while it waits: 1 for a change, or 1 for each setting that it
+// reads back.
 pub fn Command.load(self) -> Int { max(@readings(), 1) }
 
 pub data BadArguments { setting: Setting }
