@@ -1,4 +1,6 @@
 // What outlasts a restart: the grids and the waiting cues, as they stood at one moment.
+part proofs/saved
+
 import bytes { Bytes }
 import crc
 import ./roster { Group, Name, max_projectors, nobody }
@@ -147,11 +149,3 @@ fn rearranged(move: Move, old_places: [Int?]) -> Move? {
 }
 
 fn is_target(move: Move, place: Int?) -> Bool { place is some(at) and move.targets.has(at) }
-
-proof fn same_by_name(move: Move, was: [Name], moved: Move, names: [Name]) {
-  require identical(moved.changes, move.changes), names.size <= max_projectors
-  require every place, name in names { moved.targets.has(place) == move.matched(was, name) }
-  claim identical(moved.by_name(names, names), move.by_name(was, names))
-
-  prove every name in names { moved.matched(names, name) == move.matched(was, name) }
-}

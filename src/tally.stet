@@ -1,5 +1,7 @@
 // Counts the waiting messages by the projectors that they change, so that a cancel gets its counts
 // without a visit to the cues.
+part proofs/tally
+
 import ./overflow { count_overflowed }
 import ./roster { Group, everybody, max_projectors }
 
@@ -130,29 +132,3 @@ pub fn Tally.cancel(edit self, canceled: Group) -> Toll {
 }
 
 fn plus(a: Int, b: Int) -> Int { a.checked_add(b) else count_overflowed() }
-
-spec fn Entry.without(self, canceled: Group) -> Entry {
-  Entry { ..self, group: @group.minus(canceled) }
-}
-
-proof fn unmet_entries_stay(entries: [Entry], canceled: Group) {
-  require every entry in entries { not entry.group.meets(canceled) }
-  claim reaching(entries, canceled) == 0
-  claim reaching(entries, everybody) == reaching(entries, everybody.minus(canceled))
-
-  if entries.size > 0 { unmet_entries_stay(entries[..entries.size - 1], canceled) }
-}
-
-proof fn canceled_entries_reach_less(
-  before: [Entry],
-  after: [Entry],
-  canceled: Group,
-  group: Group,
-) {
-  require after.size == before.size, every at, it in before { after[at] == it.without(canceled) }
-  claim reaching(after, group) == reaching(before, group.minus(canceled))
-
-  if before.size > 0 {
-    canceled_entries_reach_less(before[..before.size - 1], after[..after.size - 1], canceled, group)
-  }
-}

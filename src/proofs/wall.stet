@@ -308,3 +308,43 @@ proof fn targets_are_those_changed(command: Command, names: [Name], at: Int) {
   claim command.step.changes(names[at])
     == (command.action is :change(_) and command.targets.has(at))
 }
+
+pub proof fn readings_are_those_asked(command: Command, names: [Name]) {
+  require command.is_for(names)
+  claim command.readings() == meaning.count_read(command.step, addresses_of(names))
+
+  if command.step is :sent(message) {
+    asked_of_first_names(command, message, names, names.size)
+    no_more_are_counted(command.targets, names.size, max_projectors)
+  }
+}
+
+// Whatever the wall becomes, a saved move sets just the settings that its message set on the wall
+// that it was sent to, as far as those are still there.
+pub proof fn a_saved_move_reaches_only_what_it_matched(
+  command: Command,
+  move: Move,
+  was: [Name],
+  names: [Name],
+  address: Address,
+) {
+  require command.is_for(was), move.stands_for(command)
+  claim Step.kept(move.by_name(was, names)).sets(address)
+    == (command.step.sets(address) and was.has(address.name) and names.has(address.name))
+
+  prove move.by_name(was, names).names.has(address.name)
+    == (names.has(address.name) and move.matched(was, address.name))
+
+  if was.find(address.name) is some(place)
+      and command.step is (:sent(message) | :spared(message, _)) {
+    prove was[place] == address.name
+    prove command.step.sets(address)
+        == (command.targets.has(place) and command.action.settings().has(address.setting)) by {
+      prove meaning.matches(message, address)
+        == settings_for(message, address.name).has(address.setting)
+    }
+
+    prove command.action.settings().has(address.setting)
+      == move.changes.any(change => change.setting() == address.setting)
+  }
+}
