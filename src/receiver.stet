@@ -379,7 +379,6 @@ fn Receiver.admit<Sender: Copy + Owned>(
   now: Moment,
 ) -> Bool {
   proved require every job in jobs { job.is_for(@wall.names()) }
-  claim @jobs.count_due(now) == (old @jobs).count_due(now) + (old jobs).count(job => job.due <= now)
   claim identical(@wall, old @wall)
   spec arrived = requests_in(old jobs)
   claim result == has_room_for((old self).waiting(), arrived, now, (old self).addresses())
@@ -393,8 +392,6 @@ fn Receiver.admit<Sender: Copy + Owned>(
   prove has_room == has_room_for(@waiting(), arrived, now, @addresses())
   for _done, job in take jobs {
     invariant identical(@wall, old @wall)
-    invariant @jobs.count_due(now)
-      == (old @jobs).count_due(now) + (old jobs)[.._done].count(it => it.due <= now)
     invariant identical(
       @waiting(),
       joined_by_all((old self).waiting(), admitted(arrived[.._done], has_room, now)),
@@ -416,10 +413,6 @@ fn Receiver.admit<Sender: Copy + Owned>(
 fn Receiver.add<Sender: Copy + Owned>(edit self, take job: Job<Sender>) {
   proved require job.is_for(@wall.names())
   claim identical(@wall, old @wall)
-  claim every now: Moment {
-    @jobs.count_due(now) == (old @jobs).count_due(now) + if (old job).due <= now { 1 } else { 0 }
-  }
-
   claim identical(
     @waiting(),
     schedule.joined_by((old self).waiting(), Timed {

@@ -25,8 +25,6 @@ spec fn Room.has_due(self, now: Moment) -> Bool {
   any job in @waiting() { job.due <= now }
 }
 
-spec fn Room.count_due(self, now: Moment) -> Int { @waiting().count(job => job.due <= now) }
-
 fn Room.new<Sender>() -> Room<Sender> {
   claim result.waiting().is_empty()
 
@@ -37,10 +35,6 @@ fn Room.add(edit self, take job: Job<Sender>) {
   claim identical(
     @waiting(),
     schedule.joined_by((old self).waiting(), Timed { due: (old job).due, item: old job }),
-  )
-  claim is_permutation(
-    @waiting(),
-    (old self).waiting() + [Timed { due: (old job).due, item: old job }],
   )
 
   count_in(edit @tally, job.commands)

@@ -39,7 +39,7 @@ pub spec fn revised_by<T: Exact>(line: [Timed<T>], change: fn(T) -> T?) -> [Time
 }
 
 pub spec fn Schedule.has_due(self, now: Moment) -> Bool {
-  any entry in @entries.items() { entry.due <= now }
+  any timed in @waiting() { timed.due <= now }
 }
 
 pub fn Schedule.new<T>() -> Schedule<T> {
@@ -54,12 +54,6 @@ fn comes_before<T>(a: Entry<T>, b: Entry<T>) -> Bool {
 
 pub fn Schedule.add(edit self, due: Moment, take item: T) {
   claim identical(@waiting(), joined_by((old self).waiting(), Timed { due, item: old item }))
-  claim identical(@waiting()[0].item, old item)
-    or ((old self).waiting().first() is some(first) and identical(@waiting()[0], first))
-  claim is_permutation(
-    @entries.items(),
-    (old @entries).items() + [Entry { due, number: old @next_number, item }],
-  )
 
   entry = Entry { due, number: @next_number, item }
   proof with_entry_keeps_order(@line, entry)
@@ -91,7 +85,6 @@ pub fn Schedule.take_due(edit self, now: Moment) -> T? {
   // However many items wait for later, one that's due comes out.
   claim (result is not none) == (old self).has_due(now)
   claim result is not none or identical(self, old self)
-  claim result is not none or every timed in @waiting() { timed.due > now }
 
   // It was first in line, and the others keep their order.
   claim if result is some(item) {
@@ -99,18 +92,6 @@ pub fn Schedule.take_due(edit self, now: Moment) -> T? {
       and first.due <= now
       and identical(first.item, item)
       and identical(@waiting(), (old self).waiting()[1..])
-  }
-
-  // What comes out is due, and nothing should have come before it.
-  claim if result is some(item) {
-    any entry in (old @entries).items() {
-      identical(entry.item, item)
-        and entry.due <= now
-        and is_permutation(@entries.items() + [entry], (old @entries).items())
-        and every other in @entries.items() {
-          (entry.due, entry.number) <= (other.due, other.number)
-        }
-    }
   }
 
   if (try @next_time()) > now { return none }

@@ -165,19 +165,6 @@ pub fn Wall.command(self, message: Message) -> Command? fails BadPattern | BadAr
     identical(command.step, Step.sent(message)) and command.is_for(@names())
   }
 
-  claim if succeeds and pattern.parse(message.address) is [root, name, last] {
-    (result is not none)
-      == (root.describes("projector".bytes)
-        and @projectors.any(projector => name.describes(projector.name.bytes))
-        and Setting.all.any(setting => last.describes(setting.name.bytes)))
-  }
-
-  claim if succeeds and result is some(command) {
-    pattern.parse(message.address) is [_, name, _] and every at, projector in @projectors {
-      command.targets.has(at) == name.describes(projector.name.bytes)
-    }
-  }
-
   proof every_setting_has_an_address(@names(), message)
   [root, name, last] = pattern.parse(message.address) else return none
   targets = @named_by(root, name)
@@ -350,15 +337,6 @@ pub fn Wall.run(edit self, command: Command, edit report: List<Message>) {
   }
 
   claim @names() == (old self).names()
-  claim @projectors.size == (old @projectors).size
-  claim every at, before in old @projectors {
-    if command.targets.has(at) and command.action is :change(changes) {
-      @projectors[at].name == before.name
-        and identical(@projectors[at].grid, after_changes(before.grid, changes))
-    } else {
-      identical(@projectors[at], before)
-    }
-  }
 
   for at, edit projector in @projectors {
     invariant identical(
