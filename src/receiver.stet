@@ -3,7 +3,7 @@
 part room, proofs/cancel, proofs/receiver, proofs/room
 
 import ./backlog { Event }
-import ./cancels { Cancels, Marked }
+import ./marks { Marks, Marked }
 import ./cues { cues_of }
 import ./meaning { Step, is_valid, reaches_any }
 import ./osc { Malformed, Message, Packet }

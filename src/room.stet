@@ -4,19 +4,16 @@ part of receiver
 
 type Room<Sender> {
   jobs: Schedule<Marked<Job<Sender>>>,  // The first always has something left to do.
-  cancels: Cancels = Cancels(),
+  marks: Marks = Marks(),
   tally: Tally = Tally(),
   ended: Int = 0,  // how many messages have been called off since the last sweep
-  history: History = proof_only([]),
+  history: ProofOnly<List<Cancel>> = proof_only([]),  // every cancel so far, which `marks` sums up
 }
-  claim follows(@cancels, @history) and are_marked_within(@jobs.waiting(), @history)
+  claim follows(@marks, @history) and are_marked_within(@jobs.waiting(), @history)
   claim begins_with_work(@jobs.waiting(), @history)
   claim every group: Group {
     @tally.reaching(group) == count_reaching(jobs_after(@jobs.waiting(), @history), group)
   }
-
-// Every cancel so far.
-type History = ProofOnly<List<Cancel>>
 
 // What the cancels have left of the jobs, in the order that they'll run.
 spec fn Room.waiting(self) -> [Timed<Job<Sender>>] { jobs_after(@jobs.waiting(), @history) }
@@ -39,7 +36,7 @@ fn Room.add(edit self, take job: Job<Sender>) {
 
   count_in(edit @tally, job.commands)
   due = job.due
-  marked = Marked { item: job, mark: @cancels.count }
+  marked = Marked { item: job, mark: @marks.latest }
   proof job_joins_whole(@jobs.waiting(), marked, @history)
   @jobs.add(due, marked)
 }
@@ -80,13 +77,18 @@ fn Room.take_due(edit self, now: Moment) -> Job<Sender>? {
   }
 
   proof first_job_comes_first(@jobs.waiting(), @history)
-  job = try caught_up(try @jobs.take_due(now), @cancels, @history)
+  job = try caught_up(try @jobs.take_due(now), @marks, @history)
   count_out(edit @tally, job.commands)
-  drop_ended_from_front(edit @jobs, @cancels, @history)
+  drop_ended_from_front(edit @jobs, @marks, @history)
   job
 }
 
-// A sweep visits every job, so it waits until nearly all of the load has ended, or a roomful has.
+// A sweep holds up the cues while it visits every job, so it waits for one of two things:
+// - A roomful of messages has ended. That keeps memory to about two roomfuls.
+// - Those that have ended outnumber the rest 16 to 1. Each such sweep keeps under a sixteenth of
+//   what it visits, so they shrink quickly when a burst empties the room piece by piece.
+//   The 16 needn't be exact. A smaller number would free memory sooner, and sweep more often.
+// A Backlog has no tally to say how many have ended, so it goes by another rule.
 fn is_time_to_sweep(ended: Int, load_left: Int) -> Bool {
   ended > max_waiting_load or ended / 16 > load_left
 }
@@ -108,55 +110,55 @@ fn Room.call_off<Sender: Copy + Owned>(edit self, cancel: Cancel, load: Int) -> 
 
   proof jobs_meet_one_more_cancel(@jobs.waiting(), @history, cancel)
   toll = @tally.cancel(cancel.targets)
-  @cancels.note(cancel.targets)
+  @marks.note_cancel(cancel.targets)
   @history = proof_only(@history + [cancel])
   @ended = @ended.checked_add(toll.ended) else count_overflowed()
   load_left = load.checked_sub(toll.ended) else count_overflowed()
   if is_time_to_sweep(@ended, load_left) {
-    sweep(edit @jobs, @cancels, @history)
+    sweep(edit @jobs, @marks, @history)
     @ended = 0
   }
 
-  drop_ended_from_front(edit @jobs, @cancels, @history)
+  drop_ended_from_front(edit @jobs, @marks, @history)
   toll
 }
 
 fn sweep<Sender: Copy + Owned>(
   edit jobs: Schedule<Marked<Job<Sender>>>,
-  cancels: Cancels,
-  history: History,
+  marks: Marks,
+  history: ProofOnly<List<Cancel>>,
 ) {
-  proved require follows(cancels, history), are_marked_within(jobs.waiting(), history)
+  proved require follows(marks, history), are_marked_within(jobs.waiting(), history)
   claim are_marked_within(jobs.waiting(), history)
   claim identical(jobs_after(jobs.waiting(), history), jobs_after((old jobs).waiting(), history))
 
-  proof sweep_changes_nothing(jobs.waiting(), cancels, history)
-  jobs.revise(job => marked_afresh(job, cancels, history))
+  proof sweep_changes_nothing(jobs.waiting(), marks, history)
+  jobs.revise(job => marked_afresh(job, marks, history))
 }
 
 fn marked_afresh<Sender>(
   take job: Marked<Job<Sender>>,
-  cancels: Cancels,
-  history: History,
+  marks: Marks,
+  history: ProofOnly<List<Cancel>>,
 ) -> Marked<Job<Sender>>? {
   claim never panics
   claim terminates
 
-  Marked { item: try caught_up(job, cancels, history), mark: cancels.count }
+  Marked { item: try caught_up(job, marks, history), mark: marks.latest }
 }
 
 fn drop_ended_from_front<Sender>(
   edit jobs: Schedule<Marked<Job<Sender>>>,
-  cancels: Cancels,
-  history: History,
+  marks: Marks,
+  history: ProofOnly<List<Cancel>>,
 ) {
-  proved require follows(cancels, history), are_marked_within(jobs.waiting(), history)
+  proved require follows(marks, history), are_marked_within(jobs.waiting(), history)
   claim are_marked_within(jobs.waiting(), history) and begins_with_work(jobs.waiting(), history)
   claim identical(jobs_after(jobs.waiting(), history), jobs_after((old jobs).waiting(), history))
 
   while jobs.next_time() is some(due)
       and jobs.first() is some(first)
-      and first.item.is_ended_by(cancels.since(first.mark)) {
+      and first.item.is_ended_by(marks.canceled_since(first.mark)) {
     decreases jobs.waiting().size
     invariant identical(
       jobs_after(jobs.waiting(), history),
@@ -175,15 +177,15 @@ fn Job.is_ended_by(self, canceled: Group) -> Bool {
 // Returns what the cancels since the job joined have left of it, if anything.
 fn caught_up<Sender>(
   take marked: Marked<Job<Sender>>,
-  cancels: Cancels,
-  history: History,
+  marks: Marks,
+  history: ProofOnly<List<Cancel>>,
 ) -> Job<Sender>? {
   claim never panics
   claim terminates
-  claim if follows(cancels, history) { identical(result, job_after(old marked, history)) }
+  claim if follows(marks, history) { identical(result, job_after(old marked, history)) }
 
   spec missed = missed_since(marked.mark, history)
-  canceled = cancels.since(marked.mark)
+  canceled = marks.canceled_since(marked.mark)
   var job = take marked.item
   if job.is_ended_by(canceled) { return none }
   job.commands.retain(command => not command.is_ended_by(canceled))

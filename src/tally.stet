@@ -116,7 +116,7 @@ pub fn Tally.cancel(edit self, canceled: Group) -> Toll {
       == reaching(before[..at], everybody) - reaching(before[..at], everybody.minus(canceled))
 
     edit entry = @entries[at]
-    if entry.group.bits & canceled.bits == 0 { continue }
+    if entry.group.within(canceled).is_empty() { continue }
     entry.group = entry.group.minus(canceled)
     affected = plus(affected, entry.count)
     if entry.group.is_empty() { ended = plus(ended, entry.count) }

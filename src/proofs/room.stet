@@ -10,9 +10,9 @@ spec fn named_by_any(history: [Cancel]) -> Group {
   named_by_any(history[..history.size - 1]).plus(last.targets)
 }
 
-spec fn follows(cancels: Cancels, history: [Cancel]) -> Bool {
-  cancels.count == history.size and every mark: Int {
-    cancels.since(mark) == named_by_any(missed_since(mark, history))
+spec fn follows(marks: Marks, history: [Cancel]) -> Bool {
+  marks.latest == history.size and every mark: Int {
+    marks.canceled_since(mark) == named_by_any(missed_since(mark, history))
   }
 }
 
@@ -181,18 +181,18 @@ proof fn jobs_meet_one_more_cancel<Sender>(
 
 proof fn sweep_changes_nothing<Sender: Copy + Owned>(
   line: [Timed<Marked<Job<Sender>>>],
-  cancels: Cancels,
-  history: History,
+  marks: Marks,
+  history: ProofOnly<List<Cancel>>,
 ) {
-  require follows(cancels, history)
+  require follows(marks, history)
 
-  spec swept = schedule.revised_by(line, job => marked_afresh(job, cancels, history))
+  spec swept = schedule.revised_by(line, job => marked_afresh(job, marks, history))
   claim identical(jobs_after(swept, history), jobs_after(line, history))
   claim are_marked_within(swept, history)
 
   if line.last() is some(last) {
-    sweep_changes_nothing(line[..line.size - 1], cancels, history)
-    if marked_afresh(last.item, cancels, history) is some(job) { new_job_is_whole(job, history) }
+    sweep_changes_nothing(line[..line.size - 1], marks, history)
+    if marked_afresh(last.item, marks, history) is some(job) { new_job_is_whole(job, history) }
   }
 }
 

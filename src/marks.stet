@@ -1,31 +1,33 @@
-// The cancels so far. A cue that keeps the count at which it began to wait can find out later what
-// it has lost, so a cancel needn't visit it.
+// A mark is how many cancels there have been so far. A cue that keeps the mark at which it began to
+// wait can find out later which projectors it has lost, so a cancel needn't visit it.
 import ./overflow { count_overflowed }
 import ./roster { Group, nobody }
 
-// All that's been canceled since any count from the last span's end, up to this one's.
+// All that's been canceled since any mark from the last span's end, up to this one's.
 data Span { end: Int, canceled: Group }
 
 // Each span has fewer projectors than the one before, so the list stays short.
-pub type Cancels { pub readonly count: Int = 0, spans: List<Span> = [] }
-  claim every span in @spans { span.end <= @count }
+pub type Marks { pub readonly latest: Int = 0, spans: List<Span> = [] }
+  claim every span in @spans { span.end <= @latest }
   claim every at in 1..@spans.size { @spans[at - 1].end <= @spans[at].end }
 
-pub fn Cancels.new() -> Cancels {
-  claim result.count == 0 and every mark: Int { result.since(mark) == nobody }
+pub fn Marks.new() -> Marks {
+  claim result.latest == 0 and every mark: Int { result.canceled_since(mark) == nobody }
 
-  Cancels {}
+  Marks {}
 }
 
-pub fn Cancels.note(edit self, group: Group) {
-  claim @count == old @count + 1
+pub fn Marks.note_cancel(edit self, group: Group) {
+  claim @latest == old @latest + 1
   claim every mark: Int {
-    if mark < @count { @since(mark) == (old self).since(mark).plus(group) }
+    if mark < @latest {
+      @canceled_since(mark) == (old self).canceled_since(mark).plus(group)
+    }
   }
 
-  count = @count.checked_add(1) else count_overflowed()
+  latest = @latest.checked_add(1) else count_overflowed()
   var spans = List<Span>()
-  all = @spans + [Span { end: count, canceled: nobody }]
+  all = @spans + [Span { end: latest, canceled: nobody }]
   for _done, span in all {
     invariant spans.last()?.end == all[.._done].last()?.end
     invariant every mark: Int {
@@ -37,13 +39,13 @@ pub fn Cancels.note(edit self, group: Group) {
     spans.push(Span { ..span, canceled })
   }
 
-  self = Cancels { count, spans }
+  self = Marks { latest, spans }
 }
 
-// Returns the projectors that have been canceled since the count was `mark`.
-pub fn Cancels.since(self, mark: Int) -> Group {
+// Returns the projectors that have been canceled since `mark` was the latest.
+pub fn Marks.canceled_since(self, mark: Int) -> Group {
   claim result == (canceled_in(@spans, mark) else nobody)
-  claim if mark >= @count { result == nobody }
+  claim if mark >= @latest { result == nobody }
 
   @spans.first_where(span => mark < span.end)?.canceled else nobody
 }
@@ -56,5 +58,5 @@ spec fn canceled_in(spans: [Span], mark: Int) -> Group? {
   if mark < last.end { last.canceled } else { none }
 }
 
-// An item, and the count of cancels when it began to wait.
+// An item, and the latest mark when it began to wait.
 pub data Marked<T> { item: T, mark: Int }
