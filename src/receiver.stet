@@ -1,14 +1,15 @@
 // All of the server's state, and what packets and passing time do to it. Nothing here waits or
 // uses a port, so nothing can come between the commands of a cue.
-part room, proofs/cancel, proofs/receiver, proofs/room
+part proofs/cancel, proofs/receiver
 
 import ./backlog { Event }
-import ./marks { Marks, Marked }
+import ./job { Job, requests_in, steps_in }
 import ./cues { cues_of }
 import ./meaning { Step, is_valid, reaches_any }
 import ./osc { Malformed, Message, Packet }
 import ./overflow { count_overflowed }
 import ./pattern { BadPattern }
+import ./room { Room, commands_left, job_left, jobs_left, total_load }
 import ./roster { Group, Name, max_projectors, nobody }
 import ./saved { Saved, SavedCue }
 import ./schedule { Schedule, Timed, due_after, due_by }
@@ -17,7 +18,6 @@ import ./show {
   are_sound_cancels, as_sent, is_acceptable, joined_by_all, left_waiting, load_of, played,
   read_during, receipts_for, requests_for, total_asked,
 }
-import ./tally { Tally, Toll }
 import ./wall {
   BadArguments, Cancel, Command, Wall, addresses_of, is_cancel, readings_are_those_asked,
   readings_in,
@@ -26,13 +26,7 @@ import ./wall {
 // So many read-backs fit in one datagram, whatever the names.
 const max_readings = 512
 
-// The room for cues that wait. It's counted by `Command.load`.
-const max_waiting_load = 100_000
-
 const max_quoted_size = 100
-
-// A cue whose messages have been checked. A `Sender` says where its read-backs go.
-data Job<Sender> { due: Moment, commands: List<Command>, sender: Sender }
 
 pub data Reply<Sender> { to: Sender, messages: List<Message> }
 
@@ -40,15 +34,13 @@ pub fn Reply.is_error(self) -> Bool { @messages is [only] and only.address == "/
 
 pub type Receiver<Sender> {
   pub readonly wall: Wall,
-  jobs: Room<Sender>,
-  load: Int,                     // of all the jobs
+  room: Room<Sender>,
   journal: List<Event>? = none,  // what the saver has yet to be told, if anything is saved
 }
-  claim every job in @jobs.waiting() { job.item.is_for(@wall.names()) }
-  claim @load == load_of(as_requests(@jobs.waiting()), addresses_of(@wall.names()))
+  claim every job in @room.waiting() { job.item.is_for(@wall.names()) }
 
 // The cues that haven't run yet, in the order that they will.
-pub spec fn Receiver.waiting(self) -> [Timed<Request<Sender>>] { as_requests(@jobs.waiting()) }
+pub spec fn Receiver.waiting(self) -> [Timed<Request<Sender>>] { as_requests(@room.waiting()) }
 
 // The read-backs among some replies, which leaves out /error and /canceled.
 spec fn answers_in<Sender>(replies: [Reply<Sender>]) -> [Answer<Sender>] {
@@ -122,7 +114,7 @@ table BadCancel | reason: Str {
 pub fn Receiver.new<Sender>(take wall: Wall) -> Receiver<Sender> {
   claim identical(result.wall, old wall) and result.waiting().is_empty()
 
-  Receiver { wall, jobs: Room(), load: 0 }
+  Receiver { wall, room: Room() }
 }
 
 // Goes on from what was saved. Its cues read nothing back, so nothing is ever sent to `no_sender`.
@@ -170,8 +162,8 @@ pub fn Receiver.receive<Sender: Copy + Owned>(
   claim terminates
   claim never panics except ["deep recursion", count_overflowed, prelude.Slice.sum]
 
-  claim not @jobs.has_due(now)
-  claim if (old self).refuses(bytes, now) and not (old @jobs).has_due(now) {
+  claim not @room.has_due(now)
+  claim if (old self).refuses(bytes, now) and not (old @room).has_due(now) {
     identical(self, old self)
   }
 
@@ -358,17 +350,13 @@ fn Receiver.call_off<Sender: Copy + Owned>(edit self, cancel: Cancel) -> Int {
   claim identical(@waiting(), after_cancel((old self).waiting(), cancel.named, @wall.names()))
   claim result == show.count_affected((old self).waiting(), cancel.named)
 
-  proof jobs_follow_cancel(@jobs.waiting(), cancel, @wall.names())
+  proof jobs_follow_cancel(@room.waiting(), cancel, @wall.names())
   proof cancel_that_affects_nothing(@waiting(), cancel.named, @wall.names())
   if cancel.targets.is_empty() { return 0 }
 
-  toll = @jobs.call_off(cancel, @load)
-  @load -= toll.ended
-  if toll.affected > 0 and edit @journal is some(journal) {
-    journal.push(:canceled(cancel.targets))
-  }
-
-  toll.affected
+  affected = @room.call_off(cancel)
+  if affected > 0 and edit @journal is some(journal) { journal.push(:canceled(cancel.targets)) }
+  affected
 }
 
 // Jobs that are due need no room. Returns false if the others didn't all fit, and then drops them
@@ -387,8 +375,8 @@ fn Receiver.admit<Sender: Copy + Owned>(
   later_load = jobs.sum(job => if job.due > now { job.load() } else { 0 })
   proof load_of_later_jobs(jobs, @wall.names(), now)
   prove later_load == jobs.sum(job => if job.due > now { job.exact_load() } else { 0 })
-  prove @load == load_of(@waiting(), @addresses())
-  has_room = later_load <= max_waiting_load - @load
+  proof jobs_have_their_load(@room.waiting(), @wall.names())
+  has_room = @room.has_space_for(later_load)
   prove has_room == has_room_for(@waiting(), arrived, now, @addresses())
   for _done, job in take jobs {
     invariant identical(@wall, old @wall)
@@ -400,7 +388,7 @@ fn Receiver.admit<Sender: Copy + Owned>(
     if has_room
         and job.due > now
         and edit @journal is some(journal)
-        and job.to_saved() is some(cue) {
+        and to_saved(job) is some(cue) {
       journal.push(:joined(cue))
     }
 
@@ -421,25 +409,19 @@ fn Receiver.add<Sender: Copy + Owned>(edit self, take job: Job<Sender>) {
     }),
   )
 
-  proof job_has_its_load(job, @wall.names())
-  proof job_joins_as_its_request(@jobs.waiting(), job, @wall.names())
-  @load = @load.checked_add(job.load()) else count_overflowed()
-  @jobs.add(job)
-}
-
-fn Job.load(self) -> Int {
-  claim result == @exact_load()
-
-  @commands.sum(command => command.load())
+  proof job_joins_as_its_request(@room.waiting(), job)
+  @room.add(job)
 }
 
 // Returns none if the job only reads back.
-fn Job.to_saved(self) -> SavedCue? {
-  moves = @commands.filter_map(command => command.to_move())
-  if moves.is_empty() { none } else { SavedCue { due: @due, moves } }
+fn to_saved<Sender>(job: Job<Sender>) -> SavedCue? {
+  moves = job.commands.filter_map(command => command.to_move())
+  if moves.is_empty() { none } else { SavedCue { due: job.due, moves } }
 }
 
-fn Job.sets_anything(self) -> Bool { @commands.any(command => command.action is :change(_)) }
+fn sets_anything<Sender>(job: Job<Sender>) -> Bool {
+  job.commands.any(command => command.action is :change(_))
+}
 
 // Other addresses get no warning. They belong to other devices, or are replies to our own errors.
 fn is_meant_for_us(message: Message) -> Bool { message.address.starts_with("/projector") }
@@ -448,14 +430,14 @@ pub fn Receiver.next_time(self) -> Moment? {
   claim result == @waiting().first()?.due
   claim every cue in @waiting() { result is some(next) and next <= cue.due }
 
-  @jobs.next_time()
+  @room.next_time()
 }
 
 // Runs every cue that's due, and returns a reply for each one that read something back.
 pub fn Receiver.run_due<Sender: Copy + Owned>(edit self, now: Moment) -> List<Reply<Sender>> {
-  claim not @jobs.has_due(now)
+  claim not @room.has_due(now)
   claim never panics except [prelude.Slice.sum]
-  claim (old @jobs).has_due(now) or identical(self, old self)
+  claim (old @room).has_due(now) or identical(self, old self)
 
   // The cues that are due run, each whole and in its turn, and the others go on waiting.
   spec start = old @wall.cells()
@@ -468,53 +450,22 @@ pub fn Receiver.run_due<Sender: Copy + Owned>(edit self, now: Moment) -> List<Re
 
   var replies = List<Reply<Sender>>()
   spec var count = 0
-  while @jobs.take_due(now) is some(job) {
+  while @room.take_due(now) is some(job) {
     decreases line.size - count
-    invariant 0 <= count <= line.size and identical(@jobs.waiting(), (old @jobs).waiting()[count..])
+    invariant 0 <= count <= line.size and identical(@room.waiting(), (old @room).waiting()[count..])
     invariant every cue in line[..count] { cue.due <= now }
     invariant @wall.names() == (old @wall).names()
-    invariant @load == load_of(line[count..], @addresses())
     invariant identical(@wall.cells(), after_cues(start, line[..count]))
     invariant identical(answers_in(replies), answers_to(start, line[..count]))
     invariant receipts_in(replies).is_empty()
 
     prove identical(line[count].item, job.request())
-    proof job_has_its_load(job, @wall.names())
-    prove @load >= 0 and job.exact_load() >= 0
-    @load -= job.load()
     report = job.run(edit @wall)
-    if edit @journal is some(journal) and job.sets_anything() { journal.push(:ran(job.due)) }
+    if edit @journal is some(journal) and sets_anything(job) { journal.push(:ran(job.due)) }
     if not report.is_empty() { replies.push(Reply { to: job.sender, messages: report }) }
     spec count += 1
   }
 
   proof schedule.splits_at(line, count, now)
   replies
-}
-
-// Returns whatever the job reads back.
-fn Job.run(self, edit wall: Wall) -> List<Message> {
-  proved require @is_for(wall.names())
-  spec start = (old wall).cells()
-  claim identical(wall.cells(), after_steps(start, steps_in(@commands)))
-  claim identical(readings_in(result), read_during(start, steps_in(@commands)))
-  claim every message in result {
-    message.address != "/error" and message.address != "/canceled"
-  }
-
-  claim wall.names() == (old wall).names()
-
-  var report = List<Message>()
-  for _done, command in @commands {
-    // So far, the wall is just what the messages before this one make of it.
-    invariant identical(wall.cells(), after_steps(start, steps_in(@commands)[.._done]))
-
-    // The report is just what they read back.
-    invariant identical(readings_in(report), read_during(start, steps_in(@commands)[.._done]))
-
-    wall.run(command, edit report)
-  }
-
-  proof readings_are_not_errors(start, steps_in(@commands))
-  report
 }

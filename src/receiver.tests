@@ -193,7 +193,7 @@ test "when the room for waiting cues is full, cues that are due still run" {
   // Cues give their room back when they run.
   expect send(edit receiver, bundle_at(noon + 2s, [ask("*")]), noon + 1s) == ["ann: 1 0 2 0"]
   expect lines(receiver.run_due(noon + 1h)) == ["ann: 1 0 2 0"]
-  expect xs(receiver) == [1.0, 9.0] and receiver.load == 0
+  expect xs(receiver) == [1.0, 9.0] and receiver.room.load == 0
 }
 
 // Left's grid was saved at 7.
@@ -242,9 +242,9 @@ test "only what sets something, and isn't dropped, has to be saved" {
 test "a cancel takes only its projectors' share of a message, whose room goes with the last" {
   var receiver = resumed_with([saved_cue(noon + 1s, [shift(0b11, 1.0)])])
   _ = send(edit receiver, bundle_at(noon + 2s, [move("*", 2.0)]))
-  expect send(edit receiver, cancel("left")) == ["ann: 2"] and receiver.load == 2
+  expect send(edit receiver, cancel("left")) == ["ann: 2"] and receiver.room.load == 2
   expect send(edit receiver, cancel("left")) == ["ann: 0"]
-  expect send(edit receiver, cancel("*"), noon + 1s) == ["ann: 1"] and receiver.load == 0
+  expect send(edit receiver, cancel("*"), noon + 1s) == ["ann: 1"] and receiver.room.load == 0
   expect xs(receiver) == [7.0, 1.0] and receiver.next_time() is none
 }
 
@@ -308,8 +308,8 @@ test "messages that were called off don't pile up, whether or not the rest of th
   plan = bundle_at(noon + 2h, List.filled(1000, move("left", 2.0)) + rest)
   for _ in 0..120 {
     _ = send(edit receiver, bundle([cancel("left"), plan]))
-    kept = receiver.jobs.jobs.sum(job => job.item.commands.size)
-    expect kept - receiver.load <= min(100_000, 20 * receiver.load)
+    kept = room.messages_kept(receiver.room)
+    expect kept - receiver.room.load <= min(100_000, 20 * receiver.room.load)
   }
 }
 
@@ -321,5 +321,5 @@ test "a cue that's called off but not yet swept away neither runs nor wakes the 
 
   expect send(edit receiver, cancel("left")) == ["ann: 3"] and receiver.next_time() == noon + 2s
   expect receiver.run_due(noon + 2s).is_empty() and xs(receiver) == [7.0, 2.0]
-  expect receiver.next_time() == noon + 1h and receiver.load == 10
+  expect receiver.next_time() == noon + 1h and receiver.room.load == 10
 }

@@ -1,22 +1,6 @@
 // Why a cancel does to the receiver's jobs what show.stet says that it does to their requests.
 part of receiver
 
-spec fn commands_left(commands: [Command], cancel: Cancel) -> [Command] {
-  commands.filter(command => not cancel.ends(command)).map(command => command.sparing(cancel))
-}
-
-spec fn job_left<Sender>(job: Job<Sender>, cancel: Cancel) -> Job<Sender>? {
-  opaque
-
-  if not job.commands.any(command => cancel.affects(command)) { return job }
-  commands = commands_left(job.commands, cancel)
-  if commands.is_empty() { none } else { Job { ..job, commands } }
-}
-
-spec fn jobs_left<Sender>(line: [Timed<Job<Sender>>], cancel: Cancel) -> [Timed<Job<Sender>>] {
-  schedule.revised_by(line, job => job_left(job, cancel))
-}
-
 proof fn commands_follow_cancel(commands: [Command], cancel: Cancel, names: [Name]) {
   require cancel.is_for(names), every command in commands { command.is_for(names) }
 
@@ -26,15 +10,10 @@ proof fn commands_follow_cancel(commands: [Command], cancel: Cancel, names: [Nam
   claim every command in left { command.is_for(names) }
   claim commands.count(command => cancel.affects(command))
     == steps.count(step => step.changes_any(cancel.named))
-  claim commands.count(command => cancel.ends(command))
-    == show.room_for(steps, addresses_of(names))
-      - show.room_for(steps_in(left), addresses_of(names))
 
   if commands.last() is some(last) {
     commands_follow_cancel(commands[..commands.size - 1], cancel, names)
     wall.cancel_goes_by_names(cancel, last, names)
-    readings_are_those_asked(last, names)
-    readings_are_those_asked(last.sparing(cancel), names)
   }
 }
 
@@ -43,16 +22,12 @@ proof fn job_follows_cancel<Sender>(job: Job<Sender>, cancel: Cancel, names: [Na
 
   spec steps = steps_in(job.commands)
   spec request = show.request_left(job.request(), cancel.named, names)
-  spec room =
-    show.room_for(steps, addresses_of(names)) - job.commands.count(command => cancel.ends(command))
   claim job.commands.count(command => cancel.affects(command))
     == steps.count(step => step.changes_any(cancel.named))
   claim if job_left(job, cancel) is some(left) {
-    left.is_for(names)
-      and identical(request, some(left.request()))
-      and room == show.room_for(steps_in(left.commands), addresses_of(names))
+    left.is_for(names) and identical(request, some(left.request()))
   } else {
-    request is none and room == 0
+    request is none
   }
 
   commands_follow_cancel(job.commands, cancel, names)
@@ -69,8 +44,6 @@ proof fn jobs_follow_cancel<Sender>(line: [Timed<Job<Sender>>], cancel: Cancel, 
   claim every job in left { job.item.is_for(names) }
   claim line.sum(job => job.item.commands.count(command => cancel.affects(command)))
     == show.count_affected(requests, cancel.named)
-  claim line.sum(job => job.item.commands.count(command => cancel.ends(command)))
-    == load_of(requests, addresses_of(names)) - load_of(as_requests(left), addresses_of(names))
 
   if line.last() is some(last) {
     jobs_follow_cancel(line[..line.size - 1], cancel, names)

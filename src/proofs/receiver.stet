@@ -1,20 +1,6 @@
 // How the receiver's jobs stand for the requests of show.stet.
 part of receiver
 
-spec fn steps_in(commands: [Command]) -> [Step] { commands.map(command => command.step) }
-
-spec fn Job.request(self) -> Request<Sender> {
-  Request { steps: steps_in(@commands), sender: @sender }
-}
-
-spec fn Job.is_for(self, names: [Name]) -> Bool {
-  every command in @commands { command.is_for(names) }
-}
-
-spec fn requests_in<Sender>(jobs: [Job<Sender>]) -> [Timed<Request<Sender>>] {
-  jobs.map(job => Timed { due: job.due, item: job.request() })
-}
-
 // Once the count of read-backs is over a limit, it stays over.
 proof fn asked_so_far(
   all: [Timed<List<Message>>],
@@ -30,10 +16,6 @@ proof fn asked_so_far(
 
 spec fn as_requests<Sender>(line: [Timed<Job<Sender>>]) -> [Timed<Request<Sender>>] {
   line.map(job => Timed { due: job.due, item: job.item.request() })
-}
-
-proof fn readings_are_not_errors(cells: [meaning.Cell], steps: [Step]) {
-  claim every reading in read_during(cells, steps) { reading.address.size > "/canceled".size }
 }
 
 spec fn has_room_for<Sender>(
@@ -58,8 +40,6 @@ spec fn waiting_with<Sender>(
   joined_by_all(line, admitted(arrived, has_room_for(line, arrived, now, addresses), now))
 }
 
-spec fn Job.exact_load(self) -> Int { @commands.sum(command => command.load()) }
-
 proof fn job_has_its_load<Sender>(job: Job<Sender>, names: [Name]) {
   require job.is_for(names)
   claim job.exact_load() == show.room_for(steps_in(job.commands), addresses_of(names))
@@ -82,20 +62,21 @@ proof fn load_of_later_jobs<Sender>(jobs: [Job<Sender>], names: [Name], now: Mom
   }
 }
 
-proof fn job_joins_as_its_request<Sender>(
-  line: [Timed<Job<Sender>>],
-  job: Job<Sender>,
-  names: [Name],
-) {
-  spec joined = as_requests(schedule.joined_by(line, Timed { due: job.due, item: job }))
-  spec addresses = addresses_of(names)
-  claim identical(joined, schedule.joined_by(as_requests(line), Timed {
-    due: job.due,
-    item: job.request(),
-  }))
+proof fn jobs_have_their_load<Sender>(line: [Timed<Job<Sender>>], names: [Name]) {
+  require every job in line { job.item.is_for(names) }
+  claim total_load(line) == load_of(as_requests(line), addresses_of(names))
 
-  claim load_of(joined, addresses)
-    == load_of(as_requests(line), addresses) + show.room_for(steps_in(job.commands), addresses)
+  if line.last() is some(last) {
+    jobs_have_their_load(line[..line.size - 1], names)
+    job_has_its_load(last.item, names)
+  }
+}
+
+proof fn job_joins_as_its_request<Sender>(line: [Timed<Job<Sender>>], job: Job<Sender>) {
+  claim identical(
+    as_requests(schedule.joined_by(line, Timed { due: job.due, item: job })),
+    schedule.joined_by(as_requests(line), Timed { due: job.due, item: job.request() }),
+  )
 
   prove identical(as_requests(due_by(line, job.due)), due_by(as_requests(line), job.due))
   prove identical(as_requests(due_after(line, job.due)), due_after(as_requests(line), job.due))

@@ -1,5 +1,5 @@
 // Why a job that meets all of its cancels at once ends up as if each had visited it.
-part of receiver
+part of room
 
 spec fn missed_since(mark: Int, history: [Cancel]) -> [Cancel] {
   history[min(max(mark, 0), history.size)..]
@@ -117,6 +117,7 @@ proof fn job_joins_whole<Sender>(
   claim job_after(job, history) is not none
   spec joined = schedule.joined_by(jobs_after(line, history), Timed { due, item: job.item })
   claim identical(jobs_after(schedule.joined_by(line, Timed { due, item: job }), history), joined)
+  claim total_load(joined) == total_load(jobs_after(line, history)) + job.item.exact_load()
   claim every group: Group {
     count_reaching(joined, group)
       == count_reaching(jobs_after(line, history), group) + count_changing(job.item.commands, group)
@@ -222,5 +223,24 @@ proof fn tally_follows_cancel<Sender>(line: [Timed<Job<Sender>>], cancel: Cancel
   if line.last() is some(last) {
     tally_follows_cancel(line[..line.size - 1], cancel, group)
     counts_follow_cancel(last.item.commands, cancel, group)
+  }
+}
+
+proof fn commands_lose_their_load(commands: [Command], cancel: Cancel) {
+  claim commands_left(commands, cancel).sum(command => command.load())
+    == commands.sum(command => command.load()) - commands.count(command => cancel.ends(command))
+
+  if commands.size > 0 {
+    commands_lose_their_load(commands[..commands.size - 1], cancel)
+  }
+}
+
+proof fn load_follows_cancel<Sender>(line: [Timed<Job<Sender>>], cancel: Cancel) {
+  claim total_load(jobs_left(line, cancel))
+    == total_load(line) - line.sum(job => job.item.commands.count(command => cancel.ends(command)))
+
+  if line.last() is some(last) {
+    load_follows_cancel(line[..line.size - 1], cancel)
+    commands_lose_their_load(last.item.commands, cancel)
   }
 }
