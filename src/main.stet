@@ -11,7 +11,8 @@ import tasks
 import ./folder
 import ./osc
 import ./outbox { Outbox }
-import ./receiver { Receiver, Reply }
+import ./receiver { Receiver }
+import ./reply { Reply, is_lone_error }
 import ./saver { Ledger, Saving }
 import ./wall { Wall }
 
@@ -100,14 +101,14 @@ fn note_changes(edit receiver: Receiver<Sender>) {
   }
 }
 
-// A read-back or a /canceled vouches for all that came before it, so it waits for the disk. An
-// error doesn't.
 fn post(take reply: Reply<Sender>) {
-  claim before Unsent.post(posted, revision) {
-    posted.is_error() or last Saving.await_latest returned revision
+  // Only an error leaves without waiting for the disk.
+  claim before Unsent.post(posted, awaited) {
+    is_lone_error(posted.messages)
+      or (awaited is some(revision) and last Saving.await_latest returned revision)
   }
 
-  revision = if reply.is_error() { 0 } else { Saving.await_latest() }
+  revision: Int? = if reply.waits_for_disk { Saving.await_latest() } else { none }
   Unsent.post(reply, revision)
   reply_may_be_ready.wake_all()
 }

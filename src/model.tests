@@ -2,7 +2,8 @@
 import ./backlog { Backlog }
 import ./osc { Packet }
 import ./packets { ask, bundle, bundle_at, cancel, message, move }
-import ./receiver { Receiver, Reply }
+import ./receiver { Receiver }
+import ./reply { Reply }
 import ./saved { nothing_saved }
 import ./wall { Wall }
 

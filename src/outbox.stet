@@ -1,10 +1,9 @@
 // Replies that wait to be sent, oldest first. One that waits for the disk lets the others pass.
-import ./osc { Message }
-import ./receiver { Reply }
+import ./reply { Reply }
 import ./saver { Progress }
 
-// The reply vouches for this revision. One that vouches for nothing has the revision 0.
-data Entry<Sender> { reply: Reply<Sender>, revision: Int }
+// The reply waits until this revision is saved, if there is one.
+data Entry<Sender> { reply: Reply<Sender>, revision: Int? }
 
 // The room is counted in messages, since those take the memory.
 pub type Outbox<Sender> {
@@ -24,7 +23,7 @@ pub fn Outbox.new<Sender>(room: Size) -> Outbox<Sender> {
 }
 
 // Drops the reply if there's no room for it.
-pub fn Outbox.post(edit self, take reply: Reply<Sender>, revision: Int) {
+pub fn Outbox.post(edit self, take reply: Reply<Sender>, revision: Int?) {
   claim never panics
 
   if reply.messages.size > @room_left { return }
@@ -36,23 +35,21 @@ pub fn Outbox.post(edit self, take reply: Reply<Sender>, revision: Int) {
 pub fn Outbox.take_oldest(edit self, progress: Progress) -> Reply<Sender>? {
   claim never panics
 
-  // A reply leaves without the warning only if its revision is saved.
+  // A reply that has a revision leaves without the warning only if that's saved.
   claim if result is some(sent) {
     any entry in (old @held).items() + (old @entries).items() {
-      if entry.revision <= progress.saved {
-        identical(sent, entry.reply)
-      } else {
+      if entry.revision is some(revision) and revision > progress.saved {
         progress.is_failing
           and sent.messages.first()?.address == "/error"
           and identical(sent.messages[1..], entry.reply.messages)
+      } else {
+        identical(sent, entry.reply)
       }
     }
   }
 
-  Entry { reply, revision } = try @take_ready(progress)
-  if revision <= progress.saved { return reply }
-  warning = Message { address: "/error", arguments: [:string("not saved")] }
-  Reply { ..reply, messages: [warning] + reply.messages }
+  entry = try @take_ready(progress)
+  if entry.is_unsaved(progress) { entry.reply.as_unsaved() } else { entry.reply }
 }
 
 fn Outbox.take_ready(edit self, progress: Progress) -> Entry<Sender>? {
@@ -79,6 +76,10 @@ fn Outbox.take_ready(edit self, progress: Progress) -> Entry<Sender>? {
   none
 }
 
+fn Entry.is_unsaved(self, progress: Progress) -> Bool {
+  @revision is some(revision) and revision > progress.saved
+}
+
 fn Entry.is_ready(self, progress: Progress) -> Bool {
-  @revision <= progress.saved or progress.is_failing
+  not @is_unsaved(progress) or progress.is_failing
 }

@@ -9,6 +9,7 @@ import ./meaning { Step, is_valid, reaches_any }
 import ./osc { Malformed, Message, Packet }
 import ./overflow { count_overflowed }
 import ./pattern { BadPattern }
+import ./reply { Reply, answers_in, receipts_in }
 import ./room { Room, commands_left, job_left, jobs_left, total_load }
 import ./roster { Group, Name, max_projectors, nobody }
 import ./saved { Saved, SavedCue }
@@ -26,12 +27,6 @@ import ./wall {
 // So many read-backs fit in one datagram, whatever the names.
 const max_readings = 512
 
-const max_quoted_size = 100
-
-pub data Reply<Sender> { to: Sender, messages: List<Message> }
-
-pub fn Reply.is_error(self) -> Bool { @messages is [only] and only.address == "/error" }
-
 pub type Receiver<Sender> {
   pub readonly wall: Wall,
   room: Room<Sender>,
@@ -41,30 +36,6 @@ pub type Receiver<Sender> {
 
 // The cues that haven't run yet, in the order that they will.
 pub spec fn Receiver.waiting(self) -> [Timed<Request<Sender>>] { as_requests(@room.waiting()) }
-
-// The read-backs among some replies, which leaves out /error and /canceled.
-spec fn answers_in<Sender>(replies: [Reply<Sender>]) -> [Answer<Sender>] {
-  replies.flat_map(
-    reply => if reply.messages is [only]
-        and (only.address == "/error" or only.address == "/canceled") {
-      []
-    } else {
-      [Answer { to: reply.to, readings: readings_in(reply.messages) }]
-    }
-  )
-}
-
-spec fn receipts_in<Sender>(replies: [Reply<Sender>]) -> [Receipt<Sender>] {
-  replies.flat_map(
-    reply => if reply.messages is [only]
-        and only.address == "/canceled"
-        and only.arguments is [:int(count)] {
-      [Receipt { to: reply.to, count: Int(count) }]
-    } else {
-      []
-    }
-  )
-}
 
 pub spec fn Receiver.addresses(self) -> [meaning.Address] { addresses_of(@wall.names()) }
 
@@ -98,11 +69,8 @@ spec fn Receiver.arrivals(
   }
 }
 
-// Why some of a packet that was accepted won't run.
-type Warning = no_match(address: Text) | no_room
-
 // A packet that has been checked.
-data Checked<Sender> { jobs: List<Job<Sender>>, cancel: Cancel, warning: Warning? }
+data Checked<Sender> { jobs: List<Job<Sender>>, cancel: Cancel, unmatched: Text? }
 
 data TooManyReadings {}
 
@@ -192,7 +160,7 @@ pub fn Receiver.receive<Sender: Copy + Owned>(
     }
 
     // To answer another protocol's errors with ours could go on forever.
-    if osc.begins_like_packet(bytes) { [error(sender, "packet refused: {reason}")] } else { [] }
+    if osc.begins_like_packet(bytes) { [Reply.error(sender, :refused(reason))] } else { [] }
   }
 
   replies.append(notices)
@@ -205,22 +173,6 @@ pub fn Receiver.receive<Sender: Copy + Owned>(
   proof admitted_cues_part_at(staying, arrived, has_room, now)
   proof cues_run_in_two_goes(start, due_by(line, now), joined_by_all([], due_by(arrived, now)))
   replies + @run_due(now)
-}
-
-fn error<Sender: Copy + Owned>(to: Sender, text: Str) -> Reply<Sender> {
-  Reply { to, messages: [Message { address: "/error", arguments: [:string(text)] }] }
-}
-
-fn receipt<Sender: Copy + Owned>(to: Sender, affected: Int) -> Reply<Sender> {
-  count = i32.of(affected) else count_overflowed()
-  Reply { to, messages: [Message { address: "/canceled", arguments: [:int(count)] }] }
-}
-
-fn Warning.explain(self) -> Text {
-  match self {
-    :no_match(address) => "nothing matches {address.first_bytes(max_quoted_size)}"
-    :no_room => "too many cues are waiting, so this packet's bundles for later were dropped"
-  }
 }
 
 // The whole packet is checked before any of it is scheduled. Returns what its sender is told at
@@ -246,16 +198,21 @@ fn Receiver.accept<Sender: Copy + Owned>(
       and answers_in(result).is_empty()
   }
 
-  Checked { jobs, cancel, warning } = check(@wall, osc.decode(bytes), sender, now)
+  Checked { jobs, cancel, unmatched } = check(@wall, osc.decode(bytes), sender, now)
   prove cancel.targets.is_empty() == named.is_empty()
 
   // The cancel comes first, so that it spares the packet's own cues, and makes room for them.
   affected = @call_off(cancel)
-  problem: Warning? = if @admit(jobs, now) { warning } else { :no_room }
+  has_room = @admit(jobs, now)
 
   var notices = List<Reply<Sender>>()
-  if problem is some(it) { notices.push(error(sender, it.explain())) }
-  if not cancel.targets.is_empty() { notices.push(receipt(sender, affected)) }
+  if not has_room {
+    notices.push(Reply.error(sender, :no_room))
+  } else if unmatched is some(address) {
+    notices.push(Reply.error(sender, :no_match(address)))
+  }
+
+  if not cancel.targets.is_empty() { notices.push(Reply.receipt(sender, affected)) }
   notices
 }
 
@@ -281,7 +238,7 @@ fn check<Sender: Copy + Owned>(
       and every job in result.jobs { job.is_for(wall.names()) }
   }
 
-  var jobs = List<Job<Sender>>(), canceled = nobody, warning: Warning? = none, readings = 0
+  var jobs = List<Job<Sender>>(), canceled = nobody, unmatched: Text? = none, readings = 0
   for _done, cue in cues.split(packet, now) {
     invariant show.are_acceptable(all[.._done], addresses)
     invariant readings == all[.._done].sum(it => total_asked(it.item, addresses))
@@ -334,13 +291,13 @@ fn check<Sender: Copy + Owned>(
         continue
       }
 
-      if warning is none and is_meant_for_us(message) { warning = :no_match(message.address) }
+      if unmatched is none and is_meant_for_us(message) { unmatched = message.address }
     }
 
     if not commands.is_empty() { jobs.push(Job { due: cue.due, commands, sender }) }
   }
 
-  Checked { jobs, cancel: Cancel { targets: canceled, named: proof_only(all_named) }, warning }
+  Checked { jobs, cancel: Cancel { targets: canceled, named: proof_only(all_named) }, unmatched }
 }
 
 // Returns how many waiting messages were affected.
@@ -462,7 +419,7 @@ pub fn Receiver.run_due<Sender: Copy + Owned>(edit self, now: Moment) -> List<Re
     prove identical(line[count].item, job.request())
     report = job.run(edit @wall)
     if edit @journal is some(journal) and sets_anything(job) { journal.push(:ran(job.due)) }
-    if not report.is_empty() { replies.push(Reply { to: job.sender, messages: report }) }
+    if not report.is_empty() { replies.push(Reply.read_back(job.sender, report)) }
     spec count += 1
   }
 

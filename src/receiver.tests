@@ -1,5 +1,6 @@
 import ./packets { ask, bundle, bundle_at, cancel, message, move, values_in }
 import ./grid { Grid }
+import ./reply { Problem }
 import ./samples { saved_cue, shift }
 import ./saved { SavedCue }
 import ./wall { Projector }
@@ -180,7 +181,7 @@ test "when the room for waiting cues is full, cues that are due still run" {
   expect send(edit receiver, bundle_at(noon + 1h, List.filled(997, move("right", 9.0)))).is_empty()
 
   // There's room for three. Each read-back counts, and a packet's later bundles go in together.
-  full = "ann: {Warning.no_room.explain()}"
+  full = "ann: {Problem.no_room.explain()}"
   both = bundle_at(noon + 1s, [ask("*")])
   expect send(edit receiver, bundle([both, both])) == [full]
   expect send(edit receiver, bundle([move("lfet", 1.0), both, both])) == [full]
@@ -219,7 +220,7 @@ test "saved cues count against the room" {
   var receiver = resumed_with(List.filled(99_999, saved_cue(noon + 1h, [shift(0b11, 1.0)])))
   later = bundle_at(noon + 1s, [move("left", 2.0)])
   expect send(edit receiver, later).is_empty()
-  expect send(edit receiver, later) == ["ann: {Warning.no_room.explain()}"]
+  expect send(edit receiver, later) == ["ann: {Problem.no_room.explain()}"]
 }
 
 test "only what sets something, and isn't dropped, has to be saved" {
@@ -297,7 +298,7 @@ test "a cancel stands even if it makes too little room for its packet's cues" {
   later = bundle_at(noon + 1s, [move("left", 2.0)])
   expect send(edit receiver, later).is_empty()
   expect send(edit receiver, bundle([ask("left"), cancel("left"), later, later]))
-    == ["ann: {Warning.no_room.explain()}", "ann: 100000", "ann: 7 0"]
+    == ["ann: {Problem.no_room.explain()}", "ann: 100000", "ann: 7 0"]
   expect receiver.run_due(noon + 1h).is_empty() and xs(receiver) == [7.0, 1.0]
 }
 
