@@ -2,14 +2,9 @@
 // the loop that runs them only ever passes on what's new, however many wait.
 import ./marks { Marks, Marked }
 import ./grid { Grid }
-import ./roster { Group }
+import ./journal { Event }
 import ./saved { Saved, SavedCue }
 import ./schedule { Schedule }
-
-pub type Event =
-  | joined(SavedCue)  // It began to wait.
-  | ran(Moment)       // A cue for this time set something. Every cue due by then ran with it.
-  | canceled(Group)   // These projectors lost their share of the cues that were waiting.
 
 // A cue that joins and then runs leaves nothing here, and one that's called off only stays until
 // the next sweep. So this doesn't keep growing while the disk is stuck.

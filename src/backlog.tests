@@ -1,3 +1,4 @@
+import ./roster { Group }
 import ./samples { at, saved_cue, shift }
 import ./saved { nothing_saved }
 

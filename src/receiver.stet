@@ -2,9 +2,9 @@
 // uses a port, so nothing can come between the commands of a cue.
 part proofs/cancel, proofs/receiver
 
-import ./backlog { Event }
 import ./job { Job, requests_in, steps_in }
 import ./cues { cues_of }
+import ./journal { Event, Journal }
 import ./meaning { Step, is_valid, reaches_any }
 import ./osc { Malformed, Message, Packet }
 import ./overflow { count_overflowed }
@@ -12,7 +12,7 @@ import ./pattern { BadPattern }
 import ./reply { Reply, answers_in, receipts_in }
 import ./room { Room, commands_left, job_left, jobs_left, total_load }
 import ./roster { Group, Name, max_projectors, nobody }
-import ./saved { Saved, SavedCue }
+import ./saved { Saved }
 import ./schedule { Schedule, Timed, due_after, due_by }
 import ./show {
   Answer, Receipt, Request, after_cancel, after_cues, after_steps, answers_to, any_cancels,
@@ -30,7 +30,7 @@ const max_readings = 512
 pub type Receiver<Sender> {
   pub readonly wall: Wall,
   room: Room<Sender>,
-  journal: List<Event>? = none,  // what the saver has yet to be told, if anything is saved
+  journal: Journal = Journal(is_on: false),
 }
   claim every job in @room.waiting() { job.item.is_for(@wall.names()) }
 
@@ -106,7 +106,7 @@ pub fn Receiver.resume<Sender: Copy + Owned>(
     receiver.add(Job { due: cue.due, commands, sender: no_sender })
   }
 
-  receiver.journal = some([])
+  receiver.journal = Journal(is_on: true)
   receiver
 }
 
@@ -114,8 +114,7 @@ pub fn Receiver.resume<Sender: Copy + Owned>(
 pub fn Receiver.take_journal(edit self) -> List<Event> {
   claim identical(@wall, old @wall) and identical(@waiting(), (old self).waiting())
 
-  edit journal = @journal else return []
-  replace(edit journal, [])
+  @journal.take_events()
 }
 
 // Takes in a datagram that arrived at `now`, and runs whatever of it is due.
@@ -312,7 +311,7 @@ fn Receiver.call_off<Sender: Copy + Owned>(edit self, cancel: Cancel) -> Int {
   if cancel.targets.is_empty() { return 0 }
 
   affected = @room.call_off(cancel)
-  if affected > 0 and edit @journal is some(journal) { journal.push(:canceled(cancel.targets)) }
+  if affected > 0 { @journal.note_canceled(cancel.targets) }
   affected
 }
 
@@ -342,13 +341,7 @@ fn Receiver.admit<Sender: Copy + Owned>(
       joined_by_all((old self).waiting(), admitted(arrived[.._done], has_room, now)),
     )
 
-    if has_room
-        and job.due > now
-        and edit @journal is some(journal)
-        and to_saved(job) is some(cue) {
-      journal.push(:joined(cue))
-    }
-
+    if has_room and job.due > now { @journal.note_joined(job) }
     if has_room or job.due <= now { @add(job) }
   }
 
@@ -368,16 +361,6 @@ fn Receiver.add<Sender: Copy + Owned>(edit self, take job: Job<Sender>) {
 
   proof job_joins_as_its_request(@room.waiting(), job)
   @room.add(job)
-}
-
-// Returns none if the job only reads back.
-fn to_saved<Sender>(job: Job<Sender>) -> SavedCue? {
-  moves = job.commands.filter_map(command => command.to_move())
-  if moves.is_empty() { none } else { SavedCue { due: job.due, moves } }
-}
-
-fn sets_anything<Sender>(job: Job<Sender>) -> Bool {
-  job.commands.any(command => command.action is :change(_))
 }
 
 // Other addresses get no warning. They belong to other devices, or are replies to our own errors.
@@ -418,7 +401,7 @@ pub fn Receiver.run_due<Sender: Copy + Owned>(edit self, now: Moment) -> List<Re
 
     prove identical(line[count].item, job.request())
     report = job.run(edit @wall)
-    if edit @journal is some(journal) and sets_anything(job) { journal.push(:ran(job.due)) }
+    @journal.note_ran(job)
     if not report.is_empty() { replies.push(Reply.read_back(job.sender, report)) }
     spec count += 1
   }

@@ -2,9 +2,10 @@
 // that runs cues, and never holds that while it encodes or writes.
 import io
 import tasks
-import ./backlog { Backlog, Event }
+import ./backlog { Backlog }
 import ./folder { DataFolder }
 import ./grid { Grid }
+import ./journal { Event }
 import ./saved { Saved }
 
 // The time between saves, or tries, unless someone is waiting. It spares the disk while a painter
