@@ -2,30 +2,23 @@
 // uses a port, so nothing can come between the commands of a cue.
 part proofs/cancel, proofs/receiver
 
-import ./job { Job, requests_in, steps_in }
+import ./checks { Checked, check_datagram }
 import ./cues { cues_of }
+import ./job { Job, requests_in, steps_in }
 import ./journal { Event, Journal }
-import ./meaning { Step, is_valid, reaches_any }
-import ./osc { Malformed, Message, Packet }
+import ./meaning
+import ./osc
 import ./overflow { count_overflowed }
-import ./pattern { BadPattern }
 import ./reply { Reply, answers_in, receipts_in }
 import ./room { Room, commands_left, job_left, jobs_left, total_load }
-import ./roster { Group, Name, max_projectors, nobody }
+import ./roster { Name }
 import ./saved { Saved }
-import ./schedule { Schedule, Timed, due_after, due_by }
+import ./schedule { Timed, due_after, due_by }
 import ./show {
-  Answer, Receipt, Request, after_cancel, after_cues, after_steps, answers_to, any_cancels,
-  are_sound_cancels, as_sent, is_acceptable, joined_by_all, left_waiting, load_of, played,
-  read_during, receipts_for, requests_for, total_asked,
+  Request, after_cancel, after_cues, answers_to, any_cancels, are_sound_cancels, is_acceptable,
+  joined_by_all, left_waiting, load_of, played, receipts_for, requests_for,
 }
-import ./wall {
-  BadArguments, Cancel, Command, Wall, addresses_of, is_cancel, readings_are_those_asked,
-  readings_in,
-}
-
-// So many read-backs fit in one datagram, whatever the names.
-const max_readings = 512
+import ./wall { Cancel, Command, Wall, addresses_of, readings_are_those_asked }
 
 pub type Receiver<Sender> {
   pub readonly wall: Wall,
@@ -67,16 +60,6 @@ spec fn Receiver.arrivals(
   } else {
     []
   }
-}
-
-// A packet that has been checked.
-data Checked<Sender> { jobs: List<Job<Sender>>, cancel: Cancel, unmatched: Text? }
-
-data TooManyReadings {}
-
-table BadCancel | reason: Str {
-  has_arguments | "cancel takes no arguments"
-  is_for_later  | "a cancel can't be in a bundle for later"
 }
 
 pub fn Receiver.new<Sender>(take wall: Wall) -> Receiver<Sender> {
@@ -149,17 +132,9 @@ pub fn Receiver.receive<Sender: Copy + Owned>(
   var replies = @run_due(now)
   spec answers = answers_in(replies)
   spec has_room = has_room_for(staying, arrived, now, @addresses())
-  notices = @accept(bytes, sender, now) catch refusal {
-    reason = match refusal {
-      Malformed(malformed) => copy malformed.reason
-      BadPattern(bad) => copy bad.reason
-      BadArguments(bad) => "{bad.setting.name} takes {bad.setting.takes}"
-      BadCancel(bad) => copy bad.reason
-      TooManyReadings(_) => "it reads back more than {max_readings} settings"
-    }
-
+  notices = @accept(bytes, sender, now) catch bad {
     // To answer another protocol's errors with ours could go on forever.
-    if osc.begins_like_packet(bytes) { [Reply.error(sender, :refused(reason))] } else { [] }
+    if osc.begins_like_packet(bytes) { [Reply.error(sender, :refused(bad.reason))] } else { [] }
   }
 
   replies.append(notices)
@@ -197,7 +172,7 @@ fn Receiver.accept<Sender: Copy + Owned>(
       and answers_in(result).is_empty()
   }
 
-  Checked { jobs, cancel, unmatched } = check(@wall, osc.decode(bytes), sender, now)
+  Checked { jobs, cancel, unmatched } = check_datagram(@wall, bytes, sender, now)
   prove cancel.targets.is_empty() == named.is_empty()
 
   // The cancel comes first, so that it spares the packet's own cues, and makes room for them.
@@ -213,90 +188,6 @@ fn Receiver.accept<Sender: Copy + Owned>(
 
   if not cancel.targets.is_empty() { notices.push(Reply.receipt(sender, affected)) }
   notices
-}
-
-fn check<Sender: Copy + Owned>(
-  wall: Wall,
-  packet: Packet,
-  sender: Sender,
-  now: Moment,
-) -> Checked<Sender> {
-  claim never panics except ["deep recursion"]  // which `osc.decode` keeps shallow
-  spec addresses = addresses_of(wall.names())
-  spec all = cues_of(packet, now)
-  claim succeeds
-    == (is_acceptable(packet, now, addresses) and are_sound_cancels(all, now, wall.names()))
-  spec all_named = wall.names().filter(name => any_cancels(all, name))
-  claim if succeeds {
-    result.cancel.named == all_named and result.cancel.is_for(wall.names())
-  }
-
-  // Each cue becomes one job, with the same time and the same messages.
-  claim if succeeds {
-    identical(requests_in(result.jobs), requests_for(all, sender, addresses))
-      and every job in result.jobs { job.is_for(wall.names()) }
-  }
-
-  var jobs = List<Job<Sender>>(), canceled = nobody, unmatched: Text? = none, readings = 0
-  for _done, cue in cues.split(packet, now) {
-    invariant show.are_acceptable(all[.._done], addresses)
-    invariant readings == all[.._done].sum(it => total_asked(it.item, addresses))
-    invariant identical(requests_in(jobs), requests_for(all[.._done], sender, addresses))
-    invariant every job in jobs { job.is_for(wall.names()) }
-    invariant are_sound_cancels(all[.._done], now, wall.names())
-    invariant every place in 0..max_projectors {
-      canceled.has(place)
-        == (place < wall.names().size and any_cancels(all[.._done], wall.names()[place]))
-    }
-
-    spec earlier = readings
-    spec canceled_earlier = canceled
-    prove identical(all[_done].item, cue.messages) and all[_done].due == cue.due
-    var commands = List<Command>()
-    for _at, message in cue.messages {
-      invariant every it in cue.messages[.._at] { is_valid(it, addresses) }
-      invariant readings == earlier + total_asked(cue.messages[.._at], addresses)
-        and readings <= 512
-      invariant identical(
-        steps_in(commands),
-        as_sent(cue.messages[.._at].filter(it => reaches_any(it, addresses))),
-      )
-      invariant every command in commands { command.is_for(wall.names()) }
-      invariant every it in cue.messages[.._at] {
-        show.is_sound_cancel(it, cue.due <= now, wall.names())
-      }
-
-      invariant every place in 0..max_projectors {
-        canceled.has(place)
-          == (canceled_earlier.has(place)
-            or (place < wall.names().size
-              and any it in cue.messages[.._at] { meaning.cancels(it, wall.names()[place]) }))
-      }
-
-      proof asked_so_far(all, _done, _at, addresses)
-      if is_cancel(message) {
-        named = wall.canceled_by(message)
-        if not named.is_empty() {
-          if not message.arguments.is_empty() { fail BadCancel.has_arguments }
-          if cue.due > now { fail BadCancel.is_for_later }
-          canceled = canceled.plus(named)
-          continue
-        }
-      } else if wall.command(message) is some(command) {
-        proof readings_are_those_asked(command, wall.names())
-        readings += command.readings()
-        if readings > max_readings { fail TooManyReadings {} }
-        commands.push(command)
-        continue
-      }
-
-      if unmatched is none and is_meant_for_us(message) { unmatched = message.address }
-    }
-
-    if not commands.is_empty() { jobs.push(Job { due: cue.due, commands, sender }) }
-  }
-
-  Checked { jobs, cancel: Cancel { targets: canceled, named: proof_only(all_named) }, unmatched }
 }
 
 // Returns how many waiting messages were affected.
@@ -362,9 +253,6 @@ fn Receiver.add<Sender: Copy + Owned>(edit self, take job: Job<Sender>) {
   proof job_joins_as_its_request(@room.waiting(), job)
   @room.add(job)
 }
-
-// Other addresses get no warning. They belong to other devices, or are replies to our own errors.
-fn is_meant_for_us(message: Message) -> Bool { message.address.starts_with("/projector") }
 
 pub fn Receiver.next_time(self) -> Moment? {
   claim result == @waiting().first()?.due

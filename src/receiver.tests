@@ -1,5 +1,6 @@
-import ./packets { ask, bundle, bundle_at, cancel, message, move, values_in }
 import ./grid { Grid }
+import ./osc { Packet }
+import ./packets { ask, bundle, bundle_at, cancel, message, move, values_in }
 import ./reply { Problem }
 import ./samples { saved_cue, shift }
 import ./saved { SavedCue }

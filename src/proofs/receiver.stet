@@ -1,19 +1,6 @@
 // How the receiver's jobs stand for the requests of show.stet.
 part of receiver
 
-// Once the count of read-backs is over a limit, it stays over.
-proof fn asked_so_far(
-  all: [Timed<List<Message>>],
-  done: Int,
-  at: Int,
-  addresses: [meaning.Address],
-) {
-  require 0 <= done < all.size, 0 <= at < all[done].item.size
-  claim all[..done].sum(cue => total_asked(cue.item, addresses))
-      + total_asked(all[done].item[..at + 1], addresses)
-    <= all.sum(cue => total_asked(cue.item, addresses))
-}
-
 spec fn as_requests<Sender>(line: [Timed<Job<Sender>>]) -> [Timed<Request<Sender>>] {
   line.map(job => Timed { due: job.due, item: job.item.request() })
 }
