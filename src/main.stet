@@ -8,11 +8,12 @@ import net
 import serving
 import sockets { Datagrams }
 import tasks
-import ./folder
+import ./folder { DataFolder }
 import ./osc
 import ./outbox { Outbox }
 import ./receiver { Receiver }
 import ./reply { Reply, is_lone_error }
+import ./saved { Saved }
 import ./saver { Ledger, Saving }
 import ./wall { Wall }
 
@@ -150,39 +151,66 @@ fn main() -> u8 {
   // The port comes before the folder, so that a start whose port is taken changes nothing.
   _serving = serving.begin()
   listen = options.listen
-  socket = net.listen_udp(listen.host, listen.port) catch e { return io.report(1, "mural: {e}") }
+  socket = open_socket(listen) catch e { return io.report(1, "mural: {e}") }
+
+  with Saving = Ledger() {
+    path = options.data?.path() else return serve_until_stopped(socket, listen, Receiver(wall))
+    (data, state) = start_folder(path, wall, options.drop_cues) catch e {
+      return io.report(1, "mural: {e}")
+    }
+
+    serve_and_save(socket, listen, wall, data, state)
+  }
+}
+
+fn open_socket(listen: net.Address) -> net.Socket {
+  socket = net.listen_udp(listen.host, listen.port)
 
   // The system's usual buffer would drop part of a burst of a few hundred cues.
   if Datagrams.set_option(socket, :receive_buffer, :number(receive_buffer_size)) is :failed(_) {
     Log.line("mural: couldn't enlarge the receive buffer")
   }
 
-  with Saving = Ledger() {
-    path = options.data?.path() else return serve_until_stopped(socket, listen, Receiver(wall))
-    data = folder.open(path) catch e { return io.report(1, "mural: {e}") }
-    start = data.start(wall, options.drop_cues) catch e { return io.report(1, "mural: {e}") }
+  socket
+}
 
-    for loss in start.losses {
-      io.print_error("mural: {loss.name} is left out; waiting messages lost: {loss.messages}")
-    }
+// Also returns what the server goes on from. Losses are only reported once the start has succeeded.
+fn start_folder(path: Path, wall: Wall, drops_cues: Bool) -> (DataFolder, Saved) {
+  data = folder.open(path)
+  start = data.start(wall, drops_cues)
+  for loss in start.losses {
+    io.print_error("mural: {loss.name} is left out; waiting messages lost: {loss.messages}")
+  }
 
-    // Core 0 is this one, which runs the cues.
-    (_, code) = tasks.all(
-      () => cores.each(2, core => if core == 1 {
-        saver.keep_saving(data, start.state, reply_may_be_ready)
-      }),
-      () => {
-        receiver = Receiver<Sender>.resume(wall, start.state, no_sender: none)
-        code = serve_until_stopped(socket, listen, receiver)
-        Saving.close()
-        code
-      },
-    )
-    if Saving.status().is_behind {
-      io.report(1, "mural: the last changes weren't saved")
-    } else {
+  (data, start.state)
+}
+
+// Returns the exit code, once the saver has had its last try.
+fn serve_and_save(
+  socket: net.Socket,
+  listen: net.Address,
+  wall: Wall,
+  data: DataFolder,
+  state: Saved,
+) -> u8 {
+  proved require state.names() == wall.names()
+
+  // Core 0 is this one, which runs the cues.
+  (_, code) = tasks.all(
+    () => cores.each(2, core => if core == 1 {
+      saver.keep_saving(data, state, reply_may_be_ready)
+    }),
+    () => {
+      receiver = Receiver<Sender>.resume(wall, state, no_sender: none)
+      code = serve_until_stopped(socket, listen, receiver)
+      Saving.close()
       code
-    }
+    },
+  )
+  if Saving.status().is_behind {
+    io.report(1, "mural: the last changes weren't saved")
+  } else {
+    code
   }
 }
 
