@@ -49,9 +49,9 @@ Time and room:
 Replies:
 - A read-back in a timed bundle is answered when it runs. Each bundle gets a reply of its own, with
   projectors in the order of the command line, and settings in the order of README.md's table.
-- A packet gets at most one `/error`, which comes before its `/canceled`. If its cues were dropped
-  for lack of room, the error says that. Otherwise it names the first address that begins with
-  `/projector` and matches nothing.
+- A packet that isn't refused gets at most one `/error`, which comes before its `/canceled`. If its
+  cues were dropped for lack of room, the error says that. Otherwise it names the first address that
+  begins with `/projector` and matches nothing.
 - A datagram that begins with neither `/` nor `#bundle` gets no reply.
 - Unsent replies, including those that wait for the disk, may hold 524,288 messages in all. One that
   doesn't fit is dropped whole, without an error, so that no cue waits for it.
