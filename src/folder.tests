@@ -1,4 +1,4 @@
-import file_details { link_target, make_symlink }
+import file_details { make_symlink }
 import system { FakeDisk }
 import ./grid { Grid }
 import ./samples { at, saved_cue, shift }
