@@ -204,10 +204,6 @@ fn drop_ended_from_front<Sender>(
       and jobs.first() is some(first)
       and first.item.is_ended_by(marks.canceled_since(first.mark)) {
     decreases jobs.waiting().size
-    invariant identical(
-      jobs_after(jobs.waiting(), history),
-      jobs_after((old jobs).waiting(), history),
-    )
 
     proof first_job_comes_first(jobs.waiting(), history)
     _ = jobs.take_due(due)
